@@ -1,6 +1,7 @@
 // The quantities that requests, forecasts and charts share. Their ranges are beyond anything that
 // the weather does, so a value outside them is a mistake.
 
+pub type Bearing = Int where 0 <= it <= 360  // degrees from true north, which is both 0 and 360
 pub type Knots = Int where 0 <= it <= 200
 pub type Metres = Decimal(2)
 pub type Height = Metres where 0 <= it <= 99  // of waves

@@ -1,0 +1,57 @@
+// The forecast for the open water off the chart's coast, an hour at a time.
+import json { Json }
+import time
+import ./units { Bearing, Height, Hour, Knots, Minute }
+
+// Wind and swell are both named for where they come from.
+pub data Wind { from: Bearing, knots: Knots }
+pub data Swell { from: Bearing, metres: Height }
+
+// The worst that's expected during one hour. A second swell often reaches a bay that's safe from
+// the first, so there may be several.
+pub data Weather { wind: Wind, swells: Swells }
+pub type Swells = List<Swell> where it.size <= 10
+
+// An hour that isn't in the map has no forecast. Gaps are never filled from the hours around them.
+pub data Forecast { issued: Minute, hours: Map<Hour, Weather> }
+
+pub Wind is Json
+pub Swell is Json
+
+// Reads a forecast file. Every value is required, since a missing one would pass for a calm.
+pub fn parse(bytes: [u8]) -> Forecast fails json.Error {
+  document = json.parse(bytes)
+  root = document.root()
+  if root.has_duplicate_names() { fail root.error("has an object that repeats a name") }
+  root.deny_unknown_names(["issued", "hours"])
+
+  var hours = Map<Hour, Weather>()
+  for row in root.at("hours").items() {
+    row.deny_unknown_names(["time", "wind", "swells"])
+    hour = read_hour(row.at("time"))
+    if hours.has(hour) { fail row.at("time").error("is listed twice") }
+    hours[hour] = Weather {
+      wind: row.at("wind").decode_strict<Wind>(),
+      swells: row.at("swells").decode_strict<Swells>(),
+    }
+  }
+
+  Forecast { issued: read_minute(root.at("issued")), hours }
+}
+
+fn read_moment(node: json.Node) -> Moment fails json.Error {
+  time.parse(node.text()) else fail node.error("must be like 2040-01-09T07:00:00+11:00")
+}
+
+fn read_minute(node: json.Node) -> Minute fails json.Error {
+  units.minute_of(read_moment(node)) else fail node.error("must be in the years 1970 to 9998")
+}
+
+fn read_hour(node: json.Node) -> Hour fails json.Error {
+  hour = read_minute(node) / 60
+  if read_moment(node) != Moment.from_seconds(hour * 3600) {
+    fail node.error("must be on the hour in UTC")
+  }
+
+  hour
+}
