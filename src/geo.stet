@@ -1,0 +1,104 @@
+// Positions, and straight lines between them. A line is straight in longitude and latitude, as
+// GeoJSON's are, and is measured at the scale of the place where it starts.
+
+const metres_per_degree = 111_195.0  // of latitude
+
+pub data Point { longitude: F64, latitude: F64 }
+
+// A half line, which gives each point two coordinates in metres: how far along the line it is, and
+// how far to the right.
+pub type Ray { origin: Point, along: Slope, across: Slope }
+
+// How many metres one of those coordinates gains for each degree.
+type Slope { eastward: F64, northward: F64 }
+
+pub data Bounds { south_west: Point, north_east: Point }
+
+fn Point.metres_per_degree_east(self) -> F64 { metres_per_degree * @latitude.to_radians().cos() }
+
+// Returns how many metres east and north `other` is.
+fn Point.offset_to(self, other: Point) -> (F64, F64) {
+  east = (other.longitude - @longitude) * @metres_per_degree_east()
+  north = (other.latitude - @latitude) * metres_per_degree
+  (east, north)
+}
+
+pub fn Point.metres_to(self, other: Point) -> F64 {
+  (east, north) = @offset_to(other)
+  east.hypot(north)
+}
+
+pub fn Point.degrees_to(self, other: Point) -> F64 {
+  (east, north) = @offset_to(other)
+  east.atan2(north).to_degrees()
+}
+
+// Returns the point that's this fraction of the way to `other`.
+pub fn Point.toward(self, other: Point, fraction: F64) -> Point {
+  Point {
+    longitude: @longitude + fraction * (other.longitude - @longitude),
+    latitude: @latitude + fraction * (other.latitude - @latitude),
+  }
+}
+
+pub fn Bounds.around(points: [Point]) -> Bounds {
+  require not points.is_empty()
+
+  var low = points[0], high = points[0]
+  for point in points {
+    low.longitude = min(low.longitude, point.longitude)
+    low.latitude = min(low.latitude, point.latitude)
+    high.longitude = max(high.longitude, point.longitude)
+    high.latitude = max(high.latitude, point.latitude)
+  }
+
+  Bounds { south_west: low, north_east: high }
+}
+
+// Returns the width and the height in metres.
+pub fn Bounds.extent(self) -> (F64, F64) { @south_west.offset_to(@north_east) }
+
+// `degrees` is clockwise from north.
+pub fn Ray.new(origin: Point, degrees: F64) -> Ray {
+  east = degrees.to_radians().sin()
+  north = degrees.to_radians().cos()
+  scale = origin.metres_per_degree_east()
+  Ray {
+    origin,
+    along: Slope { eastward: east * scale, northward: north * metres_per_degree },
+    across: Slope { eastward: north * scale, northward: -east * metres_per_degree },
+  }
+}
+
+fn Slope.at(self, origin: Point, point: Point) -> F64 {
+  @eastward * (point.longitude - origin.longitude) + @northward * (point.latitude - origin.latitude)
+}
+
+// Returns the least and the greatest value of `at` within the bounds.
+fn Slope.range(self, origin: Point, bounds: Bounds) -> (F64, F64) {
+  west = @eastward * (bounds.south_west.longitude - origin.longitude)
+  east = @eastward * (bounds.north_east.longitude - origin.longitude)
+  south = @northward * (bounds.south_west.latitude - origin.latitude)
+  north = @northward * (bounds.north_east.latitude - origin.latitude)
+  (min(west, east) + min(south, north), max(west, east) + max(south, north))
+}
+
+// Returns how far along the ray it crosses the edge from `a` to `b`. A corner that's exactly on the
+// line counts as being to its left, so a ray can't slip between two edges that share that corner.
+pub fn Ray.crossing(self, a: Point, b: Point) -> F64? {
+  a_right = @across.at(@origin, a)
+  b_right = @across.at(@origin, b)
+  if (a_right > 0.0) == (b_right > 0.0) { return none }
+  a_along = @along.at(@origin, a)
+  b_along = @along.at(@origin, b)
+  metres = a_along + (b_along - a_along) * a_right / (a_right - b_right)
+  if metres >= 0.0 { metres } else { none }
+}
+
+// Returns a distance that no crossing of an edge within the bounds is less than, or infinity if the
+// ray can't cross one.
+pub fn Ray.earliest_crossing(self, bounds: Bounds) -> F64 {
+  (left, right) = @across.range(@origin, bounds)
+  (near, far) = @along.range(@origin, bounds)
+  if left > 0.0 or right <= 0.0 or far < 0.0 { F64.infinity() } else { near }
+}

@@ -1,0 +1,50 @@
+// A shoreline's edges, in a tree of nested boxes, so that a ray visits only the few along its way.
+import ./geo { Bounds, Point, Ray }
+
+const edges_per_leaf = 8
+
+pub data Edge { from: Point, to: Point }
+
+pub type Shore { root: Node? }
+
+type Node { bounds: Bounds, contents: Contents }
+type Contents = edges(List<Edge>) | halves(Node, Node)
+
+pub fn Shore.new(take edges: List<Edge>) -> Shore {
+  Shore { root: if edges.is_empty() { none } else { Node(edit edges) } }
+}
+
+// Returns how many metres of open water lie along the ray, up to `reach`.
+pub fn Shore.open_water(self, ray: Ray, reach: F64) -> F64 {
+  if @root is some(root) { root.open_water(ray, reach) } else { reach }
+}
+
+fn Node.new(edit edges: [Edge]) -> Node {
+  bounds = Bounds.around(edges.flat_map(edge => [edge.from, edge.to]))
+  if edges.size <= edges_per_leaf { return Node { bounds, contents: :edges(copy edges) } }
+
+  (width, height) = bounds.extent()
+  edges.sort_by(edge => if width > height { edge.from.longitude } else { edge.from.latitude })
+  middle = edges.size / 2
+  Node { bounds, contents: :halves(Node(edit edges[..middle]), Node(edit edges[middle..])) }
+}
+
+fn Node.open_water(self, ray: Ray, reach: F64) -> F64 {
+  var nearest = reach
+  match @contents {
+    :edges(edges) => for edge in edges {
+      if ray.crossing(edge.from, edge.to) is some(metres) { nearest = min(nearest, metres) }
+    }
+    :halves(a, b) => {
+      // The nearer half goes first, since land there usually hides all of the other.
+      to_a = ray.earliest_crossing(a.bounds)
+      to_b = ray.earliest_crossing(b.bounds)
+      near = if to_a <= to_b { a } else { b }
+      far = if to_a <= to_b { b } else { a }
+      if min(to_a, to_b) < nearest { nearest = near.open_water(ray, nearest) }
+      if max(to_a, to_b) < nearest { nearest = far.open_water(ray, nearest) }
+    }
+  }
+
+  nearest
+}

@@ -1,0 +1,55 @@
+import random
+
+const reach = 50_000.0
+
+// The plain version, which tries every edge. It solves for the crossing on a flat map in metres,
+// and shares no arithmetic with `Ray`.
+fn plain_open_water(edges: [Edge], origin: Point, degrees: F64) -> F64 {
+  (east, north) = (degrees.to_radians().sin(), degrees.to_radians().cos())
+  east_scale = 111_195.0 * origin.latitude.to_radians().cos()
+  var nearest = reach
+  for edge in edges {
+    x = (edge.from.longitude - origin.longitude) * east_scale
+    y = (edge.from.latitude - origin.latitude) * 111_195.0
+    dx = (edge.to.longitude - edge.from.longitude) * east_scale
+    dy = (edge.to.latitude - edge.from.latitude) * 111_195.0
+    determinant = east * dy - north * dx
+    metres = (x * dy - y * dx) / determinant
+    fraction = (x * north - y * east) / determinant
+    if metres >= 0.0 and 0.0 <= fraction <= 1.0 { nearest = min(nearest, metres) }
+  }
+
+  nearest
+}
+
+fn somewhere(edit rng: random.Rng) -> Point {
+  Point { longitude: 147.0 + rng.float(), latitude: -44.0 + rng.float() }
+}
+
+test "the tree finds the same land as trying every edge" (seed: u32, edge_count: u8) {
+  var rng = random.new(seed), edges = List<Edge>()
+  for _ in 0..edge_count {
+    from = somewhere(edit rng)
+    edges.push(Edge { from, to: from.toward(somewhere(edit rng), 0.2) })
+  }
+
+  shore = Shore(edges)
+  origin = somewhere(edit rng)
+  for degrees in 0..360 by 15 {
+    found = shore.open_water(Ray(origin, F64(degrees)), reach)
+    expect (found - plain_open_water(edges, origin, F64(degrees))).abs() < 0.001
+  }
+}
+
+test "no ray escapes from a closed shore, even through a corner" {
+  corners = List.filled_by(361, degrees => {
+    radians = F64(degrees % 360).to_radians()
+    Point { longitude: 0.01 * radians.sin(), latitude: 0.01 * radians.cos() }
+  })
+
+  shore = Shore(List.filled_by(360, i => Edge { from: corners[i], to: corners[i + 1] }))
+  for degrees in 0..360 {
+    ray = Ray(Point { longitude: 0.0, latitude: 0.0 }, F64(degrees))
+    expect shore.open_water(ray, reach).round() == 1112.0
+  }
+}
