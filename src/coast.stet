@@ -1,0 +1,83 @@
+// The land, as a GeoJSON file of polygons gives it. Everything else is taken to be open sea.
+import json
+import ./geo { Bounds, Point, Ray }
+import ./shore { Edge, Shore }
+
+// Swell closes up behind anything that's shorter than its own wavelength. So a smaller rock is in a
+// boat's way, but gives no shelter, however much of the horizon it hides.
+const min_sheltering_metres = 200.0
+
+// Even a gale's waves have nearly stopped growing by this distance.
+pub const horizon_metres = 500_000
+
+pub type Coast { islands: List<Island>, all_land: Shore, sheltering_land: Shore }
+
+// One polygon. Its edges include those of its holes, such as a lagoon.
+type Island { edges: List<Edge>, bounds: Bounds }
+
+pub fn parse(bytes: [u8]) -> Coast fails json.Error {
+  document = json.parse(bytes)
+  var islands = List<Island>()
+  for feature in document.at("features").items() {
+    geometry = feature.at("geometry")
+    coordinates = geometry.at("coordinates")
+    match geometry.at("type").text() {
+      "Polygon" => islands.push(read_island(coordinates))
+      "MultiPolygon" => islands.append(coordinates.list(read_island))
+      else => fail geometry.at("type").error("must be Polygon or MultiPolygon, drawn around land")
+    }
+  }
+
+  all_land = Shore(islands.flat_map(island => island.edges))
+  sheltering_land = Shore(islands.filter(Island.gives_shelter).flat_map(island => island.edges))
+  Coast { islands, all_land, sheltering_land }
+}
+
+// Reads a GeoJSON position, which has its longitude first, and may end with a height.
+pub fn read_point(node: json.Node) -> Point fails json.Error {
+  numbers = node.list(min_items: 2, max_items: 3, number => number.float())
+  if numbers[0].abs() > 180.0 or numbers[1].abs() > 90.0 {
+    fail node.error("must be [longitude, latitude], in degrees")
+  }
+
+  Point { longitude: numbers[0], latitude: numbers[1] }
+}
+
+fn read_island(polygon: json.Node) -> Island fails json.Error {
+  edges = polygon.list(min_items: 1, read_ring).flat_map(ring => ring)
+  Island { bounds: Bounds.around(edges.map(edge => edge.from)), edges }
+}
+
+fn read_ring(ring: json.Node) -> List<Edge> fails json.Error {
+  corners = ring.list(min_items: 4, read_point)
+  if corners.first() != corners.last() { fail ring.error("must end where it starts") }
+  List.filled_by(corners.size - 1, i => Edge { from: corners[i], to: corners[i + 1] })
+}
+
+fn Island.gives_shelter(self) -> Bool {
+  (width, height) = @bounds.extent()
+  max(width, height) >= min_sheltering_metres
+}
+
+// A ray that starts inside a polygon crosses its edges an odd number of times.
+fn Island.surrounds_start_of(self, ray: Ray) -> Bool {
+  ray.earliest_crossing(@bounds) <= 0.0
+    and @edges.count(edge => ray.crossing(edge.from, edge.to) is not none) % 2 == 1
+}
+
+// Each polygon is asked by itself, since those that were cut into tiles often overlap.
+pub fn Coast.is_land(self, point: Point) -> Bool {
+  ray = Ray(point, 0.0)
+  @islands.any(island => island.surrounds_start_of(ray))
+}
+
+pub fn Coast.has_shore_between(self, from: Point, to: Point) -> Bool {
+  metres = from.metres_to(to)
+  @all_land.open_water(Ray(from, from.degrees_to(to)), metres) < metres
+}
+
+// Returns the metres to the first land that gives shelter in that direction, or else to the
+// horizon.
+pub fn Coast.open_water(self, from: Point, degrees: Int) -> F64 {
+  @sheltering_land.open_water(Ray(from, F64(degrees)), F64(horizon_metres))
+}

@@ -1,0 +1,41 @@
+import ./drawing { coast_of, collection, feature, km, position, rectangle }
+
+test "open water ends at the first land in each direction" {
+  land = coast_of([rectangle(5.0, -1.0, 6.0, 1.0), rectangle(2.0, -1.0, 3.0, 1.0)])
+  expect land.open_water(km(0.0, 0.0), 90).round() == 2000.0
+  expect land.open_water(km(0.0, 0.0), 70).round() == 2128.0
+  expect land.open_water(km(4.5, 0.0), 270).round() == 1500.0
+  expect land.open_water(km(0.0, 0.0), each(0, 60, 180, 270)) == 500_000.0
+}
+
+test "a small rock is in a boat's way, but gives no shelter" {
+  land = coast_of([rectangle(0.01, -0.09, 0.1, 0.09)])
+  expect land.open_water(km(0.0, 0.0), 90) == 500_000.0
+  expect land.has_shore_between(km(0.0, 0.0), km(1.0, 0.0))
+  expect land.is_land(km(0.05, 0.0))
+}
+
+test "a line that stops short of the shore, or passes it, doesn't cross it" {
+  land = coast_of([rectangle(2.0, -1.0, 3.0, 1.0)])
+  expect not land.has_shore_between(km(0.0, 0.0), each(km(1.99, 0.0), km(4.0, 2.1), km(0.0, 0.0)))
+  expect land.has_shore_between(km(0.0, 0.0), each(km(2.01, 0.0), km(4.0, 1.9)))
+}
+
+test "a lagoon is water, and where two polygons overlap is land" {
+  atoll = "[{rectangle(0.0, 0.0, 9.0, 9.0)}, {rectangle(1.0, 1.0, 3.0, 3.0)}]"
+  tile = "[{rectangle(8.0, 0.0, 12.0, 9.0)}]"
+  land = parse(collection([feature("MultiPolygon", "[{atoll}, {tile}]")]))
+  expect land.is_land(each(km(0.5, 2.0), km(2.0, 0.5), km(8.5, 4.0), km(11.0, 4.0)))
+  expect not land.is_land(each(km(2.0, 2.0), km(4.0, -1.0), km(4.0, 10.0), km(13.0, 4.0)))
+}
+
+test "a file that doesn't say which side is land is refused" {
+  corners = "{position(0.0, 0.0)}, {position(1.0, 0.0)}, {position(1.0, 1.0)}, {position(0.0, 1.0)}"
+  broken = each(
+    feature("LineString", "[{corners}]"),
+    feature("Polygon", "[[{corners}]]"),
+    feature("Polygon", "[]"),
+    feature("Polygon", "[[[-43, 147], [-43, 148], [-44, 148], [-43, 147]]]"),
+  )
+  expect parse(collection([broken])) fails json.Error { .. }
+}

@@ -1,0 +1,33 @@
+// Draws coasts for tests. Positions are in kilometres east and north of a spot in Tasmania.
+import ./coast { Coast }
+import ./geo { Point }
+
+pub fn km(east: F64, north: F64) -> Point {
+  Point {
+    longitude: 147.0 + east / (111.195 * F64(43).to_radians().cos()),
+    latitude: -43.0 + north / 111.195,
+  }
+}
+
+pub fn position(east: F64, north: F64) -> Text {
+  point = km(east, north)
+  "[{point.longitude}, {point.latitude}]"
+}
+
+pub fn rectangle(west: F64, south: F64, east: F64, north: F64) -> Text {
+  corners = [(west, south), (east, south), (east, north), (west, north), (west, south)]
+  "[{corners.map(((x, y)) => position(x, y)).join(", ")}]"
+}
+
+pub fn feature(kind: Str, coordinates: Str) -> Text {
+  "\{\"type\": \"Feature\", \"geometry\": \{\"type\": \"{kind}\", \"coordinates\": {coordinates}}}"
+}
+
+pub fn collection(features: [Text]) -> Text {
+  "\{\"type\": \"FeatureCollection\", \"features\": [{features.join(", ")}]}"
+}
+
+// Each ring is an island of its own.
+pub fn coast_of(rings: [Text]) -> Coast {
+  coast.parse(collection(rings.map(ring => feature("Polygon", "[{ring}]"))))
+}
