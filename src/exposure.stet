@@ -1,0 +1,99 @@
+// How open a place is to wind and swell from each direction, judged by the shape of the coast.
+import arrays
+import ./coast { Coast }
+import ./geo { Point }
+import ./units { Bearing }
+
+pub const whole_share = 1_000_000
+
+// Swell spreads back into the shadow of land, so land that's further off than this doesn't stop
+// any.
+const swell_shadow_metres = 20_000
+
+// Nearer than this, rounding could put a point on either side of the shore.
+const min_clearance_metres = 1.0
+
+// The length of open water that a wind has to raise waves on, in metres.
+pub type Fetch = Int where 0 <= it <= coast.horizon_metres
+
+// The part of a swell's energy that arrives, in millionths.
+pub type Share = Int where 0 <= it <= whole_share
+
+// Each has an item for every degree that weather can come from.
+pub data Exposure { fetches: [Fetch; 360], swell_shares: [Share; 360] }
+
+// How much the open water counts for at each angle to the weather, from -n degrees to n. Wind waves
+// keep within 30 degrees of the wind. Swell is spread far wider, as it bends around headlands.
+const wind_spread: List<u16> = bell(half_width: 30, power: 2)
+const swell_spread: List<u16> = bell(half_width: 180, power: 8)
+
+fn bell(half_width: Int, power: Int) -> List<u16> {
+  List.filled_by(2 * half_width + 1, i => {
+    angle = 90.0 * F64(i - half_width) / F64(half_width)
+    weight = 10_000.0 * angle.to_radians().cos().powi(power)
+    u16(weight.round().to_int() else panic("a cosine is finite"))
+  })
+}
+
+pub fn Exposure.fetch(self, from: Bearing) -> Fetch { @fetches[from % 360] }
+
+pub fn Exposure.swell_share(self, from: Bearing) -> Share { @swell_shares[from % 360] }
+
+// Returns none for a point that's on the shoreline, where every ray would end at once.
+pub fn measure(land: Coast, point: Point) -> Exposure? {
+  distances = List.filled_by(360, degrees => land.open_water(point, degrees))
+  if distances.any(metres => metres < min_clearance_metres) { return none }
+
+  open_water = distances.map(metres => u32(metres.ceil().to_int() else panic("it's finite")))
+  fetches = spread(open_water, wind_spread)
+  shares = spread(open_water.map(share_past_land), swell_spread)
+  Exposure {
+    fetches: arrays.filled_by(degrees => fetches[degrees]),
+    swell_shares: arrays.filled_by(degrees => shares[degrees]),
+  }
+}
+
+// A swell's height recovers in step with the distance behind land, so its energy does by the
+// square.
+fn share_past_land(metres: u32) -> u32 {
+  behind = min(Int(metres), swell_shadow_metres)
+  u32((whole_share * behind * behind).ceil_div(swell_shadow_metres * swell_shadow_metres))
+}
+
+// Replaces each degree's value by a weighted mean of those around it, rounded up.
+fn spread(by_degree: [u32], weights: [u16]) -> List<Int> {
+  three_turns = [by_degree, by_degree, by_degree].flat_map(turn => copy turn)
+  total_weight = weights.sum(weight => Int(weight))
+  List.filled_by(360, degrees => {
+    around = three_turns[360 + degrees - weights.size / 2..][..weights.size]
+    var total = 0
+    for i, weight in weights { total += Int(weight) * Int(around[i]) }
+    total.ceil_div(total_weight)
+  })
+}
+
+pub spec fn Exposure.is_as_open_as(self, other: Exposure) -> Bool {
+  every degrees in 0..360 {
+    @fetches[degrees] >= other.fetches[degrees]
+      and @swell_shares[degrees] >= other.swell_shares[degrees]
+  }
+}
+
+// Returns the exposure of a route, which in each direction is that of its most open point.
+pub fn worst_of(points: [Exposure]) -> Exposure {
+  require not points.is_empty()
+  claim every point in points { result.is_as_open_as(point) }
+
+  var worst = points[0]
+  for point in points { worst = worse(worst, point) }
+  worst
+}
+
+fn worse(a: Exposure, b: Exposure) -> Exposure {
+  claim result.is_as_open_as(a) and result.is_as_open_as(b)
+
+  Exposure {
+    fetches: arrays.filled_by(i => max(a.fetches[i], b.fetches[i])),
+    swell_shares: arrays.filled_by(i => max(a.swell_shares[i], b.swell_shares[i])),
+  }
+}
