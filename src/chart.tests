@@ -1,0 +1,72 @@
+import ./drawing { coast_of, km, position, rectangle }
+
+// A long island, with a ramp and a site on its north side and a site on its south side.
+fn island() -> Coast { coast_of([rectangle(-3.0, -1.0, 3.0, 0.0)]) }
+
+fn site(name: Str, east: F64, north: F64) -> Text {
+  "\{\"name\": \"{name}\", \"at\": {position(east, north)}}"
+}
+
+fn route(to: Str, via: [Text] = []) -> Text { "\{\"to\": \"{to}\", \"via\": [{via.join(", ")}]}" }
+
+fn ramp(name: Str, routes: [Text], north: F64 = 0.1) -> Text {
+  "\{\"name\": \"{name}\", \"at\": {position(2.0, north)}, \"routes\": [{routes.join(", ")}]}"
+}
+
+fn read(ramps: [Text], more_sites: [Text] = []) -> Chart {
+  sites = [site("North", 1.0, 0.1), site("South", 2.0, -1.1)] + more_sites
+  parse("\{\"sites\": [{sites.join(", ")}], \"ramps\": [{ramps.join(", ")}]}", island())
+}
+
+test "a sheltered site can have an exposed route" {
+  chart = read([ramp("Town", [route("south", [position(3.2, 0.1), position(3.2, -1.1)])])])
+  trip = (chart.trips_by_ramp.get("town") else panic("it's listed"))[0]
+  expect trip.site == "South"
+  expect trip.at_site.fetch(0) < 110 and trip.on_route.fetch(0) == 500_000
+  expect trip.on_route.fetch(90) == 500_000
+}
+
+test "a gap between two sheltered waypoints is noticed" {
+  land = coast_of([rectangle(-9.0, -1.0, 1.43, 0.0), rectangle(1.57, -1.0, 9.0, 0.0)])
+  text = "\{\"sites\": [{site("North", 1.0, 0.1)}], \"ramps\": [{ramp("Town", [route("North")])}]}"
+  trip = (parse(text, land).trips_by_ramp.get("town") else panic("it's listed"))[0]
+  expect trip.at_site.fetch(180) < 110 and trip.on_route.fetch(180) > 50_000
+}
+
+test "a leg is measured at both ends, and every 100 metres" (metres: u16) {
+  (from, to) = (km(0.0, 0.0), km(0.0, F64(metres) / 1000.0))
+  points = points_along(from, to)
+  expect points.first() == from and points.last() == to
+  for i in 1..points.size { expect points[i - 1].metres_to(points[i]) < 100.001 }
+}
+
+test "a site or a ramp that isn't in the water is refused" {
+  north = each(-0.5, 0.0, 0.0005)
+  expect read([], [site("Dry", 0.0, north)]) fails json.Error { path: "sites[2].at", .. }
+  expect read([ramp("Town", [], north)]) fails json.Error { path: "ramps[0].at", .. }
+}
+
+test "a route over land, or along its very edge, is refused" {
+  bad = each(
+    route("South"),
+    route("North", [position(1.5, -0.5)]),
+    route("North", [position(1.5, 0.0005)]),
+    route("North", [position(1.5, 0.0)]),
+    route("North", ["[-179, -40]"]),
+  )
+  expect read([ramp("Town", [bad])]) fails json.Error { path: "ramps[0].routes[0]", .. }
+}
+
+test "a name is one short word, and means one thing" {
+  name = each("NORTH", "Two words", "", "Récif", "a-name-of-21-letters-")
+  expect read([], [site(name, 0.0, 5.0)]) fails json.Error { path: "sites[2].name", .. }
+  expect read([ramp("Town", []), ramp("town", [])]) fails json.Error { path: "ramps[1].name", .. }
+  expect read([ramp("Town", [route("North"), route(each("North", "West"))])]) fails json.Error {
+    path: "ramps[0].routes[1].to",
+    ..,
+  }
+}
+
+test "waypoints under a misspelled name aren't taken for a straight route" {
+  expect read([ramp("Town", [route("North").replace("via", "vias")])]) fails json.Error { .. }
+}
