@@ -17,6 +17,11 @@ pub type ReplySize = Int where 80 <= it <= 999
 // From launch to return. The minute `end` isn't part of it.
 pub data Period { start: Minute, end: Minute } where start < end
 
+// A period takes in every hour that it touches, from `first_hour` up to but not including
+// `end_hour`.
+pub fn Period.first_hour(self) -> Int { @start / 60 }
+pub fn Period.end_hour(self) -> Int { @end.ceil_div(60) }
+
 pub data Limits { wind: Knots, site_waves: Height, route_waves: Height }
 
 pub data Request {

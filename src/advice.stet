@@ -1,0 +1,151 @@
+// Decides which sites suit a diver, and puts them in order.
+import ./chart { Name, Trip }
+import ./forecast { Forecast, Weather }
+import ./request { Limits, Period }
+import ./units { Metres }
+import ./waves
+
+// Why a calm spell ends.
+pub type Ending = rough | no_forecast
+
+pub data Pick {
+  site: Name,
+  waves: Metres,    // the highest at the site during the period
+  calm_until: Int,  // the first hour, from the period's start, that isn't known to be calm
+  ending: Ending,
+}
+
+// The rules, in SPEC.md's words. Only claims use these, and they're kept apart from the code.
+
+pub spec fn is_calm(trip: Trip, forecast: Forecast, limits: Limits, hour: Int) -> Bool {
+  forecast.hours.get(hour) is some(weather)
+    and weather.wind.knots <= limits.wind
+    and waves.height(trip.at_site, weather) <= limits.site_waves
+    and waves.height(trip.on_route, weather) <= limits.route_waves
+}
+
+pub spec fn suits(trip: Trip, forecast: Forecast, limits: Limits, period: Period) -> Bool {
+  every minute in period.start..period.end { is_calm(trip, forecast, limits, minute / 60) }
+}
+
+pub spec fn describes(
+  pick: Pick,
+  trip: Trip,
+  forecast: Forecast,
+  limits: Limits,
+  period: Period,
+) -> Bool {
+  pick.site == trip.site
+    and pick.calm_until * 60 >= period.end
+    and (every hour in period.start / 60..pick.calm_until { is_calm(trip, forecast, limits, hour) })
+    and not is_calm(trip, forecast, limits, pick.calm_until)
+    and (pick.ending is :rough) == forecast.hours.has(pick.calm_until)
+    and is_highest(pick.waves, trip, forecast, period)
+}
+
+spec fn is_highest(height: Metres, trip: Trip, forecast: Forecast, period: Period) -> Bool {
+  (every hour in period.start / 60..(period.end + 59) / 60 {
+    forecast.hours.get(hour) is some(weather) and waves.height(trip.at_site, weather) <= height
+  })
+    and (any hour in period.start / 60..(period.end + 59) / 60 {
+      forecast.hours.get(hour) is some(weather) and waves.height(trip.at_site, weather) == height
+    })
+}
+
+// Returns the sites that suit, calmest first. Of two that are equally calm, the one that stays calm
+// for longer comes first, and then the one that the chart lists first.
+pub fn rank(trips: [Trip], forecast: Forecast, limits: Limits, period: Period) -> List<Pick> {
+  claim every pick in result {
+    any trip in trips {
+      suits(trip, forecast, limits, period) and describes(pick, trip, forecast, limits, period)
+    }
+  }
+
+  claim every trip in trips {
+    if suits(trip, forecast, limits, period) {
+      any pick in result { pick.site == trip.site }
+    }
+  }
+
+  claim every i in 1..result.size { result[i - 1].waves <= result[i].waves }
+
+  // The harm: nobody is at sea at a time that the forecast says nothing about.
+  claim every minute in period.start..period.end {
+    result.is_empty() or forecast.hours.has(minute / 60)
+  }
+
+  trips
+    .filter_map(trip => assess(trip, forecast, limits, period))
+    .sorted_by(pick => (pick.waves, -pick.calm_until))
+}
+
+fn assess(trip: Trip, forecast: Forecast, limits: Limits, period: Period) -> Pick? {
+  claim (result is not none) == suits(trip, forecast, limits, period)
+  claim if result is some(pick) { describes(pick, trip, forecast, limits, period) }
+
+  calm_until = end_of_calm(trip, forecast, limits, period.first_hour())
+  if calm_until < period.end_hour() {
+    spec first_bad_minute = max(period.start, 60 * calm_until)
+    prove not is_calm(trip, forecast, limits, first_bad_minute / 60)
+    return none
+  }
+
+  Pick {
+    site: trip.site,
+    waves: highest_waves(trip, forecast, period),
+    calm_until,
+    ending: if forecast.hours.has(calm_until) { :rough } else { :no_forecast },
+  }
+}
+
+fn end_of_calm(trip: Trip, forecast: Forecast, limits: Limits, from: Int) -> Int {
+  claim result >= from and not is_calm(trip, forecast, limits, result)
+  claim every hour in from..result { is_calm(trip, forecast, limits, hour) }
+
+  var hour = from
+  while forecast.hours.get(hour) is some(weather) and is_within(limits, trip, weather) { hour += 1 }
+  hour
+}
+
+fn is_within(limits: Limits, trip: Trip, weather: Weather) -> Bool {
+  weather.wind.knots <= limits.wind
+    and waves.height(trip.at_site, weather) <= limits.site_waves
+    and waves.height(trip.on_route, weather) <= limits.route_waves
+}
+
+fn highest_waves(trip: Trip, forecast: Forecast, period: Period) -> Metres {
+  claim is_highest(result, trip, forecast, period)
+
+  var highest = waves_at_site(trip, forecast, period.first_hour())
+  spec var peak_hour = period.first_hour()
+  for hour in period.first_hour()..period.end_hour() {
+    invariant period.first_hour() <= peak_hour < period.end_hour()
+    invariant forecast.hours.get(peak_hour) is some(weather)
+      and waves.height(trip.at_site, weather) == highest
+    invariant every earlier in period.first_hour()..hour {
+      forecast.hours.get(earlier) is some(weather)
+        and waves.height(trip.at_site, weather) <= highest
+    }
+
+    height = waves_at_site(trip, forecast, hour)
+    if height > highest {
+      highest = height
+      spec peak_hour = hour
+    }
+  }
+
+  highest
+}
+
+fn waves_at_site(trip: Trip, forecast: Forecast, hour: Int) -> Metres {
+  waves.height(trip.at_site, forecast.hours.get(hour) else panic("a calm hour has a forecast"))
+}
+
+// Returns the period's first hour that has no forecast.
+pub fn first_gap(forecast: Forecast, period: Period) -> Int? {
+  for hour in period.first_hour()..period.end_hour() {
+    if not forecast.hours.has(hour) { return hour }
+  }
+
+  none
+}

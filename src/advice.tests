@@ -1,0 +1,84 @@
+import ./exposure { Exposure, Share, whole_share }
+import ./forecast { Swell, Wind }
+import ./units { Height, Hour, Knots }
+
+const usual = Limits { wind: 20, site_waves: 0.5, route_waves: 1 }
+
+// The percentages are of the offshore swell's height. There's no fetch, so wind raises no waves.
+fn trip(site: Name, site_percent: Int, route_percent: Int) -> Trip {
+  Trip { site, at_site: letting_in(site_percent), on_route: letting_in(route_percent) }
+}
+
+fn letting_in(percent: Int) -> Exposure {
+  share = Share(whole_share * percent * percent / 10_000)
+  Exposure { fetches: [0; 360], swell_shares: [share; 360] }
+}
+
+fn weather(metres: Height, knots: Knots = 10) -> Weather {
+  Weather { wind: Wind { from: 0, knots }, swells: [Swell { from: 0, metres }] }
+}
+
+// The swell in each hour, from hour 0.
+fn swells(heights: [Height]) -> Forecast {
+  var hours = Map<Hour, Weather>()
+  for hour, metres in heights { hours[hour] = weather(metres) }
+  Forecast { issued: 0, hours }
+}
+
+fn sites(picks: [Pick]) -> List<Text> { picks.map(pick => pick.site) }
+
+const two_hours = Period { start: 60, end: 180 }
+
+test "sites are ranked by their worst hour in the period, and each has its own end" {
+  trips = [trip("open", 100, 100), trip("fair", 25, 25), trip("snug", 10, 10)]
+  expect rank(trips, swells([9, 2, 1, 1.5, 3, 1]), usual, two_hours) == [
+    Pick { site: "snug", waves: 0.2, calm_until: 6, ending: :no_forecast },
+    Pick { site: "fair", waves: 0.5, calm_until: 4, ending: :rough },
+  ]
+}
+
+test "a calm site is left out if the way there is rough" {
+  trips = [trip("cut-off", 1, 51), trip("handy", 20, 50)]
+  expect sites(rank(trips, swells([2, 2, 2]), usual, two_hours)) == ["handy"]
+}
+
+test "a site's time ends when its route turns rough" {
+  expect rank([trip("far", 1, 50)], swells([1, 1, 1, 1, 3]), usual, two_hours)[0].calm_until == 4
+}
+
+test "the wind limit holds however sheltered the water is" {
+  var forecast = swells([0, 0, 0])
+  forecast.hours[2] = weather(0, knots: 20)
+  expect rank([trip("pond", 0, 0)], forecast, usual, two_hours).size == 1
+  forecast.hours[2] = weather(0, knots: 21)
+  expect rank([trip("pond", 0, 0)], forecast, usual, two_hours).is_empty()
+}
+
+test "one minute in a rough hour is enough to rule a site out" {
+  (trips, forecast) = ([trip("reef", 100, 100)], swells([3, 0, 0, 3]))
+  expect rank(trips, forecast, usual, two_hours).size == 1
+  period = each(Period { start: 59, end: 180 }, Period { start: 60, end: 181 })
+  expect rank(trips, forecast, usual, period).is_empty()
+}
+
+test "an hour with no forecast isn't calm, even between two flat ones" {
+  missing = each(1, 2, 3)
+  var forecast = swells([0, 0, 0, 0, 0])
+  forecast.hours.swap_remove(missing)
+  period = Period { start: 90, end: 210 }
+  expect rank([trip("pond", 0, 0)], forecast, usual, period).is_empty()
+  expect first_gap(forecast, period) == missing
+  expect first_gap(swells([0, 0, 0, 0]), period) is none
+}
+
+test "a calm spell isn't carried across a gap" {
+  var forecast = swells([0, 0, 0, 0, 0, 0, 9])
+  forecast.hours.swap_remove(4)
+  expect rank([trip("reef", 100, 100)], forecast, usual, two_hours)
+    == [Pick { site: "reef", waves: 0, calm_until: 4, ending: :no_forecast }]
+}
+
+test "a tie goes to the longer calm, and then to the chart's order" {
+  trips = [trip("brief", 10, 50), trip("z", 10, 10), trip("a", 10, 10)]
+  expect sites(rank(trips, swells([1, 1, 1, 3]), usual, two_hours)) == ["z", "a", "brief"]
+}
