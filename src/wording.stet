@@ -1,0 +1,77 @@
+// The text of each reply, and how it's shortened to fit.
+//
+//     OK a1 3 calm, as of 8Jan 17:00
+//     Lee-Bank 0.21m nodata 10Jan 06:00
+//     Black-Reef 0.34m rough 9Jan 15:00
+import time
+import ./advice { Pick }
+import ./request { Refusal, Tag }
+import ./units { Minute }
+
+// A reply before it's fitted to the messenger. Extras can be dropped, the last one first.
+pub data Draft { heading: Text, extras: List<Text> = [] }
+
+// The heading counts every site that suits, so the diver can tell when some were dropped.
+pub fn sites(tag: Tag, picks: [Pick], issued: Minute, offset: time.Offset) -> Draft {
+  claim result.extras.size == picks.size
+  claim every i in 0..picks.size { result.extras[i] == site_line(picks[i], offset) }
+
+  Draft {
+    heading: "OK {tag} {picks.size} calm, as of {local_time(issued, offset)}",
+    extras: picks.map(pick => site_line(pick, offset)),
+  }
+}
+
+fn site_line(pick: Pick, offset: time.Offset) -> Text {
+  ending = match pick.ending {
+    :rough => "rough"
+    :no_forecast => "nodata"
+  }
+
+  "\n{pick.site} {pick.waves}m {ending} {local_time(60 * pick.calm_until, offset)}"
+}
+
+pub fn too_rough(tag: Tag, issued: Minute, offset: time.Offset) -> Draft {
+  Draft { heading: "NONE {tag} too rough, as of {local_time(issued, offset)}" }
+}
+
+pub fn no_forecast(tag: Tag, hour: Int, offset: time.Offset) -> Draft {
+  Draft { heading: "NONE {tag} no forecast for {local_time(60 * hour, offset)}" }
+}
+
+pub fn refusal(tag: Tag, reason: Refusal) -> Draft {
+  Draft { heading: "ERR {tag}", extras: [" {reason.message}"] }
+}
+
+fn local_time(minute: Int, offset: time.Offset) -> Text {
+  moment = Moment.from_seconds(60 * (minute + offset))
+  (date, clock) = (time.date(moment), time.time_of_day(moment))
+  month = time.month_names[date.month - 1][..3]
+  "{date.day}{month} {clock.hour.zero_pad(2)}:{clock.minute.zero_pad(2)}"
+}
+
+// The heading, and the first `count` extras in full.
+pub spec fn Draft.cut_to(self, count: Int) -> [u8] {
+  require 0 <= count <= @extras.size
+
+  @heading.bytes + @extras[..count].flat_map(extra => extra.bytes)
+}
+
+// It stops at the first extra that doesn't fit, since a shorter one after that is a worse site.
+pub fn Draft.fit(self, room: Int) -> List<u8> {
+  require @heading.size <= room
+  claim result.size <= room
+  claim any count in 0..=@extras.size {
+    result == @cut_to(count) and (count == @extras.size or result.size + @extras[count].size > room)
+  }
+
+  var bytes = copy @heading.bytes
+  for count, extra in @extras {
+    invariant bytes == @cut_to(count) and bytes.size <= room
+
+    if bytes.size + extra.size > room { return bytes }
+    bytes.extend(extra)
+  }
+
+  bytes
+}
