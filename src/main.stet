@@ -1,22 +1,44 @@
-// shelter --listen HOST:PORT
+// shelter --listen HOST:PORT --coast FILE --places FILE --forecast FILE
 //
 // Tells a diver which sites will be calm. Each request is one datagram, and so is its reply.
 // Nothing is remembered about a caller, so one who hears nothing just asks again.
 
 import cli
 import io
+import json
 import net
 import serving
+import settings
 import tasks
+import ./chart { Chart }
+import ./coast
+import ./forecast { Forecast }
 import ./reply
 
 const max_datagram_size = 512
 
 data Options is cli.Cli {
   listen: net.Address,  // where requests arrive
+  coast: cli.File,      // the land, as GeoJSON polygons
+  places: cli.File,     // the ramps, sites and routes
+  forecast: cli.File,   // the wind and swell for each hour
 }
 
 data Datagram { sender: net.Peer, bytes: List<u8> }
+
+fn load_chart(options: Options) -> Chart {
+  land = coast.parse(io.read(options.coast.path())) catch json.Error(e) {
+    fail settings.invalid("--coast", "{e}")
+  }
+
+  chart.parse(io.read(options.places.path()), land) catch json.Error(e) {
+    fail settings.invalid("--places", "{e}")
+  }
+}
+
+fn load_forecast(path: Path) -> Forecast {
+  forecast.parse(io.read(path)) catch json.Error(e) { fail settings.invalid("--forecast", "{e}") }
+}
 
 fn next_datagram(socket: net.Socket) -> tasks.Next<Datagram> {
   var bytes = List<u8>()
@@ -29,26 +51,31 @@ fn next_datagram(socket: net.Socket) -> tasks.Next<Datagram> {
   }
 }
 
-fn answer(socket: net.Socket, datagram: Datagram) {
-  text = reply.reply_to(datagram.bytes) else return
-  _ = Udp.reply(socket, datagram.sender, text)  // To the diver, a failure is one more lost reply.
+fn answer(socket: net.Socket, datagram: Datagram, places: Chart, latest: Forecast) {
+  bytes = reply.reply_to(datagram.bytes, places, latest, Clock.now()) else return
+  _ = Udp.reply(socket, datagram.sender, bytes)  // To the diver, a failure is one more lost reply.
 }
 
 // Returns true if it was canceled, and false if the socket failed.
-fn serve(socket: net.Socket) -> Bool {
+fn serve(socket: net.Socket, places: Chart, latest: Forecast) -> Bool {
   tasks.workers<Datagram>(
     limits: tasks.request_limits,
     () => next_datagram(socket),
-    datagram => answer(socket, datagram),
+    datagram => answer(socket, datagram, places, latest),
   )
   tasks.is_canceled()
 }
 
+// The exit code is 2 for a bad option or a file with a mistake in it, and 1 for any other failure.
 fn main() -> u8 {
-  Options { listen } = cli.read<Options>("shelter")
+  options = cli.read<Options>("shelter")
+  latest = load_forecast(options.forecast.path())
+  places = load_chart(options)
+
   _serving = serving.begin()
-  socket = net.listen_udp(listen.host, listen.port)
-  Console.line("listening on {listen}")
-  was_told_to_stop = tasks.cancel_when(() => serve(socket), () => { _ = Signal.wait_for_term() })
+  socket = net.listen_udp(options.listen.host, options.listen.port)
+  Console.line("listening on {options.listen}")
+  was_told_to_stop =
+    tasks.cancel_when(() => serve(socket, places, latest), () => { _ = Signal.wait_for_term() })
   if was_told_to_stop { 0 } else { io.report(1, "shelter: the socket failed") }
 }

@@ -1,10 +1,25 @@
 // These tests run the real main on a simulated network and clock.
-import server/scenarios { checkpoint, send_sigterm, udp_connect_to, write_bytes }
+import server/scenarios {
+  checkpoint, kill, send_sigterm, start, udp_connect_to, write_bytes, write_file,
+}
 
 with scenarios
 
+const demo_coast: [u8] = embed "../demo/coast.geojson"
+const demo_places: [u8] = embed "../demo/places.json"
+const demo_forecast: [u8] = embed "../demo/forecast.json"
+
+const morning = "Southport 2040-01-09T07:00+11:00 5h"
+
 fn with_server(scenario: fn()) {
-  scenarios.run(main, settings: ["--listen", "127.0.0.1:8090"], scenario)
+  scenarios.run(
+    main,
+    settings: [
+      "--listen=127.0.0.1:8090", "--coast=coast", "--places=places", "--forecast=forecast",
+    ],
+    files: [("coast", demo_coast), ("places", demo_places), ("forecast", demo_forecast)],
+    scenario,
+  )
 }
 
 // Sends a datagram, and returns the reply, which is empty if none comes.
@@ -13,10 +28,42 @@ fn ask(text: Str, client: Str = "diver") -> Text {
   write_bytes(client, text, 1s).bytes().utf8_lossy()
 }
 
-test "a request is answered under its tag" {
+test "a diver is told the calmest sites, and when each turns rough" {
   with_server(() => {
-    expect ask("CALM a1 Southport 2040-01-09T07:00+11:00 6h 20kn 0.5m") == "NONE a1 no forecast"
-    expect ask("CALM a2 Southport 2040-01-09T07:00+11:00 6h 20 0.5m") == "ERR a2 wind is like 20kn"
+    expect ask("CALM a1 {morning} 20kn 0.7m 1.2m") == """
+      OK a1 2 calm, as of 8Jan 17:00
+      Kelp-Corner 0.25m rough 9Jan 15:00
+      Island-Lee 0.32m rough 9Jan 14:00
+      """
+  })
+}
+
+test "a site in an island's lee is left out if the crossing is too rough" {
+  with_server(() => {
+    reply = ask("CALM a1 {morning} 20kn 0.7m")
+    expect reply.contains("Kelp-Corner") and not reply.contains("Island-Lee")
+  })
+}
+
+test "a diver who gets no site is told why" {
+  with_server(() => {
+    expect ask("CALM a1 {morning} 10kn 2m") == "NONE a1 too rough, as of 8Jan 17:00"
+    expect ask("CALM a2 Southport 2040-01-09T07:00+11:00 13h 99kn 9m")
+      == "NONE a2 no forecast for 9Jan 19:00"
+    expect ask("CALM a3 {morning} 20 0.5m") == "ERR a3 wind is like 20kn"
+    expect ask("CALM a4 Dover 2040-01-09T07:00+11:00 5h 20kn 1m") == "ERR a4 no such ramp"
+    expect ask("CALM a5") == "ERR a5"
+  })
+}
+
+test "a file with a mistake in it stops the server from starting" {
+  with_server(() => {
+    kill()
+    file = each("coast", "places", "forecast")
+    write_file(file, "\{}")
+    since = checkpoint()
+    start([])
+    expect since.exit_codes() == [2] and since.was_logged("--{file}")
   })
 }
 

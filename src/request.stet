@@ -12,7 +12,8 @@ const default_reply_size = 160  // one text message
 // The reply repeats this, since datagrams can be duplicated and reordered.
 pub type Tag = Text where 1 <= it.size <= 8 and it.bytes.all(c => c.is_letter() or c.is_digit())
 
-pub type ReplySize = Int where 80 <= it <= 999
+// The smallest holds a heading and one site, with the longest tag and name.
+pub type ReplySize = Int where 90 <= it <= 999
 
 // From launch to return. The minute `end` isn't part of it.
 pub data Period { start: Minute, end: Minute } where start < end
@@ -38,7 +39,10 @@ pub table Refusal | message: Str {
   bad_hours       | "hours are like 6h"
   bad_wind        | "wind is like 20kn"
   bad_waves       | "waves are like 0.5m"
-  bad_size        | "size is 80b to 999b"
+  bad_size        | "size is 90b to 999b"
+  unknown_ramp    | "no such ramp"
+  no_routes       | "no routes from that ramp"
+  period_over     | "that period is over"
 }
 
 // Returns a request's tag and the words after it, or none if the datagram isn't a request at all.

@@ -15,7 +15,7 @@ test "a request is read with all of its parts" {
 test "the route has the site's limit, and the reply 160 bytes, unless the diver says otherwise" {
   request = read("x 2040-01-08T20:00Z 6h 20kn 1m")
   expect request.limits.route_waves == 1 and request.reply_size == 160
-  expect read("x 2040-01-08T20:00Z 6h 20kn 1m 80b").limits.route_waves == 1
+  expect read("x 2040-01-08T20:00Z 6h 20kn 1m 90b").limits.route_waves == 1
 }
 
 test "a start means the same minute on any clock" {
@@ -43,7 +43,7 @@ test "a number with the wrong unit or range is refused" {
   expect read("{start} {each("0h", "6", "-1h", "4000000000h")} 20kn 1m") fails :bad_hours
   expect read("{start} 6h {each("20", "201kn", "1m")} 1m") fails :bad_wind
   expect read("{start} 6h 20kn {each("1", "-1m", "100m", "0.505m", "1m 2")}") fails :bad_waves
-  expect read("{start} 6h 20kn 1m {each("79b", "1000b")}") fails :bad_size
+  expect read("{start} 6h 20kn 1m {each("89b", "1000b")}") fails :bad_size
 }
 
 test "too few words or too many are refused" {

@@ -20,6 +20,8 @@ pub fn Shore.open_water(self, ray: Ray, reach: F64) -> F64 {
 }
 
 fn Node.new(edit edges: [Edge]) -> Node {
+  decreases edges.size
+
   bounds = Bounds.around(edges.flat_map(edge => [edge.from, edge.to]))
   if edges.size <= edges_per_leaf { return Node { bounds, contents: :edges(copy edges) } }
 

@@ -1,0 +1,104 @@
+import ./chart { Trip }
+import ./exposure { Exposure }
+import ./forecast { Swell, Weather, Wind }
+import ./units { Hour, Metres }
+
+type Tenths = Int where 0 <= it <= 10
+type HourOfDay = Int where 0 <= it < 12
+
+// Each of these places lets in some tenths of the swell's height, so the sums can be done by hand.
+fn letting_in(tenths: Tenths) -> Exposure {
+  Exposure { fetches: [0; 360], swell_shares: [10_000 * tenths * tenths; 360] }
+}
+
+fn chart_of(shelters: [(Tenths, Tenths)]) -> Chart {
+  trips = List.filled_by(shelters.size, i => {
+    Trip { site: "S{i}", at_site: letting_in(shelters[i].0), on_route: letting_in(shelters[i].1) }
+  })
+
+  Chart { trips_by_ramp: Map.of_pairs([("town", trips)]) }
+}
+
+// The swell of each hour from the start of 1970, in tenths of a metre.
+fn forecast_of(swells: [Tenths], gap: Int = -1) -> Forecast {
+  var hours = Map<Hour, Weather>()
+  for hour, tenths in swells {
+    if hour == gap { continue }
+    swell = Swell { from: 0, metres: Metres.units(10 * tenths) }
+    hours[hour] = Weather { wind: Wind { from: 0, knots: 5 }, swells: [swell] }
+  }
+
+  Forecast { issued: 0, hours }
+}
+
+fn ask(text: Str, chart: Chart, forecast: Forecast, now: Moment = Moment.epoch()) -> Text {
+  (reply_to(text.bytes, chart, forecast, now) else panic("it's a request")).utf8_lossy()
+}
+
+test "the reply is what a diver would work out by hand" (
+  shelters: [(Tenths, Tenths); 7],
+  swells: [Tenths; 10],
+  gap: HourOfDay,
+  start: HourOfDay,
+  size: request.ReplySize,
+) {
+  // Two hours from half past touch three of the forecast's.
+  text = "CALM t town 1970-01-01T{(start + 2).zero_pad(2)}:30+02:00 2h 5kn 0.3m 0.6m {size}b"
+  lines = ask(text, chart_of(shelters), forecast_of(swells, gap)).lines().map(line => Text(line))
+
+  var suitable = List<(Int, Int, Text)>()
+  for i, (site, route) in shelters {
+    var end: Int = start
+    while end < 10 and end != gap and swells[end] * site <= 30 and swells[end] * route <= 60 {
+      end += 1
+    }
+
+    if end < start + 3 { continue }
+    centimetres = site * max(swells[start], max(swells[start + 1], swells[start + 2]))
+    why = if end == 10 or end == gap { "nodata" } else { "rough" }
+    line = "S{i} 0.{centimetres.zero_pad(2)}m {why} 1Jan {(end + 2).zero_pad(2)}:00"
+    suitable.push((centimetres, -end, line))
+  }
+
+  if suitable.is_empty() {
+    expect lines.size == 1 and lines[0].starts_with("NONE t ")
+    return
+  }
+
+  var expected: List<Text> = ["OK t {suitable.size} calm, as of 1Jan 02:00"]
+  for (_, _, line) in suitable.sorted() { expected.push(line) }
+  while expected.join("\n").size > min(size, 3 * text.size) { _ = expected.pop() }
+  expect lines == expected
+}
+
+test "a short request can be padded to get a long reply" {
+  (chart, forecast) = (chart_of(List.filled(20, (0, 0))), forecast_of([0, 0]))
+  text = "CALM t town 1970-01-01T00:00Z 1h 5kn 1m 999b"
+  expect ask(text, chart, forecast).lines().size == 1 + 3
+  expect ask(text.pad_end(333), chart, forecast).lines().size == 1 + 20
+}
+
+test "a period is refused once it's over, but not while it's under way" {
+  (chart, forecast) = (chart_of([(0, 0)]), forecast_of([0, 0]))
+  text = "CALM t town 1970-01-01T00:00Z 1h 5kn 1m"
+  expect ask(text, chart, forecast, Moment.from_seconds(3599)).starts_with("OK t 1 calm")
+  expect ask(text, chart, forecast, Moment.from_seconds(3600)) == "ERR t that period is over"
+}
+
+test "a ramp that has no routes isn't said to be too rough" {
+  expect ask("CALM t town 1970-01-01T00:00Z 1h 5kn 1m", chart_of([]), forecast_of([0]))
+    == "ERR t no routes from that ramp"
+}
+
+test "the longest names and numbers leave room for the best site in the smallest reply" {
+  trip = Trip { site: "x".repeat(20), at_site: letting_in(10), on_route: letting_in(10) }
+  chart = Chart { trips_by_ramp: Map.of_pairs([("a", List.filled(9, trip))]) }
+  reply = ask("CALM 12345678 a 1969-12-31T23:00-01:00 1h 5kn 1m 90b", chart, forecast_of([9]))
+  expect reply.lines().size == 2
+}
+
+test "no datagram gets a reply that's itself a request" (rest: List<u8>) {
+  datagram = concat([each("", "CALM ", "CALM CALM "), rest])
+  bytes = reply_to(datagram, chart_of([]), forecast_of([]), Moment.epoch()) else return
+  expect request.split_tag(bytes) is none
+}
