@@ -16,6 +16,7 @@ import ./forecast { Forecast }
 import ./reply
 
 const max_datagram_size = 512
+const forecast_check_interval = 5s
 
 data Options is cli.Cli {
   listen: net.Address,  // where requests arrive
@@ -25,6 +26,13 @@ data Options is cli.Cli {
 }
 
 data Datagram { sender: net.Peer, bytes: List<u8> }
+
+// A new forecast replaces the old one whole, so no reply mixes the two.
+shared port Latest = LatestForecast { get, set }
+type LatestForecast { forecast: Frozen<Forecast> }
+
+fn LatestForecast.get(self) -> Frozen<Forecast> { @forecast }
+fn LatestForecast.set(edit self, take newer: Frozen<Forecast>) { @forecast = newer }
 
 fn load_chart(options: Options) -> Chart {
   land = coast.parse(io.read(options.coast.path())) catch json.Error(e) {
@@ -40,6 +48,16 @@ fn load_forecast(path: Path) -> Forecast {
   forecast.parse(io.read(path)) catch json.Error(e) { fail settings.invalid("--forecast", "{e}") }
 }
 
+// A file that can't be read is logged, and the last good forecast stays in use.
+fn follow_forecast(path: Path) {
+  settings.on_reload(
+    [path],
+    forecast_check_interval,
+    _ => load_forecast(path),
+    newer => Latest.set(Frozen.of(newer)),
+  )
+}
+
 fn next_datagram(socket: net.Socket) -> tasks.Next<Datagram> {
   var bytes = List<u8>()
 
@@ -51,17 +69,17 @@ fn next_datagram(socket: net.Socket) -> tasks.Next<Datagram> {
   }
 }
 
-fn answer(socket: net.Socket, datagram: Datagram, places: Chart, latest: Forecast) {
-  bytes = reply.reply_to(datagram.bytes, places, latest, Clock.now()) else return
+fn answer(socket: net.Socket, datagram: Datagram, places: Chart) {
+  bytes = reply.reply_to(datagram.bytes, places, Latest.get(), Clock.now()) else return
   _ = Udp.reply(socket, datagram.sender, bytes)  // To the diver, a failure is one more lost reply.
 }
 
 // Returns true if it was canceled, and false if the socket failed.
-fn serve(socket: net.Socket, places: Chart, latest: Forecast) -> Bool {
+fn serve(socket: net.Socket, places: Chart) -> Bool {
   tasks.workers<Datagram>(
     limits: tasks.request_limits,
     () => next_datagram(socket),
-    datagram => answer(socket, datagram, places, latest),
+    datagram => answer(socket, datagram, places),
   )
   tasks.is_canceled()
 }
@@ -69,13 +87,18 @@ fn serve(socket: net.Socket, places: Chart, latest: Forecast) -> Bool {
 // The exit code is 2 for a bad option or a file with a mistake in it, and 1 for any other failure.
 fn main() -> u8 {
   options = cli.read<Options>("shelter")
-  latest = load_forecast(options.forecast.path())
+  forecast_path = options.forecast.path()
+  first_forecast = load_forecast(forecast_path)
   places = load_chart(options)
 
   _serving = serving.begin()
   socket = net.listen_udp(options.listen.host, options.listen.port)
   Console.line("listening on {options.listen}")
-  was_told_to_stop =
-    tasks.cancel_when(() => serve(socket, places, latest), () => { _ = Signal.wait_for_term() })
-  if was_told_to_stop { 0 } else { io.report(1, "shelter: the socket failed") }
+  with Latest = LatestForecast { forecast: Frozen.of(first_forecast) } {
+    was_told_to_stop = tasks.cancel_when(
+      () => tasks.cancel_when(() => serve(socket, places), () => follow_forecast(forecast_path)),
+      () => { _ = Signal.wait_for_term() },
+    )
+    if was_told_to_stop { 0 } else { io.report(1, "shelter: the socket failed") }
+  }
 }

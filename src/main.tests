@@ -1,6 +1,7 @@
 // These tests run the real main on a simulated network and clock.
+import tasks
 import server/scenarios {
-  checkpoint, kill, send_sigterm, start, udp_connect_to, write_bytes, write_file,
+  checkpoint, kill, send_sigterm, start, udp_connect_to, wait, write_bytes, write_file,
 }
 
 with scenarios
@@ -64,6 +65,59 @@ test "a file with a mistake in it stops the server from starting" {
     since = checkpoint()
     start([])
     expect since.exit_codes() == [2] and since.was_logged("--{file}")
+  })
+}
+
+// The next issue of the demo's forecast, in which the wind is up by nine o'clock.
+fn gale_warning() -> List<u8> {
+  demo_forecast.replace("08T17:00", "08T23:00").replace(`"knots": 12`, `"knots": 35`)
+}
+
+test "a new forecast takes over without a restart" {
+  with_server(() => {
+    expect ask("CALM a1 {morning} 20kn 0.7m").starts_with("OK a1 1 calm, as of 8Jan 17:00")
+    write_file("forecast", gale_warning())
+    wait(15s)
+    expect ask("CALM a2 {morning} 20kn 0.7m") == "NONE a2 too rough, as of 8Jan 23:00"
+  })
+}
+
+test "hours that a new forecast leaves out aren't kept from the old one" {
+  with_server(() => {
+    write_file("forecast", `{"issued": "2040-01-08T12:00:00Z", "hours": []}`)
+    wait(15s)
+    expect ask("CALM a1 {morning} 20kn 0.7m") == "NONE a1 no forecast for 9Jan 07:00"
+  })
+}
+
+test "a damaged forecast is logged, and the last good one is used under its own date" {
+  with_server(() => {
+    since = checkpoint()
+    write_file("forecast", gale_warning()[..500])
+    wait(15s)
+    expect since.was_logged("--forecast")
+    expect ask("CALM a1 {morning} 20kn 0.7m").starts_with("OK a1 1 calm, as of 8Jan 17:00")
+
+    write_file("forecast", gale_warning())
+    wait(2m)
+    expect ask("CALM a2 {morning} 20kn 0.7m") == "NONE a2 too rough, as of 8Jan 23:00"
+  })
+}
+
+test "divers who ask together as the forecast changes each get an answer from just one issue" {
+  with_server(() => {
+    write_file("forecast", gale_warning())
+    replies = simulate(only: [], () => tasks.map_index(12, i => {
+      wait(5s * (i / 3))
+      ask("CALM d{i} {morning} 20kn 0.7m", "diver-{i}")
+    }))
+
+    for i, text in replies {
+      expect text == "OK d{i} 1 calm, as of 8Jan 17:00\nKelp-Corner 0.25m rough 9Jan 14:00"
+        or text == "NONE d{i} too rough, as of 8Jan 23:00"
+    }
+
+    expect replies[0].starts_with("OK") and replies[11].starts_with("NONE")
   })
 }
 
