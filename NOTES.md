@@ -23,3 +23,27 @@ SPEC.md is a brief, so these were decided without the owner.
 5. A reply fits my messenger. A shortened one loses whole sites, starting with the worst.
 6. Only land that's really in the way gives shelter. A site or a route that was drawn on land is
    never taken for a sheltered one.
+
+## Other rules
+- A period takes in every forecast hour that it touches, and a value equal to a limit is within it.
+- A period that's over is refused. One that's under way is judged whole, past hours included.
+- Of two equally calm sites, the one that stays calm longer is first, and then the ramp's order of
+  routes decides.
+- A datagram that doesn't begin with `CALM` and a tag gets no reply. An `ERR` drops its reason if
+  that doesn't fit.
+- Open water is measured at every degree, out to 500 km. Whatever the coast file leaves out, or has
+  across the 180th meridian, counts as open sea. A route can't cross that meridian.
+- Land under 200 m across blocks a route, but gives no shelter.
+- A ramp, a site or a measured point of a route is refused within 1 m of a sheltering shore.
+- A route is measured every 100 m, so a narrower gap between islands can be missed. It gets the worst
+  chop and the worst of each swell from anywhere along it, even if those are in different places.
+- A route includes its site, so a route limit that's lower than the site's applies there too.
+- Chop grows with the open water within 30 degrees of the wind, and is taken to be fully grown for
+  that distance as soon as the wind blows. None is left over once the wind drops or turns, unless
+  the forecast lists it as a swell.
+- Swell bends around land, and its shadow fades to nothing 20 km behind it.
+- Heights are significant wave heights, rounded up to the centimetre. Single waves will be higher.
+- A forecast is refused whole if a value is missing, an hour is listed twice or a time isn't on the
+  hour in UTC. A three-hourly forecast has to be written out for every hour.
+- A new forecast replaces the old one entirely. If it's refused, that's logged and the old one stays
+  in use, however old, for the hours that it has.
