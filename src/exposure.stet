@@ -1,5 +1,4 @@
 // How open a place is to wind and swell from each direction, judged by the shape of the coast.
-import arrays
 import ./coast { Coast }
 import ./geo { Point }
 import ./units { Bearing }
@@ -47,10 +46,13 @@ pub fn measure(land: Coast, point: Point) -> Exposure? {
   open_water = distances.map(metres => u32(metres.ceil().to_int() else panic("it's finite")))
   fetches = spread(open_water, wind_spread)
   shares = spread(open_water.map(share_past_land), swell_spread)
-  Exposure {
-    fetches: arrays.filled_by(degrees => fetches[degrees]),
-    swell_shares: arrays.filled_by(degrees => shares[degrees]),
+  var measured = Exposure { fetches: [0; 360], swell_shares: [0; 360] }
+  for degrees in 0..360 {
+    measured.fetches[degrees] = fetches[degrees]
+    measured.swell_shares[degrees] = shares[degrees]
   }
+
+  measured
 }
 
 // A swell's height recovers in step with the distance behind land, so its energy does by the
@@ -92,8 +94,11 @@ pub fn worst_of(points: [Exposure]) -> Exposure {
 fn worse(a: Exposure, b: Exposure) -> Exposure {
   claim result.is_as_open_as(a) and result.is_as_open_as(b)
 
-  Exposure {
-    fetches: arrays.filled_by(i => max(a.fetches[i], b.fetches[i])),
-    swell_shares: arrays.filled_by(i => max(a.swell_shares[i], b.swell_shares[i])),
+  var both = a
+  for degrees in 0..360 {
+    both.fetches[degrees] = max(a.fetches[degrees], b.fetches[degrees])
+    both.swell_shares[degrees] = max(a.swell_shares[degrees], b.swell_shares[degrees])
   }
+
+  both
 }
