@@ -117,21 +117,8 @@ fn highest_waves(trip: Trip, forecast: Forecast, period: Period) -> Metres {
   claim is_highest(result, trip, forecast, period)
 
   var highest = waves_at_site(trip, forecast, period.first_hour())
-  spec var peak_hour = period.first_hour()
-  for hour in period.first_hour()..period.end_hour() {
-    invariant period.first_hour() <= peak_hour < period.end_hour()
-    invariant forecast.hours.get(peak_hour) is some(weather)
-      and waves.height(trip.at_site, weather) == highest
-    invariant every earlier in period.first_hour()..hour {
-      forecast.hours.get(earlier) is some(weather)
-        and waves.height(trip.at_site, weather) <= highest
-    }
-
-    height = waves_at_site(trip, forecast, hour)
-    if height > highest {
-      highest = height
-      spec peak_hour = hour
-    }
+  for hour in period.first_hour() + 1..period.end_hour() {
+    highest = max(highest, waves_at_site(trip, forecast, hour))
   }
 
   highest
