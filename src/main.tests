@@ -12,13 +12,13 @@ const demo_forecast: [u8] = embed "../demo/forecast.json"
 
 const morning = "Southport 2040-01-09T07:00+11:00 5h"
 
-fn with_server(scenario: fn()) {
+fn with_server(places: [u8] = demo_places, scenario: fn()) {
   scenarios.run(
     main,
     settings: [
       "--listen=127.0.0.1:8090", "--coast=coast", "--places=places", "--forecast=forecast",
     ],
-    files: [("coast", demo_coast), ("places", demo_places), ("forecast", demo_forecast)],
+    files: [("coast", demo_coast), ("places", places), ("forecast", demo_forecast)],
     scenario,
   )
 }
@@ -104,8 +104,15 @@ test "a damaged forecast is logged, and the last good one is used under its own 
   })
 }
 
+// A ramp that's at its only site is quick to measure, so a simulation can try many more orders.
+const one_place = """
+  \{"sites": [\{"name": "Kelp-Corner", "at": [146.976, -43.542]}],
+   "ramps": [\{"name": "Southport", "at": [146.976, -43.542],
+              "routes": [\{"to": "Kelp-Corner", "via": []}]}]}
+  """
+
 test "divers who ask together as the forecast changes each get an answer from just one issue" {
-  with_server(() => {
+  with_server(places: one_place, () => {
     write_file("forecast", gale_warning())
     replies = simulate(only: [], () => tasks.map_index(12, i => {
       wait(5s * (i / 3))
@@ -113,7 +120,7 @@ test "divers who ask together as the forecast changes each get an answer from ju
     }))
 
     for i, text in replies {
-      expect text == "OK d{i} 1 calm, as of 8Jan 17:00\nKelp-Corner 0.25m rough 9Jan 14:00"
+      expect text == "OK d{i} 1 calm, as of 8Jan 17:00\nKelp-Corner 0.25m rough 9Jan 15:00"
         or text == "NONE d{i} too rough, as of 8Jan 23:00"
     }
 
