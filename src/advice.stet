@@ -52,8 +52,22 @@ spec fn is_highest(height: Metres, trip: Trip, forecast: Forecast, period: Perio
     })
 }
 
-// Returns the sites that suit, calmest first. Of two that are equally calm, the one that stays calm
-// for longer comes first, and then the one that the chart lists first.
+// Of two sites that are equally calm, the one that stays calm for longer is better, and then the
+// one that the chart lists first.
+spec fn is_better(a: Pick, b: Pick, trips: [Trip]) -> Bool {
+  if a.waves != b.waves { return a.waves < b.waves }
+  if a.calm_until != b.calm_until { return a.calm_until > b.calm_until }
+  is_listed_before(a.site, b.site, trips)
+}
+
+spec fn is_listed_before(a: Name, b: Name, trips: [Trip]) -> Bool {
+  opaque
+  any j in 0..trips.size {
+    trips[j].site == b and any i in 0..j { trips[i].site == a }
+  }
+}
+
+// Returns the sites that suit, best first.
 pub fn rank(trips: [Trip], forecast: Forecast, limits: Limits, period: Period) -> List<Pick> {
   claim every pick in result {
     any trip in trips {
@@ -68,15 +82,26 @@ pub fn rank(trips: [Trip], forecast: Forecast, limits: Limits, period: Period) -
   }
 
   claim every i in 1..result.size { result[i - 1].waves <= result[i].waves }
+  claim every j in 0..result.size {
+    every i in 0..j { is_better(result[i], result[j], trips) }
+  }
+
+  // The harm: a site that was listed twice would swell the count, and take another's place.
+  claim result.size == trips.count(trip => suits(trip, forecast, limits, period))
+  claim if trips.all_distinct(trip => trip.site) { result.all_distinct(pick => pick.site) }
 
   // The harm: nobody is at sea at a time that the forecast says nothing about.
   claim every minute in period.start..period.end {
     result.is_empty() or forecast.hours.has(minute / 60)
   }
 
-  trips
-    .filter_map(trip => assess(trip, forecast, limits, period))
-    .sorted_by(pick => (pick.waves, -pick.calm_until))
+  picks = trips.filter_map(trip => assess(trip, forecast, limits, period))
+  prove every j in 0..picks.size {
+    every i in 0..j { is_listed_before(picks[i].site, picks[j].site, trips) }
+  }
+
+  prove if trips.all_distinct(trip => trip.site) { picks.all_distinct(pick => pick.site) }
+  picks.sorted_by(pick => (pick.waves, -pick.calm_until))
 }
 
 fn assess(trip: Trip, forecast: Forecast, limits: Limits, period: Period) -> Pick? {

@@ -82,3 +82,8 @@ test "a tie goes to the longer calm, and then to the chart's order" {
   trips = [trip("brief", 10, 50), trip("z", 10, 10), trip("a", 10, 10)]
   expect sites(rank(trips, swells([1, 1, 1, 3]), usual, two_hours)) == ["z", "a", "brief"]
 }
+
+test "a long list of ties keeps the chart's order, and has each site once" {
+  trips = List.filled_by(100, i => trip("S{37 * i % 100}", 10, 10))
+  expect sites(rank(trips, swells([1, 1, 1]), usual, two_hours)) == trips.map(trip => trip.site)
+}

@@ -20,6 +20,11 @@ pub data Chart { trips_by_ramp: Map<Text, List<Trip>> }
 type Place { name: Name, point: Point, exposure: Exposure }
 
 pub fn parse(bytes: [u8], land: Coast) -> Chart fails json.Error {
+  // No ramp has a site twice, so no ranking does.
+  claim if succeeds {
+    every _, trips in result.trips_by_ramp { trips.all_distinct(trip => trip.site) }
+  }
+
   document = json.parse(bytes)
   root = document.root()
   if root.has_duplicate_names() { fail root.error("has an object that repeats a name") }
@@ -59,6 +64,8 @@ fn read_place(node: json.Node, land: Coast) -> Place fails json.Error {
 
 fn read_trips(routes: json.Node, ramp: Place, sites: Map<Text, Place>, land: Coast) -> List<Trip>
     fails json.Error {
+  claim if succeeds { result.all_distinct(trip => trip.site) }
+
   var trips = List<Trip>()
   for route in routes.items() {
     route.deny_unknown_names(["to", "via"])
