@@ -2,7 +2,9 @@
 import json
 import ./coast { Coast }
 import ./exposure { Exposure }
+import ./forecast { Weather }
 import ./geo { Point }
+import ./waves
 
 // A route is measured at least this often.
 const route_step_metres = 100.0
@@ -18,6 +20,69 @@ pub data Trip { site: Name, at_site: Exposure, on_route: Exposure }
 pub data Chart { trips_by_ramp: Map<Text, List<Trip>> }
 
 type Place { name: Name, point: Point, exposure: Exposure }
+type Sites = Map<Text, Place>  // by their names in lower case
+
+// The rules for a route. Only claims use these.
+
+spec fn covers(on_route: Exposure, point: Point, land: Coast) -> Bool {
+  exposure.measure(land, point) is some(there) and on_route.is_as_open_as(there)
+}
+
+spec fn covers_leg(on_route: Exposure, from: Point, to: Point, land: Coast) -> Bool {
+  not land.has_shore_between(from, to)
+    and covers(on_route, from, land)
+    and covers(on_route, to, land)
+    and every point in points_along(from, to) { covers(on_route, point, land) }
+}
+
+spec fn covers_route(on_route: Exposure, waypoints: [Point], land: Coast) -> Bool {
+  opaque
+
+  every leg in 1..waypoints.size {
+    covers_leg(on_route, waypoints[leg - 1], waypoints[leg], land)
+  }
+}
+
+// The place is where the file puts it, which isn't on land, and it has that point's exposure.
+spec fn is_place_in(place: Place, node: json.Node, land: Coast) -> Bool {
+  node.at("name").text() returns name
+    and coast.read_point(node.at("at")) returns point
+    and place.name == name
+    and identical(place.point, point)
+    and not land.is_land(point)
+    and exposure.measure(land, point) == place.exposure
+}
+
+// The trip is to the site that the route names, and covers the whole way there from the ramp.
+spec fn follows(trip: Trip, route: json.Node, ramp: Place, sites: Sites, land: Coast) -> Bool {
+  route.at("to").text() returns name
+    and sites.get(name.lower_ascii()) is some(site)
+    and read_via(route) returns via
+    and trip.site == site.name
+    and trip.at_site == site.exposure
+    and covers_route(trip.on_route, [ramp.point] + via + [site.point], land)
+}
+
+// The ramp has this key, and a trip for each of its routes, in the file's order.
+spec fn is_ramp_in(key: Text, trips: [Trip], node: json.Node, sites: Sites, land: Coast) -> Bool {
+  read_place(node, land) returns ramp
+    and list_at(node, "routes") returns routes
+    and key == ramp.name.lower_ascii()
+    and trips.size == routes.size
+    and every i, trip in trips { follows(trip, routes[i], ramp, sites, land) }
+}
+
+// The harm: in no weather is a point that a route covers rougher than the route is said to be.
+pub proof fn route_is_never_calmer(on_route: Exposure, point: Point, land: Coast, hour: Weather) {
+  claim if covers(on_route, point, land) {
+    exposure.measure(land, point) is some(there)
+      and waves.height(there, hour) <= waves.height(on_route, hour)
+  }
+
+  if covers(on_route, point, land) and exposure.measure(land, point) is some(there) {
+    waves.shelter_never_raises_waves(on_route, there, hour)
+  }
+}
 
 pub fn parse(bytes: [u8], land: Coast) -> Chart fails json.Error {
   // No ramp has a site twice, so no ranking does.
@@ -26,31 +91,62 @@ pub fn parse(bytes: [u8], land: Coast) -> Chart fails json.Error {
   }
 
   document = json.parse(bytes)
-  root = document.root()
+  read_chart(document.root(), land)
+}
+
+fn read_chart(root: json.Node, land: Coast) -> Chart fails json.Error {
+  // What's stored for a route is as open as its ramp, its site and each point measured on the way.
+  claim if succeeds {
+    read_sites(list_at(root, "sites"), land) returns sites
+      and list_at(root, "ramps") returns ramps
+      and result.trips_by_ramp.size == ramps.size
+      and every key, trips in result.trips_by_ramp {
+        any node in ramps { is_ramp_in(key, trips, node, sites, land) }
+      }
+  }
+
   if root.has_duplicate_names() { fail root.error("has an object that repeats a name") }
   root.deny_unknown_names(["sites", "ramps"])
 
-  var sites = Map<Text, Place>()
-  for node in root.at("sites").items() {
+  sites = read_sites(list_at(root, "sites"), land)
+  var trips_by_ramp = Map<Text, List<Trip>>()
+  for node in list_at(root, "ramps") {
+    node.deny_unknown_names(["name", "at", "routes"])
+    ramp = read_place(node, land)
+    key = ramp.name.lower_ascii()
+    if trips_by_ramp.has(key) { fail node.at("name").error("is listed twice") }
+    trips_by_ramp[key] = read_trips(list_at(node, "routes"), ramp, sites, land)
+  }
+
+  Chart { trips_by_ramp }
+}
+
+fn list_at(node: json.Node, name: Str) -> List<json.Node> fails json.Error {
+  node.at(name).items().list()
+}
+
+fn read_sites(nodes: [json.Node], land: Coast) -> Sites fails json.Error {
+  claim if succeeds {
+    every key, site in result {
+      key == site.name.lower_ascii() and any node in nodes { is_place_in(site, node, land) }
+    }
+  }
+
+  var sites = Sites()
+  for node in nodes {
     node.deny_unknown_names(["name", "at"])
     site = read_place(node, land)
     if sites.has(site.name.lower_ascii()) { fail node.at("name").error("is listed twice") }
     sites[site.name.lower_ascii()] = site
   }
 
-  var trips_by_ramp = Map<Text, List<Trip>>()
-  for node in root.at("ramps").items() {
-    node.deny_unknown_names(["name", "at", "routes"])
-    ramp = read_place(node, land)
-    if trips_by_ramp.has(ramp.name.lower_ascii()) { fail node.at("name").error("is listed twice") }
-    trips_by_ramp[ramp.name.lower_ascii()] = read_trips(node.at("routes"), ramp, sites, land)
-  }
-
-  Chart { trips_by_ramp }
+  sites
 }
 
 // A place on land would have a shore on every side, and so would seem the calmest of all.
 fn read_place(node: json.Node, land: Coast) -> Place fails json.Error {
+  claim if succeeds { is_place_in(result, node, land) }
+
   name = Name.of(node.at("name").text())
     else fail node.at("name").error("must be 1 to 20 letters, digits and hyphens")
   point = coast.read_point(node.at("at"))
@@ -62,12 +158,21 @@ fn read_place(node: json.Node, land: Coast) -> Place fails json.Error {
   Place { name, point, exposure: measured }
 }
 
-fn read_trips(routes: json.Node, ramp: Place, sites: Map<Text, Place>, land: Coast) -> List<Trip>
+fn read_trips(routes: [json.Node], ramp: Place, sites: Sites, land: Coast) -> List<Trip>
     fails json.Error {
-  claim if succeeds { result.all_distinct(trip => trip.site) }
+  claim if succeeds {
+    result.size == routes.size and result.all_distinct(trip => trip.site)
+  }
+
+  claim if succeeds {
+    every i, trip in result { follows(trip, routes[i], ramp, sites, land) }
+  }
 
   var trips = List<Trip>()
-  for route in routes.items() {
+  for done, route in routes {
+    invariant trips.size == done
+    invariant every i, trip in trips { follows(trip, routes[i], ramp, sites, land) }
+
     route.deny_unknown_names(["to", "via"])
     site = sites.get(route.at("to").text().lower_ascii())
       else fail route.at("to").error("isn't one of the sites")
@@ -75,18 +180,31 @@ fn read_trips(routes: json.Node, ramp: Place, sites: Map<Text, Place>, land: Coa
       fail route.at("to").error("already has a route from this ramp")
     }
 
-    waypoints = [ramp.point] + route.at("via").list(coast.read_point) + [site.point]
-    on_route = measure_route(route, waypoints, land)
+    on_route = measure_route(route, [ramp.point] + read_via(route) + [site.point], land)
     trips.push(Trip { site: site.name, at_site: site.exposure, on_route })
   }
 
   trips
 }
 
+fn read_via(route: json.Node) -> List<Point> fails json.Error {
+  route.at("via").list(coast.read_point)
+}
+
 // The route starts in the water and crosses no shore, so all of it is in the water.
 fn measure_route(route: json.Node, waypoints: [Point], land: Coast) -> Exposure fails json.Error {
+  claim if succeeds { covers_route(result, waypoints, land) }
+
   var points = List<Point>()
   for leg in 1..waypoints.size {
+    invariant every done in 1..leg {
+      not land.has_shore_between(waypoints[done - 1], waypoints[done])
+        and points_along(waypoints[done - 1], waypoints[done]) returns _
+        and every point in points_along(waypoints[done - 1], waypoints[done]) {
+          any kept in points { identical(kept, point) }
+        }
+    }
+
     (from, to) = (waypoints[leg - 1], waypoints[leg])
     if (to.longitude - from.longitude).abs() > 180.0 {
       fail route.error("crosses the 180th meridian on leg {leg}")
@@ -103,6 +221,9 @@ fn measure_route(route: json.Node, waypoints: [Point], land: Coast) -> Exposure 
 
 // Returns evenly spaced points, including both ends.
 fn points_along(from: Point, to: Point) -> List<Point> {
+  claim result.size >= 2 and identical(result[0], from) and identical(result[result.size - 1], to)
+
   steps = (from.metres_to(to) / route_step_metres).ceil().to_int() else panic("a leg is finite")
-  List.filled_by(steps, step => from.toward(to, F64(step) / F64(steps))) + [to]
+  between = List.filled_by(max(steps - 1, 0), i => from.toward(to, F64(i + 1) / F64(steps)))
+  [from] + between + [to]
 }

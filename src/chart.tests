@@ -33,6 +33,13 @@ test "a gap between two sheltered waypoints is noticed" {
   expect trip.at_site.fetch(180) < 110 and trip.on_route.fetch(180) > 50_000
 }
 
+test "each ramp's routes start from that ramp" {
+  chart = read([ramp("Town", [route("North")]), ramp("Pontoon", [route("North")], north: 4.0)])
+  (town, pontoon) = (chart.trips_by_ramp["town"][0], chart.trips_by_ramp["pontoon"][0])
+  expect town.at_site == pontoon.at_site
+  expect town.on_route.fetch(180) < 110 and pontoon.on_route.fetch(180) > 4000
+}
+
 test "a leg is measured at both ends, and every 100 metres" (metres: u16) {
   (from, to) = (km(0.0, 0.0), km(0.0, F64(metres) / 1000.0))
   points = points_along(from, to)
