@@ -155,6 +155,14 @@ fn waves_at_site(trip: Trip, forecast: Forecast, hour: Int) -> Metres {
 
 // Returns the period's first hour that has no forecast.
 pub fn first_gap(forecast: Forecast, period: Period) -> Int? {
+  claim if result is some(gap) {
+    period.start < 60 * (gap + 1) and 60 * gap < period.end and not forecast.hours.has(gap)
+  }
+
+  claim every minute in period.start..period.end {
+    forecast.hours.has(minute / 60) or (result is some(gap) and gap <= minute / 60)
+  }
+
   for hour in period.first_hour()..period.end_hour() {
     if not forecast.hours.has(hour) { return hour }
   }

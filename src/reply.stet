@@ -1,6 +1,6 @@
 // Decides what a datagram is answered with.
 import ./advice
-import ./chart { Chart }
+import ./chart { Chart, Trip }
 import ./forecast { Forecast }
 import ./request { Request, Tag }
 import ./wording { Draft }
@@ -9,10 +9,53 @@ import ./wording { Draft }
 // This is QUIC's limit for an address that hasn't been checked.
 const max_amplification = 3
 
+// The terms of the claims below.
+
+spec fn request_in(datagram: [u8]) -> (Tag, Request)? {
+  (tag, words) = try request.split_tag(datagram)
+  if request.parse(words) returns asked { (tag, asked) } else { none }
+}
+
+// The trips from the diver's ramp. There are none to consider once the period is over.
+spec fn trips_for(asked: Request, chart: Chart, now: Moment) -> [Trip] {
+  if chart.trips_by_ramp.get(asked.ramp) is some(trips)
+      and now.micros() < 60_000_000 * asked.period.end {
+    trips
+  } else {
+    []
+  }
+}
+
+spec fn has_a_site_for(asked: Request, chart: Chart, forecast: Forecast, now: Moment) -> Bool {
+  any trip in trips_for(asked, chart, now) {
+    advice.suits(trip, forecast, asked.limits, asked.period)
+  }
+}
+
 // Returns none for a datagram that isn't a request. No reply begins as a request does, so two
 // servers can't be set talking to each other.
 pub fn reply_to(datagram: [u8], chart: Chart, forecast: Forecast, now: Moment) -> List<u8>? {
   claim if result is some(bytes) { bytes.size <= 3 * datagram.size }
+  claim (result is none) == (request.split_tag(datagram) is none)
+
+  // A reply fits the size that was asked for, or the smallest messenger if that can't be read.
+  claim if result is some(bytes) {
+    bytes.size <= if request_in(datagram) is some((_, asked)) { asked.reply_size } else { 90 }
+  }
+
+  // A diver is told OK exactly when a site suits their ramp, period and limits.
+  claim if result is some(bytes) {
+    bytes.starts_with("OK")
+      == (request_in(datagram) is some((_, asked)) and has_a_site_for(asked, chart, forecast, now))
+  }
+
+  // That reply is the ranking for this diver, less only the worst sites that there's no room for.
+  claim if request_in(datagram) is some((tag, asked))
+      and has_a_site_for(asked, chart, forecast, now) {
+    picks = advice.rank(trips_for(asked, chart, now), forecast, asked.limits, asked.period)
+    whole = wording.sites(tag, picks, forecast.issued, asked.offset)
+    result is some(bytes) and whole.shortens_to(bytes, min(asked.reply_size, 3 * datagram.size))
+  }
 
   (tag, words) = try request.split_tag(datagram)
   room = max_amplification * datagram.size
@@ -21,6 +64,14 @@ pub fn reply_to(datagram: [u8], chart: Chart, forecast: Forecast, now: Moment) -
 }
 
 fn draft(tag: Tag, asked: Request, chart: Chart, forecast: Forecast, now: Moment) -> Draft {
+  claim if has_a_site_for(asked, chart, forecast, now) {
+    picks = advice.rank(trips_for(asked, chart, now), forecast, asked.limits, asked.period)
+    result == wording.sites(tag, picks, forecast.issued, asked.offset)
+      and result.heading.starts_with("OK")
+  } else {
+    result.heading.starts_with("ERR") or result.heading.starts_with("NONE")
+  }
+
   Request { ramp, period, offset, limits, .. } = asked
   trips = chart.trips_by_ramp.get(ramp) else return wording.refusal(tag, :unknown_ramp)
   if trips.is_empty() { return wording.refusal(tag, :no_routes) }
@@ -29,9 +80,13 @@ fn draft(tag: Tag, asked: Request, chart: Chart, forecast: Forecast, now: Moment
   if Moment.from_seconds(60 * period.end) <= now { return wording.refusal(tag, :period_over) }
 
   if advice.first_gap(forecast, period) is some(hour) {
+    spec unknown_minute = max(period.start, 60 * hour)
+    prove not forecast.hours.has(unknown_minute / 60)
+    prove not has_a_site_for(asked, chart, forecast, now)
     return wording.no_forecast(tag, hour, offset)
   }
 
+  prove identical(trips_for(asked, chart, now), trips)
   picks = advice.rank(trips, forecast, limits, period)
   if picks.is_empty() { return wording.too_rough(tag, forecast.issued, offset) }
   wording.sites(tag, picks, forecast.issued, offset)

@@ -13,6 +13,7 @@ pub data Draft { heading: Text, extras: List<Text> = [] }
 
 // The heading counts every site that suits, so the diver can tell when some were dropped.
 pub fn sites(tag: Tag, picks: [Pick], issued: Minute, offset: time.Offset) -> Draft {
+  claim result.heading.starts_with("OK {tag} {picks.size} calm")
   claim result.extras.size == picks.size
   claim every i in 0..picks.size { result.extras[i] == site_line(picks[i], offset) }
 
@@ -23,6 +24,8 @@ pub fn sites(tag: Tag, picks: [Pick], issued: Minute, offset: time.Offset) -> Dr
 }
 
 fn site_line(pick: Pick, offset: time.Offset) -> Text {
+  claim result.starts_with("\n{pick.site} ")
+
   ending = match pick.ending {
     :rough => "rough"
     :no_forecast => "nodata"
@@ -57,13 +60,20 @@ pub spec fn Draft.cut_to(self, count: Int) -> [u8] {
   @heading.bytes + @extras[..count].flat_map(extra => extra.bytes)
 }
 
+// The bytes are the heading, and as many whole extras from the top as there's room for.
+pub spec fn Draft.shortens_to(self, bytes: [u8], room: Int) -> Bool {
+  opaque
+
+  bytes.size <= room and any count in 0..=@extras.size {
+    bytes == @cut_to(count) and (count == @extras.size or bytes.size + @extras[count].size > room)
+  }
+}
+
 // It stops at the first extra that doesn't fit, since a shorter one after that is a worse site.
 pub fn Draft.fit(self, room: Int) -> List<u8> {
   require @heading.size <= room
-  claim result.size <= room
-  claim any count in 0..=@extras.size {
-    result == @cut_to(count) and (count == @extras.size or result.size + @extras[count].size > room)
-  }
+  claim result.size <= room and result.starts_with(@heading)
+  claim @shortens_to(result, room)
 
   var bytes = copy @heading.bytes
   for count, extra in @extras {
