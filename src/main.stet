@@ -18,6 +18,9 @@ import ./reply
 const max_datagram_size = 512
 const forecast_check_interval = 5s
 
+// Only `answer` sends anything, so its claims cover every datagram that leaves.
+claim never uses Udp except [net.listen_udp, Udp.receive, answer]
+
 data Options is cli.Cli {
   listen: net.Address,  // where requests arrive
   coast: cli.File,      // the land, as GeoJSON polygons
@@ -70,6 +73,20 @@ fn next_datagram(socket: net.Socket) -> tasks.Next<Datagram> {
 }
 
 fn answer(socket: net.Socket, datagram: Datagram, places: Chart) {
+  // What's sent is the reply to this datagram under the latest forecast, and goes to its sender.
+  claim before Udp.reply(_, to, sent) {
+    identical(to, datagram.sender)
+      and last Latest.get returned latest
+      and last reply.reply_to(asked, used_chart, used_forecast, _) returned some(made)
+      and asked == datagram.bytes
+      and identical(used_chart, places)
+      and identical(used_forecast, latest)
+      and sent == made
+  }
+
+  claim Udp.reply.calls.size <= 1
+  claim never uses Udp except [Udp.reply]
+
   bytes = reply.reply_to(datagram.bytes, places, Latest.get(), Clock.now()) else return
   _ = Udp.reply(socket, datagram.sender, bytes)  // To the diver, a failure is one more lost reply.
 }
