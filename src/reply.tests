@@ -1,6 +1,7 @@
 import ./chart { Trip }
 import ./exposure { Exposure }
 import ./forecast { Swell, Weather, Wind }
+import ./outing
 import ./units { Hour, Metres }
 
 type Tenths = Int where 0 <= it <= 10
@@ -69,6 +70,33 @@ test "the reply is what a diver would work out by hand" (
   for (_, _, line) in suitable.sorted() { expected.push(line) }
   while expected.join("\n").size > min(size, 3 * text.size) { _ = expected.pop() }
   expect lines == expected
+}
+
+// Returns the reply to a drawn outing, once it's known to be the slow version's.
+fn checked_reply(seed: u32) -> Text {
+  drawn = outing.draw(seed)
+  now = Moment.from_seconds(60 * drawn.now_minute)
+  reply = ask(drawn.plan.message(), drawn.chart, drawn.forecast, now)
+  expect reply == drawn.expected_reply()
+  reply
+}
+
+test "any ramp, limits and weather get the reply that the slow version gives" (seed: u32) {
+  _ = checked_reply(seed)
+}
+
+test "the drawn outings meet every kind of reply, and ties and shortened lists" {
+  replies = List.filled_by(400, seed => checked_reply(u32(seed)))
+  for words in [
+    "no such", "no routes", "is over", "no forecast", "too rough", "m rough", "nodata",
+  ] {
+    expect replies.count(reply => reply.contains(words)) >= 10
+  }
+
+  lists = replies.filter(reply => reply.starts_with("OK"))
+  expect lists.count(reply => reply.words().get(2) != "{reply.lines().size - 1}") >= 40
+  heights = lists.map(reply => reply.lines()[1..].filter_map(line => line.words().get(1)))
+  expect heights.count(listed => listed.size > 1 and listed[0] == listed[1]) >= 40
 }
 
 test "a short request can be padded to get a long reply" {

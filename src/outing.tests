@@ -1,0 +1,178 @@
+// Draws a chart, a forecast and a diver's plan, and works out the reply slowly, a minute at a time.
+// It follows SPEC.md, README.md and NOTES.md, and calls none of the code that it checks.
+import random
+import ./chart { Chart, Trip }
+import ./exposure { Exposure }
+import ./forecast { Forecast, Swell, Weather, Wind }
+import ./units { Hour, Metres }
+
+// Everything happens in January 1970, so a minute's date is easy to work out.
+const first_hour = 9 * 24
+const ramps: List<Text> = ["Town", "Dover", "North-Slip"]
+
+pub data Plan {
+  tag: Text,
+  ramp: Text,
+  start: Int,  // in minutes
+  hours: Int,
+  offset: Int,
+  knots: Int,
+  site_centimetres: Int,
+  route_centimetres: Int?,
+  size: Int?,
+  padding: Int,
+}
+
+pub data Outing { chart: Chart, forecast: Forecast, plan: Plan, now_minute: Int }
+
+pub fn draw(seed: u32) -> Outing {
+  var rng = random.new(seed)
+  (chart, forecast, plan) = (draw_chart(edit rng), draw_forecast(edit rng), draw_plan(edit rng))
+  end = plan.start + 60 * plan.hours
+  Outing { chart, forecast, plan, now_minute: one_of(edit rng, [0, 0, 0, 0, 0, 0, end - 1, end]) }
+}
+
+fn one_of<T: Copy>(edit rng: random.Rng, choices: [T]) -> T { choices[rng.below(choices.size)] }
+
+fn sometimes(edit rng: random.Rng, low: Int, high: Int) -> Int? {
+  if rng.below(3) == 0 { none } else { low + rng.below(high - low + 1) }
+}
+
+// No two degrees are alike, so a wrong bearing gives a wrong height.
+fn draw_exposure(edit rng: random.Rng) -> Exposure {
+  var drawn = Exposure { fetches: [0; 360], swell_shares: [0; 360] }
+  (most_fetch, most_share) = (one_of(edit rng, [500, 20_000, 500_000]), rng.below(1_000_001))
+  for degrees in 0..360 {
+    drawn.fetches[degrees] = rng.below(most_fetch + 1)
+    drawn.swell_shares[degrees] = rng.below(most_share + 1)
+  }
+
+  drawn
+}
+
+// The ramps share sites, in different orders. There are few exposures, so that sites often tie.
+fn draw_chart(edit rng: random.Rng) -> Chart {
+  exposures = List.filled_by(4, _ => draw_exposure(edit rng))
+  var trips_by_ramp = Map<Text, List<Trip>>(), sites = List.filled_by(14, i => i)
+  for ramp in ramps {
+    rng.shuffle(edit sites)
+    trips_by_ramp[ramp.lower_ascii()] = sites[..rng.below(15)].map(i => Trip {
+      site: "S{i}{"x".repeat(7 * i % 18)}",
+      at_site: exposures[i % 4],
+      on_route: one_of(edit rng, exposures),
+    })
+  }
+
+  Chart { trips_by_ramp }
+}
+
+fn draw_forecast(edit rng: random.Rng) -> Forecast {
+  var hours = Map<Hour, Weather>(), order = List.filled_by(24, i => first_hour + i)
+  rng.shuffle(edit order)
+  for hour in order[rng.below(3)..] {
+    swells = List.filled_by(one_of(edit rng, [0, 1, 2, 2, 3, 10]), _ => {
+      Swell { from: rng.below(361), metres: Metres.units(rng.below(150)) }
+    })
+
+    hours[hour] = Weather { wind: Wind { from: rng.below(361), knots: rng.below(25) }, swells }
+  }
+
+  Forecast { issued: 60 * first_hour - rng.below(2000), hours }
+}
+
+fn draw_plan(edit rng: random.Rng) -> Plan {
+  Plan {
+    tag: "Tag45678"[..1 + rng.below(8)],
+    ramp: if rng.below(20) == 0 { "Nowhere" } else { one_of(edit rng, ramps) },
+    start: 60 * (first_hour - 1 + rng.below(22)) + one_of(edit rng, [0, 0, 1, 30, 59]),
+    hours: 1 + rng.below(4),
+    offset: one_of(edit rng, [0, 345, 660, 840, -210, -720]),
+    knots: 18 + rng.below(12),
+    site_centimetres: 30 + rng.below(200),
+    route_centimetres: sometimes(edit rng, 30, 300),
+    size: sometimes(edit rng, 90, 400),
+    padding: one_of(edit rng, [0, 0, 10, 400]),
+  }
+}
+
+fn clock(minutes: Int) -> Text {
+  "{(minutes / 60 % 24).zero_pad(2)}:{(minutes % 60).zero_pad(2)}"
+}
+
+fn metres(centimetres: Int) -> Text { "{centimetres / 100}.{(centimetres % 100).zero_pad(2)}m" }
+
+fn Plan.day(self, minute: Int) -> Int { 1 + (minute + @offset) / (24 * 60) }
+
+fn Plan.time(self, minute: Int) -> Text { "{@day(minute)}Jan {clock(minute + @offset)}" }
+
+pub fn Plan.message(self) -> Text {
+  zone = "{if @offset < 0 { "-" } else { "+" }}{clock(@offset.abs())}"
+  start = "1970-01-{@day(@start).zero_pad(2)}T{clock(@start + @offset)}{zone}"
+  var text = "CALM {@tag} {@ramp} {start} {@hours}h {@knots}kn {metres(@site_centimetres)}"
+  if @route_centimetres is some(limit) { text.add(" {metres(limit)}") }
+  if @size is some(size) { text.add(" {size}b") }
+  text + " ".repeat(@padding)
+}
+
+// waves.tests compares these constants with the published formulas.
+fn centimetres_at(place: Exposure, weather: Weather) -> Int {
+  squared = weather.wind.knots * weather.wind.knots
+  var energy = (squared * min(place.fetches[weather.wind.from % 360], 624 * squared) + 1447) / 1448
+  for swell in weather.swells {
+    share = place.swell_shares[swell.from % 360]
+    energy += (swell.metres.units * swell.metres.units * share + 999_999) / 1_000_000
+  }
+
+  var height = 0
+  while height * height < energy { height += 1 }
+  height
+}
+
+// Returns the site's waves, if that minute is calm.
+fn Outing.calm_waves(self, trip: Trip, minute: Int) -> Int? {
+  weather = try @forecast.hours.get(minute / 60)
+  (site, route) = (centimetres_at(trip.at_site, weather), centimetres_at(trip.on_route, weather))
+  is_rough = weather.wind.knots > @plan.knots
+    or site > @plan.site_centimetres
+    or route > (@plan.route_centimetres else @plan.site_centimetres)
+  if is_rough { none } else { site }
+}
+
+// Returns a line for each site that suits, best first.
+fn Outing.site_lines(self, trips: [Trip], end: Int) -> List<Text> {
+  var suitable = List<(Int, Int, Int, Text)>()
+  for position, trip in trips {
+    var minute = @plan.start, highest = 0
+    while @calm_waves(trip, minute) is some(waves) {
+      if minute < end { highest = max(highest, waves) }
+      minute += 1
+    }
+
+    why = if @forecast.hours.has(minute / 60) { "rough" } else { "nodata" }
+    line = "{trip.site} {metres(highest)} {why} {@plan.time(minute)}"
+    if minute >= end { suitable.push((highest, -minute, position, line)) }
+  }
+
+  suitable.sorted().map(site => site.3)
+}
+
+pub fn Outing.expected_reply(self) -> Text {
+  (tag, end) = (@plan.tag, @plan.start + 60 * @plan.hours)
+  trips = @chart.trips_by_ramp.get(@plan.ramp.lower_ascii()) else return "ERR {tag} no such ramp"
+  if trips.is_empty() { return "ERR {tag} no routes from that ramp" }
+  if @now_minute >= end { return "ERR {tag} that period is over" }
+  for minute in @plan.start..end {
+    if not @forecast.hours.has(minute / 60) {
+      return "NONE {tag} no forecast for {@plan.time(minute - minute % 60)}"
+    }
+  }
+
+  (sites, issued) = (@site_lines(trips, end), @plan.time(@forecast.issued))
+  if sites.is_empty() { return "NONE {tag} too rough, as of {issued}" }
+  var lines = ["OK {tag} {sites.size} calm, as of {issued}"] + sites
+  while lines.join("\n").size > min(@plan.size else 160, 3 * @plan.message().size) {
+    _ = lines.pop()
+  }
+
+  lines.join("\n")
+}
