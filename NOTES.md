@@ -35,6 +35,7 @@ SPEC.md is a brief, so these were decided without the owner.
   across the 180th meridian, counts as open sea. A route can't cross that meridian.
 - Land under 200 m across blocks a route, but gives no shelter.
 - A ramp, a site or a measured point of a route is refused within 1 m of a sheltering shore.
+- A ramp, a site or a route that touches any shore, even a rock's, is refused. It needs about 1 cm.
 - A route is measured every 100 m, so a narrower gap between islands can be missed. It gets the worst
   chop and the worst of each swell from anywhere along it, even if those are in different places.
 - A route includes its site, so a route limit that's lower than the site's applies there too.

@@ -50,6 +50,7 @@ spec fn is_place_in(place: Place, node: json.Node, land: Coast) -> Bool {
     and place.name == name
     and identical(place.point, point)
     and not land.is_land(point)
+    and not land.is_shoreline(point)
     and exposure.measure(land, point) == place.exposure
 }
 
@@ -154,6 +155,7 @@ fn read_place(node: json.Node, land: Coast) -> Place fails json.Error {
     fail node.at("at").error("is on land, and must be in the water")
   }
 
+  if land.is_shoreline(point) { fail node.at("at").error("is on the shoreline") }
   measured = exposure.measure(land, point) else fail node.at("at").error("is on the shoreline")
   Place { name, point, exposure: measured }
 }

@@ -1,4 +1,6 @@
+import random
 import ./drawing { coast_of, km, position, rectangle }
+import ./survey { Spot, Survey }
 
 // A long island, with a ramp and a site on its north side and a site on its south side.
 fn island() -> Coast { coast_of([rectangle(-3.0, -1.0, 3.0, 0.0)]) }
@@ -76,4 +78,64 @@ test "a name is one short word, and means one thing" {
 
 test "waypoints under a misspelled name aren't taken for a straight route" {
   expect read([ramp("Town", [route("North").replace("via", "vias")])]) fails json.Error { .. }
+}
+
+// Returns where the file's mistake is, or none if it's accepted.
+fn mistake_in(text: Str, land: Coast) -> Text? {
+  _ = parse(text, land) catch e { return Text(e.path) }
+  none
+}
+
+// The fields that a site and a ramp both have.
+fn place(drawn: Survey, spot: Spot) -> Text { "\"name\": \"A\", \"at\": {drawn.position(spot)}" }
+
+// A file with one route, from a ramp at the first spot to a site at the last.
+fn voyage(drawn: Survey, spots: [Spot]) -> Text {
+  way = route("A", spots[1..spots.size - 1].map(spot => drawn.position(spot)))
+  ramps = "[\{{place(drawn, spots[0])}, \"routes\": [{way}]}]"
+  "\{\"sites\": [\{{place(drawn, spots[spots.size - 1])}}], \"ramps\": {ramps}}"
+}
+
+test "on a drawn coast, a site or a ramp is accepted just if it's in the water" (seed: u32) {
+  var rng = random.new(seed)
+  drawn = survey.draw(edit rng)
+  land = drawn.coast()
+  for spot in [drawn.draw_corner(edit rng)] + List.filled_by(6, _ => survey.draw_spot(edit rng)) {
+    as_site = "\{\"sites\": [\{{place(drawn, spot)}}], \"ramps\": []}"
+    as_ramp = "\{\"sites\": [], \"ramps\": [\{{place(drawn, spot)}, \"routes\": []}]}"
+    if drawn.is_water(spot) {
+      expect mistake_in(as_site, land) is none and mistake_in(as_ramp, land) is none
+    } else {
+      expect mistake_in(as_site, land) == "sites[0].at"
+      expect mistake_in(as_ramp, land) == "ramps[0].at"
+    }
+  }
+}
+
+test "on a drawn coast, a route is accepted just if it never meets the shore" (seed: u32) {
+  var rng = random.new(seed)
+  drawn = survey.draw(edit rng)
+  afloat = List.filled_by(20, _ => survey.draw_spot(edit rng)).filter(spot => drawn.is_water(spot))
+  [from, to, ..] = afloat[..] else return
+  via = List.filled_by(rng.below(3), _ => {
+    if rng.below(4) == 0 { drawn.draw_corner(edit rng) } else { survey.draw_spot(edit rng) }
+  })
+
+  spots = [from] + via + [to]
+  mistake = mistake_in(voyage(drawn, spots), drawn.coast())
+  if any leg in 1..spots.size { drawn.meets_shore(spots[leg - 1], spots[leg]) } {
+    expect mistake == "ramps[0].routes[0]"
+  } else {
+    expect mistake is none
+  }
+}
+
+// Each leg ends or starts on the shore, so rounding can hide the crossing from all three.
+test "a route can't get over a rock by having a waypoint on each side of it" {
+  corners = [(1, 12), (1, 8), (-1, 8), (-1, 12), (1, 12)].map(((x, y)) => Spot { x, y })
+  rock = survey.Island { rings: [corners] }
+  drawn = Survey { origin: km(0.0, 0.0), square_metres: 30.0, islands: [rock] }
+  spots = [(-3, 8), (-1, 9), (1, 11), (3, 14)].map(((x, y)) => Spot { x, y })
+  expect mistake_in(voyage(drawn, spots), drawn.coast()) == "ramps[0].routes[0]"
+  expect mistake_in(voyage(drawn, spots[..each(2, 3)]), drawn.coast()) == "sites[0].at"
 }

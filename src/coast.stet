@@ -7,6 +7,9 @@ import ./shore { Edge, Shore }
 // boat's way, but gives no shelter, however much of the horizon it hides.
 const min_sheltering_metres = 200.0
 
+// This is far more than any rounding error, and far less than a chart can show.
+const touching_metres = 0.01
+
 // Even a gale's waves have nearly stopped growing by this distance.
 pub const horizon_metres = 500_000
 
@@ -71,7 +74,22 @@ pub fn Coast.is_land(self, point: Point) -> Bool {
   @islands.any(island => island.surrounds_start_of(ray))
 }
 
+// Rounding decides whether a line crosses a shore that it only touches, or starts or ends on. But
+// such a shore plainly crosses a thin box around the line, so its sides are tried too.
 pub fn Coast.has_shore_between(self, from: Point, to: Point) -> Bool {
+  heading = from.degrees_to(to)
+  box = [
+    from.moved(heading - 135.0, touching_metres),
+    to.moved(heading - 45.0, touching_metres),
+    to.moved(heading + 45.0, touching_metres),
+    from.moved(heading + 135.0, touching_metres),
+  ]
+  @is_crossed_by(from, to) or any i in 0..4 { @is_crossed_by(box[i], box[(i + 1) % 4]) }
+}
+
+pub fn Coast.is_shoreline(self, point: Point) -> Bool { @has_shore_between(point, point) }
+
+fn Coast.is_crossed_by(self, from: Point, to: Point) -> Bool {
   metres = from.metres_to(to)
   @all_land.open_water(Ray(from, from.degrees_to(to)), metres) < metres
 }

@@ -21,6 +21,19 @@ test "a line that stops short of the shore, or passes it, doesn't cross it" {
   expect land.has_shore_between(km(0.0, 0.0), each(km(2.01, 0.0), km(4.0, 1.9)))
 }
 
+test "a line that touches the shore meets it, and one that's 5 cm clear doesn't" {
+  land = coast_of([rectangle(2.0, -1.0, 3.0, 1.0)])
+  gap = each(0.0, 0.00005)
+  (a, b) = each(
+    (km(0.0, 0.3), km(2.0 - gap, 0.0)),
+    (km(0.0, 1.0 + gap), km(5.0, 1.0 + gap)),
+    (km(1.0, gap), km(3.0, 2.0 + gap)),
+    (km(3.0 + gap, 0.0), km(3.0 + gap, 0.0)),
+  )
+  expect land.has_shore_between(a, b) == (gap == 0.0)
+  expect land.has_shore_between(b, a) == (gap == 0.0)
+}
+
 test "a lagoon is water, and where two polygons overlap is land" {
   atoll = "[{rectangle(0.0, 0.0, 9.0, 9.0)}, {rectangle(1.0, 1.0, 3.0, 3.0)}]"
   tile = "[{rectangle(8.0, 0.0, 12.0, 9.0)}]"

@@ -41,6 +41,14 @@ pub fn Point.toward(self, other: Point, fraction: F64) -> Point {
   }
 }
 
+// `degrees` is clockwise from north.
+pub fn Point.moved(self, degrees: F64, metres: F64) -> Point {
+  Point {
+    longitude: @longitude + metres * degrees.to_radians().sin() / @metres_per_degree_east(),
+    latitude: @latitude + metres * degrees.to_radians().cos() / metres_per_degree,
+  }
+}
+
 pub fn Bounds.around(points: [Point]) -> Bounds {
   require not points.is_empty()
 

@@ -1,0 +1,118 @@
+// Draws ragged islands on a coarse grid, where whole numbers say exactly what's land. The grid
+// makes the hard cases common: a place on a corner, a ray through one, and a route along an edge.
+import random
+import ./coast { Coast }
+import ./drawing { collection, feature }
+import ./geo { Point }
+
+// Grid squares east and north.
+pub data Spot { x: Int, y: Int }
+
+// The first ring is the outer shore, and a second is a lagoon's. Each ends where it starts.
+pub data Island { rings: List<List<Spot>> }
+
+pub data Survey { origin: Point, square_metres: F64, islands: List<Island> }
+
+const compass = [(0, 1), (1, 1), (1, 0), (1, -1), (0, -1), (-1, -1), (-1, 0), (-1, 1)]
+const origins = [(147.0, -43.0), (0.0, 0.0), (-135.3, 57.1), (179.9, -16.8)]
+
+// The smallest squares make only rocks, and the largest only land that gives shelter.
+const square_sizes = [12.0, 45.0, 130.0]
+
+pub fn draw(edit rng: random.Rng) -> Survey {
+  (longitude, latitude) = origins[rng.below(origins.size)]
+  Survey {
+    origin: Point { longitude, latitude },
+    square_metres: square_sizes[rng.below(square_sizes.size)],
+    islands: List.filled_by(1 + rng.below(4), _ => draw_island(edit rng)),
+  }
+}
+
+pub fn draw_spot(edit rng: random.Rng) -> Spot {
+  Spot { x: rng.below(21) - 10, y: rng.below(21) - 10 }
+}
+
+// A map editor snaps a waypoint to a corner of the shore that it's near.
+pub fn Survey.draw_corner(self, edit rng: random.Rng) -> Spot {
+  @islands[rng.below(@islands.size)].rings[0][rng.below(compass.size)]
+}
+
+fn draw_island(edit rng: random.Rng) -> Island {
+  middle = draw_spot(edit rng)
+  match rng.below(4) {
+    0 => Island { rings: [draw_ring(edit rng, middle, 4, 6), draw_ring(edit rng, middle, 1, 3)] }
+    1 => Island { rings: [draw_ring(edit rng, middle, 1, 2)] }
+    else => Island { rings: [draw_ring(edit rng, middle, 1, 6)] }
+  }
+}
+
+// It has a corner toward each point of the compass, and may be wound either way.
+fn draw_ring(edit rng: random.Rng, middle: Spot, least: Int, most: Int) -> List<Spot> {
+  var corners = compass.map(((east, north)) => {
+    reach = least + rng.below(most - least + 1)
+    Spot { x: middle.x + reach * east, y: middle.y + reach * north }
+  })
+
+  if rng.below(2) == 0 { corners.reverse() }
+  corners + [corners[0]]
+}
+
+pub fn Survey.point(self, x: F64, y: F64) -> Point {
+  degrees = @square_metres / 111_195.0
+  Point {
+    longitude: @origin.longitude + x * degrees / @origin.latitude.to_radians().cos(),
+    latitude: @origin.latitude + y * degrees,
+  }
+}
+
+pub fn Survey.position(self, spot: Spot) -> Text {
+  point = @point(F64(spot.x), F64(spot.y))
+  "[{point.longitude}, {point.latitude}]"
+}
+
+pub fn Survey.coast(self) -> Coast {
+  features = @islands.map(island => {
+    rings = island.rings.map(ring => "[{ring.map(spot => @position(spot)).join(", ")}]")
+    feature("Polygon", "[{rings.join(", ")}]")
+  })
+
+  coast.parse(collection(features))
+}
+
+pub fn Island.edges(self) -> List<(Spot, Spot)> {
+  @rings.flat_map(ring => List.filled_by(ring.size - 1, i => (ring[i], ring[i + 1])))
+}
+
+// Returns 1 if the spot is to the left of the line from `a` to `b`, -1 if it's to the right, or 0.
+fn side(a: Spot, b: Spot, spot: Spot) -> Int {
+  ((b.x - a.x) * (spot.y - a.y) - (b.y - a.y) * (spot.x - a.x)).sign()
+}
+
+fn lies_on(a: Spot, b: Spot, spot: Spot) -> Bool {
+  side(a, b, spot) == 0 and (spot.x - a.x) * (spot.x - b.x) + (spot.y - a.y) * (spot.y - b.y) <= 0
+}
+
+pub fn Survey.meets_shore(self, from: Spot, to: Spot) -> Bool {
+  @islands.flat_map(Island.edges).any(((a, b)) => {
+    crosses = side(a, b, from) * side(a, b, to) < 0 and side(from, to, a) * side(from, to, b) < 0
+    crosses or lies_on(a, b, from) or lies_on(a, b, to) or lies_on(from, to, a)
+  })
+}
+
+// This counts windings along a row, where the real code counts crossings up a column.
+fn encloses(ring: [Spot], spot: Spot) -> Bool {
+  var windings = 0
+  for i in 1..ring.size {
+    (a, b) = (ring[i - 1], ring[i])
+    if a.y <= spot.y < b.y and side(a, b, spot) > 0 { windings += 1 }
+    if b.y <= spot.y < a.y and side(a, b, spot) < 0 { windings -= 1 }
+  }
+
+  windings != 0
+}
+
+pub fn Survey.is_water(self, spot: Spot) -> Bool {
+  not @meets_shore(spot, spot) and @islands.all(island => {
+    not encloses(island.rings[0], spot) or island.rings[1..].any(ring => encloses(ring, spot))
+  })
+}
