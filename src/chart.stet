@@ -225,7 +225,8 @@ fn measure_route(route: json.Node, waypoints: [Point], land: Coast) -> Exposure 
 fn points_along(from: Point, to: Point) -> List<Point> {
   claim result.size >= 2 and identical(result[0], from) and identical(result[result.size - 1], to)
 
-  steps = (from.metres_to(to) / route_step_metres).ceil().to_int() else panic("a leg is finite")
+  metres = from.most_metres_to(to)
+  steps = (metres / route_step_metres).ceil().to_int() else panic("a leg is finite")
   between = List.filled_by(max(steps - 1, 0), i => from.toward(to, F64(i + 1) / F64(steps)))
   [from] + between + [to]
 }

@@ -49,6 +49,21 @@ test "a leg is measured at both ends, and every 100 metres" (metres: u16) {
   for i in 1..points.size { expect points[i - 1].metres_to(points[i]) < 100.001 }
 }
 
+fn check_spacing(from: Point, to: Point) {
+  points = points_along(from, to)
+  expect points.first() == from and points.last() == to
+  for i in 1..points.size { expect points[i - 1].metres_to(points[i]) < 100.001 }
+}
+
+test "so is a leg in any direction" (east: i8, north: i8) {
+  check_spacing(km(0.0, 0.0), km(F64(east), F64(north)))
+}
+
+test "so is one toward the equator or across it, where the meridians are further apart" {
+  check_spacing(km(0.0, 0.0), km(7.0, 62.0))
+  check_spacing(Point { longitude: 0.0, latitude: -3.0 }, Point { longitude: 9.0, latitude: 3.0 })
+}
+
 test "a site or a ramp that isn't in the water is refused" {
   north = each(-0.5, 0.0, 0.0005)
   expect read([], [site("Dry", 0.0, north)]) fails json.Error { path: "sites[2].at", .. }

@@ -28,6 +28,14 @@ pub fn Point.metres_to(self, other: Point) -> F64 {
   east.hypot(north)
 }
 
+// A degree of longitude is longest where the line to `other` is nearest the equator. This is the
+// line's length at that scale, so no tenth of the line, say, is longer than a tenth of this.
+pub fn Point.most_metres_to(self, other: Point) -> F64 {
+  latitude = F64(0).clamp(min(@latitude, other.latitude), max(@latitude, other.latitude))
+  scale = Point { ..self, latitude }.metres_per_degree_east()
+  ((other.longitude - @longitude) * scale).hypot((other.latitude - @latitude) * metres_per_degree)
+}
+
 pub fn Point.degrees_to(self, other: Point) -> F64 {
   (east, north) = @offset_to(other)
   east.atan2(north).to_degrees()
