@@ -1,4 +1,6 @@
+import random
 import ./drawing { coast_of, km, rectangle }
+import ./survey { Island, Survey }
 
 fn exposure_at(east: F64, north: F64, rings: [Text]) -> Exposure {
   measure(coast_of(rings), km(east, north)) else panic("the point is clear of the shore")
@@ -66,4 +68,71 @@ test "a route is as open as its most open point in each direction" {
   expect route.fetch(270) == 500_000 and route.fetch(90) == 500_000
   expect route.swell_share(270) == west.swell_share(270)
   expect route.swell_share(90) == east.swell_share(90)
+}
+
+// The plain version works on the survey's own grid, in floats, and tries every edge.
+
+fn squares_across(island: Island) -> Int {
+  corners = island.rings[0]
+  spans = corners.flat_map(a => corners.map(b => max(a.x - b.x, a.y - b.y)))
+  spans.max() else panic("a ring has corners")
+}
+
+// Returns the metres of open water at each degree.
+fn plain_open_water(drawn: Survey, x: F64, y: F64) -> List<F64> {
+  edges = drawn.islands
+    .filter(island => F64(squares_across(island)) * drawn.square_metres >= 200.0)
+    .flat_map(Island.edges)
+  List.filled_by(360, degrees => {
+    (east, north) = (F64(degrees).to_radians().sin(), F64(degrees).to_radians().cos())
+    var nearest = 500_000.0
+    for (a, b) in edges {
+      (ax, ay, dx, dy) = (F64(a.x) - x, F64(a.y) - y, F64(b.x - a.x), F64(b.y - a.y))
+      squares = (ax * dy - ay * dx) / (east * dy - north * dx)
+      fraction = (ax * north - ay * east) / (east * dy - north * dx)
+      if squares >= 0.0 and 0.0 <= fraction <= 1.0 {
+        nearest = min(nearest, squares * drawn.square_metres)
+      }
+    }
+
+    nearest
+  })
+}
+
+fn plain_mean(by_degree: [F64], from: Int, half_width: Int, power: Int) -> F64 {
+  var total = 0.0, total_weight = 0.0
+  for off in -half_width..=half_width {
+    curve = (90.0 * F64(off) / F64(half_width)).to_radians().cos().powi(power)
+    weight = (10_000.0 * curve).round()
+    total += weight * by_degree[(from + off).floor_mod(360)]
+    total_weight += weight
+  }
+
+  total / total_weight
+}
+
+// The real code rounds up twice: each degree's value, and then their mean.
+fn is_close(real: Int, plain: F64) -> Bool { plain - 0.5 < F64(real) < plain + 2.5 }
+
+test "on a drawn coast, shelter comes from just the land that's in the way" (
+  seed: u32,
+  bearings: [Bearing; 8],
+) {
+  var rng = random.new(seed)
+  drawn = survey.draw(edit rng)
+
+  // The grid is square only near row 0. The point is just off its lines, since a ray that exactly
+  // grazes a corner may fairly stop there or go on.
+  (x, y) = (F64(survey.draw_spot(edit rng).x) + 0.4567, 0.001)
+  open_water = plain_open_water(drawn, x, y)
+  measured = measure(drawn.coast(), drawn.point(x, y))
+  expect (measured is none) == open_water.any(metres => metres < 1.0)
+
+  exposure = measured else return
+  fetches = open_water.map(metres => metres.ceil())
+  shares = fetches.map(metres => 1_000_000.0 * min(metres / 20_000.0, 1.0).powi(2))
+  for from in bearings {
+    expect is_close(exposure.fetch(from), plain_mean(fetches, from, 30, 2))
+    expect is_close(exposure.swell_share(from), plain_mean(shares, from, 180, 8))
+  }
 }
