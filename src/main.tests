@@ -57,6 +57,26 @@ test "a diver who gets no site is told why" {
   })
 }
 
+test "the server's own clock says when a period is over" {
+  with_server(places: one_place, () => {
+    launch = "{Clock.now() - 58m}".first_bytes("2040-01-09T07:00".size)
+    text = "CALM a1 Southport {launch}Z 1h 20kn 1m"
+    expect ask(text).starts_with("NONE a1 no forecast")
+    wait(3m)
+    expect ask(text) == "ERR a1 that period is over"
+  })
+}
+
+test "a site on land stops the server from starting" {
+  with_server(places: one_place, () => {
+    kill()
+    write_file("places", one_place.replace("146.976", "146.8"))
+    since = checkpoint()
+    start([])
+    expect since.exit_codes() == [2] and since.was_logged("is on land")
+  })
+}
+
 test "a file with a mistake in it stops the server from starting" {
   with_server(() => {
     kill()

@@ -125,6 +125,20 @@ test "the longest names and numbers leave room for the best site in the smallest
   expect reply.lines().size == 2
 }
 
+test "so do the highest waves and a long count" {
+  trips = List.filled_by(1000, i => {
+    Trip { site: i.zero_pad(20), at_site: letting_in(10), on_route: letting_in(10) }
+  })
+
+  chart = Chart { trips_by_ramp: Map.of_pairs([("a", trips)]) }
+  var forecast = forecast_of([0])
+  forecast.hours[0].swells = [Swell { from: 0, metres: 99 }]
+  expect ask("CALM 12345678 a 1969-12-31T12:00-12:00 1h 5kn 99m 90b", chart, forecast) == """
+    OK 12345678 1000 calm, as of 31Dec 12:00
+    00000000000000000000 99.00m nodata 31Dec 13:00
+    """
+}
+
 test "no datagram gets a reply that's itself a request" (rest: List<u8>) {
   datagram = concat([each("", "CALM ", "CALM CALM "), rest])
   bytes = reply_to(datagram, chart_of([]), forecast_of([]), Moment.epoch()) else return
