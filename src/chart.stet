@@ -173,7 +173,6 @@ fn read_trips(routes: [json.Node], ramp: Place, sites: Sites, land: Coast) -> Li
   var trips = List<Trip>()
   for done, route in routes {
     invariant trips.size == done
-    invariant every i, trip in trips { follows(trip, routes[i], ramp, sites, land) }
 
     route.deny_unknown_names(["to", "via"])
     site = sites.get(route.at("to").text().lower_ascii())

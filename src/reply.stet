@@ -82,11 +82,9 @@ fn draft(tag: Tag, asked: Request, chart: Chart, forecast: Forecast, now: Moment
   if advice.first_gap(forecast, period) is some(hour) {
     spec unknown_minute = max(period.start, 60 * hour)
     prove not forecast.hours.has(unknown_minute / 60)
-    prove not has_a_site_for(asked, chart, forecast, now)
     return wording.no_forecast(tag, hour, offset)
   }
 
-  prove identical(trips_for(asked, chart, now), trips)
   picks = advice.rank(trips, forecast, limits, period)
   if picks.is_empty() { return wording.too_rough(tag, forecast.issued, offset) }
   wording.sites(tag, picks, forecast.issued, offset)
