@@ -15,6 +15,13 @@ test "a small rock is in a boat's way, but gives no shelter" {
   expect land.is_land(km(0.05, 0.0))
 }
 
+test "land gives shelter once it's 200 m across, either way" {
+  long = each(0.199, 0.201)
+  (width, height) = each((long, 0.05), (0.05, long))
+  land = coast_of([rectangle(1.0, -0.01, 1.0 + width, height - 0.01)])
+  expect land.open_water(km(0.0, 0.0), 90).round() == if long > 0.2 { 1000.0 } else { 500_000.0 }
+}
+
 test "a line that stops short of the shore, or passes it, doesn't cross it" {
   land = coast_of([rectangle(2.0, -1.0, 3.0, 1.0)])
   expect not land.has_shore_between(km(0.0, 0.0), each(km(1.99, 0.0), km(4.0, 2.1), km(0.0, 0.0)))

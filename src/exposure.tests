@@ -51,6 +51,7 @@ test "a narrow gap lets in what comes straight through it" {
 test "a point on the shoreline can't be measured" {
   land = coast_of([mainland()])
   expect measure(land, each(km(0.0, 0.0), km(0.0005, 0.0), km(0.0, 600.0))) is none
+  expect measure(land, km(0.00099, 0.0)) is none and measure(land, km(0.00101, 0.0)) is not none
 }
 
 test "more land never makes a place more open" (west: u8, south: u8) {
