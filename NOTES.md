@@ -18,7 +18,8 @@ SPEC.md is a brief, so these were decided without the owner.
 1. I'm never sent to a site unless both it and the boat route stay within my limits for my whole
    period.
 2. An hour that has no forecast never counts as calm.
-3. The calmest site comes first, and no site that suits me is left out while there's room for it.
+3. The calmest site comes first, none is listed twice, and no site that suits me is left out while
+   there's room for it.
 4. A site stays within my limits right up to the time that I'm given for it.
 5. A reply fits my messenger. A shortened one loses whole sites, starting with the worst.
 6. Only land that's really in the way gives shelter. A site or a route that was drawn on land is
@@ -35,7 +36,7 @@ SPEC.md is a brief, so these were decided without the owner.
   across the 180th meridian, counts as open sea. A route can't cross that meridian.
 - Land under 200 m across blocks a route, but gives no shelter.
 - A ramp, a site or a measured point of a route is refused within 1 m of a sheltering shore.
-- A ramp, a site or a route that touches any shore, even a rock's, is refused. It needs about 1 cm.
+- A ramp, a site or any part of a route is refused within about 1 cm of any shore, even a rock's.
 - A route is measured every 100 m, so a narrower gap between islands can be missed. It gets the worst
   chop and the worst of each swell from anywhere along it, even if those are in different places.
 - A route includes its site, so a route limit that's lower than the site's applies there too.

@@ -59,7 +59,7 @@ server from starting, and it says where.
 - **The coast** is a GeoJSON FeatureCollection of Polygons and MultiPolygons around the land.
 - **The places** are the sites, and the ramps with one route to each site that they serve. `via`
   lists a route's waypoints. Every position, even a ramp's, has to be in the water, and no route may
-  cross land. A name is up to 20 letters, digits and hyphens.
+  touch land. A name is up to 20 letters, digits and hyphens.
 - **The forecast** is for the open water offshore. Each row is the worst expected in the hour that
   begins at its `time`: the wind in whole knots, and up to ten swells in metres, to two decimal
   places. `from` is in whole degrees true. To update it, rename a new file over the old one, and the
@@ -70,18 +70,37 @@ corners with 1,000 km of routes, and 93 seconds and 200 MB for ten times as much
 largest request then took 8 ms and 50 ms.
 
 ## What's proved, and what's tested
-These are proved, taking the model's wave heights as given:
-- The ranking has a site if, and only if, every minute of the period has a forecast in which the
-  wind, the site's waves and the route's waves are within the limits.
-- It's in order of each site's highest waves in the period. Each site's time is that of the first
-  hour that's over a limit or has no forecast, and it says rightly which.
-- A route's waves are never put lower than those at any point that was measured along it.
-- Shortening a reply keeps its heading and as many whole lines from the top as fit in the room it's
-  given, and those lines are in the ranking's order. No reply is over three times its request.
+These are proved of the reply. They start from the request as it was read, and take the model's wave
+heights as given.
+- It's `OK` exactly when the period isn't over and a site from the diver's ramp suits. A site suits
+  if every minute of the period has a forecast in which the wind, the site's waves and the route's
+  waves are within that diver's limits.
+- An `OK` counts the sites that suit, and ranks each of them once. The order is by their highest
+  waves in the period, then by the longer calm, and then by the ramp's order of routes.
+- Each site is ranked with the first hour that's over a limit or has no forecast, and which it is.
+  Its line begins with its name. Writing the height, the word and the time after that is only tested.
+- An `OK` has as many whole lines from the top of that ranking as there's room for.
+- No reply is longer than the size that was asked for, or than 90 bytes if the request couldn't be
+  read, or than three times its request.
+- The server sends no other datagram. A reply goes at most once, to whoever asked, and is worked out
+  from the forecast that the server holds at the time. That it's sent at all is only tested.
 
-That the heading itself fits is checked on every call.
+These are proved of any places file that's accepted. They start from the names and positions as they
+were read, and take the geometry's answers as given.
+- A site has the exposure that was measured at its own position, and no ramp has a site twice.
+- In no weather are a route's waves put lower than those at its ramp, its site, a waypoint or any
+  point that was measured on any leg. That those points are at most 100 m apart is only tested.
+- No site or ramp was found to be on land or on the shoreline, and no leg was found to meet a shore.
+  Finding that out is only tested.
 
-These are only tested: reading requests and files, the geometry, choosing the points along a route,
-refusing places on land, the wave formulas, the order of ties, the words and times in a line,
-passing the diver's ramp, limits and reply size to the proved code, reloading the forecast, and the
-server itself.
+That a reply's heading fits is checked on every call. The proofs don't rule out a panic.
+
+These are only tested:
+- Telling land from water, and accepting places and routes that are in the water. On drawn coasts
+  with bays, lagoons, rocks and overlapping islands, they're compared with exact arithmetic.
+- Measuring exposure, which is compared with a plain version on such coasts.
+- The wave formulas, which are compared with the published ones.
+- Reading a request and wording its reply, including the reason in a `NONE` or an `ERR`. Whole
+  replies are compared with a slow version, for drawn ramps, limits, clocks, winds and swells.
+- That the smallest reply has room for the best site, reading the files, reloading the forecast, and
+  the rest of the server, including its clock and passing on the chart that it loaded.
