@@ -1,6 +1,8 @@
 import random
 import ./drawing { coast_of, km, position, rectangle }
+import ./forecast { Swell, Wind }
 import ./survey { Spot, Survey }
+import ./units { Bearing }
 
 // A long island, with a ramp and a site on its north side and a site on its south side.
 fn island() -> Coast { coast_of([rectangle(-3.0, -1.0, 3.0, 0.0)]) }
@@ -20,6 +22,10 @@ fn read(ramps: [Text], more_sites: [Text] = []) -> Chart {
   parse("\{\"sites\": [{sites.join(", ")}], \"ramps\": [{ramps.join(", ")}]}", island())
 }
 
+fn swell_from(from: Bearing) -> Weather {
+  Weather { wind: Wind { from, knots: 0 }, swells: [Swell { from, metres: 3 }] }
+}
+
 test "a sheltered site can have an exposed route" {
   chart = read([ramp("Town", [route("south", [position(3.2, 0.1), position(3.2, -1.1)])])])
   trip = (chart.trips_by_ramp.get("town") else panic("it's listed"))[0]
@@ -33,6 +39,17 @@ test "a gap between two sheltered waypoints is noticed" {
   text = "\{\"sites\": [{site("North", 1.0, 0.1)}], \"ramps\": [{ramp("Town", [route("North")])}]}"
   trip = (parse(text, land).trips_by_ramp.get("town") else panic("it's listed"))[0]
   expect trip.at_site.fetch(180) < 110 and trip.on_route.fetch(180) > 50_000
+}
+
+test "so is a gap that's under 100 m wide" {
+  land = coast_of([rectangle(-9.0, -0.06, 1.52, 0.0), rectangle(1.58, -0.06, 9.0, 0.0)])
+  sites = "[{site("North", 1.001, 0.01)}, {site("Gap", 1.55, 0.01)}]"
+  ramps = "[{ramp("Town", [route("North"), route("Gap")], north: 0.01)}]"
+  trips = parse("\{\"sites\": {sites}, \"ramps\": {ramps}}", land).trips_by_ramp["town"]
+
+  // The way to North is through Gap.
+  expect waves.height(trips[1].at_site, swell_from(180)) == 2.06
+  expect waves.height(trips[0].on_route, swell_from(180)) >= 2
 }
 
 test "each ramp's routes start from that ramp" {
