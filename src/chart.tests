@@ -52,6 +52,33 @@ test "so is a gap that's under 100 m wide" {
   expect waves.height(trips[0].on_route, swell_from(180)) >= 2
 }
 
+// Small values are as likely as large ones.
+fn draw_km(edit rng: random.Rng, least: F64, most: F64) -> F64 {
+  least * (most / least).pow(rng.float())
+}
+
+// Open water is measured at whole degrees, and one of those carries up to 1% of a swell. So even
+// spots that are side by side can differ by a few percent.
+test "no spot on a route gets 5% more of a swell than the route is said to" (seed: u32) {
+  var rng = random.new(seed)
+
+  // The route runs north of a wall that has a gap in it, and may slant toward it or away.
+  (gap, depth) = (draw_km(edit rng, 0.005, 0.3), draw_km(edit rng, 0.005, 0.3))
+  land =
+    coast_of([rectangle(-9.0, -depth, -gap / 2.0, 0.0), rectangle(gap / 2.0, -depth, 9.0, 0.0)])
+  (west, east) = (-0.1 - 0.1 * rng.float(), 0.1 + 0.1 * rng.float())
+  (from, to) = (km(west, draw_km(edit rng, 0.003, 0.5)), km(east, draw_km(edit rng, 0.003, 0.5)))
+  on_route = measure_route(json.parse("\{}").root(), [from, to], land)
+
+  // The first spot is opposite the gap.
+  for fraction in [west / (west - east)] + List.filled_by(4, _ => rng.float()) {
+    there = exposure.measure(land, from.toward(to, fraction)) else panic("it's clear of the wall")
+    for degrees in 0..360 {
+      expect there.swell_share(degrees) <= on_route.swell_share(degrees) + exposure.whole_share / 20
+    }
+  }
+}
+
 test "each ramp's routes start from that ramp" {
   chart = read([ramp("Town", [route("North")]), ramp("Pontoon", [route("North")], north: 4.0)])
   (town, pontoon) = (chart.trips_by_ramp["town"][0], chart.trips_by_ramp["pontoon"][0])
