@@ -35,10 +35,12 @@ SPEC.md is a brief, so these were decided without the owner.
 - Open water is measured at every degree, out to 500 km. Whatever the coast file leaves out, or has
   across the 180th meridian, counts as open sea. A route can't cross that meridian.
 - Land under 200 m across blocks a route, but gives no shelter.
-- A ramp, a site or a measured point of a route is refused within 1 m of a sheltering shore.
+- A ramp, a site or a route is refused within about 1 m of a sheltering shore.
 - A ramp, a site or any part of a route is refused within about 1 cm of any shore, even a rock's.
-- A route is measured every 100 m, so a narrower gap between islands can be missed. It gets the worst
-  chop and the worst of each swell from anywhere along it, even if those are in different places.
+- A route is measured every 100 m, and near shelter in steps of at most a quarter of the distance to
+  it. A gap that fills under about 3 degrees of the view from the boat can still be missed.
+- A route gets the worst chop and the worst of each swell from anywhere along it, even if those are
+  in different places.
 - A route includes its site, so a route limit that's lower than the site's applies there too.
 - Chop grows with the open water within 30 degrees of the wind, and is taken to be fully grown for
   that distance as soon as the wind blows. None is left over once the wind drops or turns, unless

@@ -67,7 +67,8 @@ server from starting, and it says where.
 
 The coast and the places are measured once, at the start. That took 3 seconds for a coast of 100,000
 corners with 1,000 km of routes, and 93 seconds and 200 MB for ten times as much of each. The
-largest request then took 8 ms and 50 ms.
+largest request then took 8 ms and 50 ms. Those routes were offshore. One that keeps 100 m from the
+shore takes four times as long to measure, and at 20 m it takes thirty times.
 
 ## What's proved, and what's tested
 These are proved of the reply. They start from the request as it was read, and take the model's wave
@@ -89,7 +90,7 @@ These are proved of any places file that's accepted. They start from the names a
 were read, and take the geometry's answers as given.
 - A site has the exposure that was measured at its own position, and no ramp has a site twice.
 - In no weather are a route's waves put lower than those at its ramp, its site, a waypoint or any
-  point that was measured on any leg. That those points are at most 100 m apart is only tested.
+  point that was measured on any leg. That those points are close enough together is only tested.
 - No site or ramp was found to be on land or on the shoreline, and no leg was found to meet a shore.
   Finding that out is only tested.
 
@@ -99,6 +100,7 @@ These are only tested:
 - Telling land from water, and accepting places and routes that are in the water. On drawn coasts
   with bays, lagoons, rocks and overlapping islands, they're compared with exact arithmetic.
 - Measuring exposure, which is compared with a plain version on such coasts.
+- That a route is measured often enough. Routes past drawn gaps are compared with the spots on them.
 - The wave formulas, which are compared with the published ones.
 - Reading a request and wording its reply, including the reason in a `NONE` or an `ERR`. Whole
   replies are compared with a slow version, for drawn ramps, limits, clocks, winds and swells.

@@ -9,6 +9,11 @@ import ./waves
 // A route is measured at least this often.
 const route_step_metres = 100.0
 
+// The nearer the land, the sooner a boat passes a gap in it. So a step is halved until the nearest
+// shelter is this many steps away, or the route is too near it to be measured at all.
+const steps_to_shelter = 4.0
+const least_step_metres = exposure.min_clearance_metres / steps_to_shelter
+
 // A name is one short word of plain ASCII, which any messenger can send and show.
 pub type Name = Text
   where 1 <= it.size <= 20 and it.bytes.all(c => c.is_letter() or c.is_digit() or c == '-')
@@ -32,7 +37,7 @@ spec fn covers_leg(on_route: Exposure, from: Point, to: Point, land: Coast) -> B
   not land.has_shore_between(from, to)
     and covers(on_route, from, land)
     and covers(on_route, to, land)
-    and every point in points_along(from, to) { covers(on_route, point, land) }
+    and every point in points_along(from, to, land) { covers(on_route, point, land) }
 }
 
 spec fn covers_route(on_route: Exposure, waypoints: [Point], land: Coast) -> Bool {
@@ -200,8 +205,8 @@ fn measure_route(route: json.Node, waypoints: [Point], land: Coast) -> Exposure 
   for leg in 1..waypoints.size {
     invariant every done in 1..leg {
       not land.has_shore_between(waypoints[done - 1], waypoints[done])
-        and points_along(waypoints[done - 1], waypoints[done]) returns _
-        and every point in points_along(waypoints[done - 1], waypoints[done]) {
+        and points_along(waypoints[done - 1], waypoints[done], land) returns _
+        and every point in points_along(waypoints[done - 1], waypoints[done], land) {
           any kept in points { identical(kept, point) }
         }
     }
@@ -212,7 +217,7 @@ fn measure_route(route: json.Node, waypoints: [Point], land: Coast) -> Exposure 
     }
 
     if land.has_shore_between(from, to) { fail route.error("crosses land on leg {leg}") }
-    points.append(points_along(from, to))
+    points.append(points_along(from, to, land))
   }
 
   exposure.worst_of(points.map(point => {
@@ -220,12 +225,33 @@ fn measure_route(route: json.Node, waypoints: [Point], land: Coast) -> Exposure 
   }))
 }
 
-// Returns evenly spaced points, including both ends.
-fn points_along(from: Point, to: Point) -> List<Point> {
+// Returns where a leg is measured, in order and including both ends.
+fn points_along(from: Point, to: Point, land: Coast) -> List<Point> {
   claim result.size >= 2 and identical(result[0], from) and identical(result[result.size - 1], to)
 
+  even = evenly_spaced(from, to)
+  var between = points_within(from, even[1], land)
+  for i in 2..even.size {
+    between.append([even[i - 1]] + points_within(even[i - 1], even[i], land))
+  }
+
+  [from] + between + [to]
+}
+
+fn evenly_spaced(from: Point, to: Point) -> List<Point> {
   metres = from.most_metres_to(to)
   steps = (metres / route_step_metres).ceil().to_int() else panic("a leg is finite")
   between = List.filled_by(max(steps - 1, 0), i => from.toward(to, F64(i + 1) / F64(steps)))
   [from] + between + [to]
+}
+
+// Returns the points that one step is divided at. There are none if it's far from shelter.
+// allow(may-not-terminate): each call halves the step, down to `least_step_metres`.
+fn points_within(from: Point, to: Point, land: Coast) -> List<Point> {
+  (metres, middle) = (from.most_metres_to(to), from.toward(to, 0.5))
+  if metres <= least_step_metres or not land.has_shelter_within(steps_to_shelter * metres, middle) {
+    return []
+  }
+
+  points_within(from, middle, land) + [middle] + points_within(middle, to, land)
 }

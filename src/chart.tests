@@ -88,13 +88,13 @@ test "each ramp's routes start from that ramp" {
 
 test "a leg is measured at both ends, and every 100 metres" (metres: u16) {
   (from, to) = (km(0.0, 0.0), km(0.0, F64(metres) / 1000.0))
-  points = points_along(from, to)
+  points = points_along(from, to, coast_of([]))
   expect points.first() == from and points.last() == to
   for i in 1..points.size { expect points[i - 1].metres_to(points[i]) < 100.001 }
 }
 
 fn check_spacing(from: Point, to: Point) {
-  points = points_along(from, to)
+  points = points_along(from, to, coast_of([]))
   expect points.first() == from and points.last() == to
   for i in 1..points.size { expect points[i - 1].metres_to(points[i]) < 100.001 }
 }
@@ -106,6 +106,16 @@ test "so is a leg in any direction" (east: i8, north: i8) {
 test "so is one toward the equator or across it, where the meridians are further apart" {
   check_spacing(km(0.0, 0.0), km(7.0, 62.0))
   check_spacing(Point { longitude: 0.0, latitude: -3.0 }, Point { longitude: 9.0, latitude: 3.0 })
+}
+
+test "near shelter, a step is between an eighth and a quarter of the distance to it" (off: u8) {
+  metres = 2.0 + F64(off)
+  (from, to) = (km(0.0, metres / 1000.0), km(0.35, metres / 1000.0))
+  points = points_along(from, to, island())
+  expect points.first() == from and points.last() == to
+  for i in 1..points.size {
+    expect metres / 8.01 < points[i - 1].metres_to(points[i]) < metres / 3.99
+  }
 }
 
 test "a site or a ramp that isn't in the water is refused" {

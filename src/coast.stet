@@ -99,3 +99,7 @@ fn Coast.is_crossed_by(self, from: Point, to: Point) -> Bool {
 pub fn Coast.open_water(self, from: Point, degrees: Int) -> F64 {
   @sheltering_land.open_water(Ray(from, F64(degrees)), F64(horizon_metres))
 }
+
+pub fn Coast.has_shelter_within(self, metres: F64, point: Point) -> Bool {
+  @sheltering_land.is_within(metres, point)
+}

@@ -10,7 +10,7 @@ pub const whole_share = 1_000_000
 const swell_shadow_metres = 20_000
 
 // Nearer than this, rounding could put a point on either side of the shore.
-const min_clearance_metres = 1.0
+pub const min_clearance_metres = 1.0
 
 // The length of open water that a wind has to raise waves on, in metres.
 pub type Fetch = Int where 0 <= it <= coast.horizon_metres

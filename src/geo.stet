@@ -36,6 +36,24 @@ pub fn Point.most_metres_to(self, other: Point) -> F64 {
   ((other.longitude - @longitude) * scale).hypot((other.latitude - @latitude) * metres_per_degree)
 }
 
+// Returns the distance to the nearest point of the edge from `a` to `b`.
+pub fn Point.metres_to_edge(self, a: Point, b: Point) -> F64 {
+  ((a_east, a_north), (b_east, b_north)) = (@offset_to(a), @offset_to(b))
+  (east, north) = (b_east - a_east, b_north - a_north)
+  squared = east * east + north * north
+  if squared == 0.0 { return @metres_to(a) }
+  fraction = -(a_east * east + a_north * north) / squared
+  @metres_to(a.toward(b, fraction.clamp(0.0, 1.0)))
+}
+
+// Returns the distance to the nearest point within the bounds.
+pub fn Point.metres_to_bounds(self, bounds: Bounds) -> F64 {
+  @metres_to(Point {
+    longitude: @longitude.clamp(bounds.south_west.longitude, bounds.north_east.longitude),
+    latitude: @latitude.clamp(bounds.south_west.latitude, bounds.north_east.latitude),
+  })
+}
+
 pub fn Point.degrees_to(self, other: Point) -> F64 {
   (east, north) = @offset_to(other)
   east.atan2(north).to_degrees()

@@ -19,6 +19,10 @@ pub fn Shore.open_water(self, ray: Ray, reach: F64) -> F64 {
   if @root is some(root) { root.open_water(ray, reach) } else { reach }
 }
 
+pub fn Shore.is_within(self, metres: F64, point: Point) -> Bool {
+  @root is some(root) and root.is_within(metres, point)
+}
+
 fn Node.new(edit edges: [Edge]) -> Node {
   decreases edges.size
 
@@ -49,4 +53,12 @@ fn Node.open_water(self, ray: Ray, reach: F64) -> F64 {
   }
 
   nearest
+}
+
+fn Node.is_within(self, metres: F64, point: Point) -> Bool {
+  if point.metres_to_bounds(@bounds) > metres { return false }
+  match @contents {
+    :edges(edges) => edges.any(edge => point.metres_to_edge(edge.from, edge.to) <= metres)
+    :halves(a, b) => a.is_within(metres, point) or b.is_within(metres, point)
+  }
 }

@@ -41,6 +41,30 @@ test "the tree finds the same land as trying every edge" (seed: u32, edge_count:
   }
 }
 
+// This walks along each edge in a thousand steps.
+fn plain_distance(edges: [Edge], origin: Point) -> F64 {
+  var nearest = F64.infinity()
+  for edge in edges {
+    for step in 0..=1000 {
+      nearest = min(nearest, origin.metres_to(edge.from.toward(edge.to, F64(step) / 1000.0)))
+    }
+  }
+
+  nearest
+}
+
+test "the tree finds the nearest land, to within one of those steps" (seed: u32) {
+  var rng = random.new(seed)
+  edges = List.filled_by(1 + rng.below(40), _ => {
+    from = somewhere(edit rng)
+    Edge { from, to: from.toward(somewhere(edit rng), 0.1 * F64(rng.below(3))) }
+  })
+
+  (shore, origin) = (Shore(edges), somewhere(edit rng))
+  metres = plain_distance(edges, origin)
+  expect shore.is_within(metres + 0.001, origin) and not shore.is_within(metres - 15.0, origin)
+}
+
 test "no ray escapes from a closed shore, even through a corner" {
   corners = List.filled_by(361, degrees => {
     radians = F64(degrees % 360).to_radians()
