@@ -59,3 +59,11 @@ test "a file that doesn't say which side is land is refused" {
   )
   expect parse(collection([broken])) fails json.Error { .. }
 }
+
+test "an island across the 180th meridian isn't taken for a belt around the world" {
+  uncut = "[[[179.9, -16.8], [-179.9, -16.8], [-179.9, -16.7], [179.9, -16.7], [179.9, -16.8]]]"
+  expect parse(collection([feature("Polygon", uncut)])) fails json.Error {
+    path: "features[0].geometry.coordinates[0]",
+    ..,
+  }
+}
