@@ -1,4 +1,6 @@
+import random
 import ./drawing { coast_of, collection, feature, km, position, rectangle }
+import ./survey { Spot, Survey }
 
 test "open water ends at the first land in each direction" {
   land = coast_of([rectangle(5.0, -1.0, 6.0, 1.0), rectangle(2.0, -1.0, 3.0, 1.0)])
@@ -66,4 +68,26 @@ test "an island across the 180th meridian isn't taken for a belt around the worl
     path: "features[0].geometry.coordinates[0]",
     ..,
   }
+}
+
+// A file's longitudes start again at -180 degrees once they pass 180.
+fn wrapped_position(drawn: Survey, spot: Spot) -> Text {
+  Point { longitude, latitude } = drawn.point(F64(spot.x), F64(spot.y))
+  "[{if longitude > 180.0 { longitude - 360.0 } else { longitude }}, {latitude}]"
+}
+
+test "a coast by the 180th meridian has no land but what's drawn, or else is refused" (seed: u32) {
+  var rng = random.new(seed)
+  origin = Point { longitude: 179.98 + 0.04 * rng.float(), latitude: 140.0 * rng.float() - 70.0 }
+  drawn = Survey { ..survey.draw(edit rng), origin }
+  rings = drawn.islands[0].rings.map(ring => ring.map(spot => wrapped_position(drawn, spot)))
+  polygon = "[{rings.map(ring => "[{ring.join(", ")}]").join(", ")}]"
+  land = parse(collection([feature("Polygon", polygon)])) catch _ {
+    expect polygon.contains("[179.") and polygon.contains("[-179.")
+    return
+  }
+
+  far_off = Point { longitude: 340.0 * rng.float() - 170.0, latitude: origin.latitude - 0.1 }
+  expect land.open_water(far_off, 0) == 500_000.0
+  expect not land.is_land(Point { ..far_off, latitude: origin.latitude })
 }
