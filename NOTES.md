@@ -33,7 +33,8 @@ SPEC.md is a brief, so these were decided without the owner.
 - A datagram that doesn't begin with `CALM` and a tag gets no reply. An `ERR` drops its reason if
   that doesn't fit.
 - Open water is measured at every degree, out to 500 km. Whatever the coast file leaves out, or has
-  across the 180th meridian, counts as open sea. A route can't cross that meridian.
+  on the far side of the 180th meridian, counts as open sea. A route can't cross that meridian, and
+  nor can a shore that's north of 80 degrees south.
 - Land under 200 m across blocks a route, but gives no shelter.
 - A ramp, a site or a route is refused within about 1 m of a sheltering shore.
 - A ramp, a site or any part of a route is refused within about 1 cm of any shore, even a rock's.

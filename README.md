@@ -56,7 +56,8 @@ get a long one.
 Copy the shapes in demo/. Positions are `[longitude, latitude]`. A mistake in any file stops the
 server from starting, and it says where.
 
-- **The coast** is a GeoJSON FeatureCollection of Polygons and MultiPolygons around the land.
+- **The coast** is a GeoJSON FeatureCollection of Polygons and MultiPolygons around the land. One
+  that crosses the 180th meridian has to be cut in two there.
 - **The places** are the sites, and the ramps with one route to each site that they serve. `via`
   lists a route's waypoints. Every position, even a ramp's, has to be in the water, and no route may
   touch land. A name is up to 20 letters, digits and hyphens.

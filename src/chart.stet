@@ -212,7 +212,7 @@ fn measure_route(route: json.Node, waypoints: [Point], land: Coast) -> Exposure 
     }
 
     (from, to) = (waypoints[leg - 1], waypoints[leg])
-    if (to.longitude - from.longitude).abs() > 180.0 {
+    if from.is_across_180th_meridian_from(to) {
       fail route.error("crosses the 180th meridian on leg {leg}")
     }
 

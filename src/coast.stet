@@ -13,6 +13,8 @@ const touching_metres = 0.01
 // Even a gale's waves have nearly stopped growing by this distance.
 pub const horizon_metres = 500_000
 
+const southernmost_sea_latitude = -80.0
+
 pub type Coast { islands: List<Island>, all_land: Shore, sheltering_land: Shore }
 
 // One polygon. Its edges include those of its holes, such as a lagoon.
@@ -54,7 +56,19 @@ fn read_island(polygon: json.Node) -> Island fails json.Error {
 fn read_ring(ring: json.Node) -> List<Edge> fails json.Error {
   corners = ring.list(min_items: 4, read_point)
   if corners.first() != corners.last() { fail ring.error("must end where it starts") }
-  List.filled_by(corners.size - 1, i => Edge { from: corners[i], to: corners[i + 1] })
+  edges = List.filled_by(corners.size - 1, i => Edge { from: corners[i], to: corners[i + 1] })
+  if edges.find_where(makes_false_land) is some(corner) {
+    fail ring.error("crosses the 180th meridian after corner {corner}, and must be cut there")
+  }
+
+  edges
+}
+
+// Such an edge would put a shore all around the world. Only Antarctica is meant to have one, where
+// its outline is closed inland.
+fn makes_false_land(edge: Edge) -> Bool {
+  edge.from.is_across_180th_meridian_from(edge.to)
+    and max(edge.from.latitude, edge.to.latitude) > southernmost_sea_latitude
 }
 
 fn Island.gives_shelter(self) -> Bool {

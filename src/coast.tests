@@ -70,6 +70,17 @@ test "an island across the 180th meridian isn't taken for a belt around the worl
   }
 }
 
+test "that island is accepted once it's cut in two, and so is Antarctica" {
+  west = "[[179.9, -16.8], [180, -16.8], [180, -16.7], [179.9, -16.7], [179.9, -16.8]]"
+  east = "[[-180, -16.8], [-179.9, -16.8], [-179.9, -16.7], [-180, -16.7], [-180, -16.8]]"
+  inland = each(-90, -85)
+  antarctica = "[[-180, -78], [0, -70], [180, -78], [180, {inland}], [-180, {inland}], [-180, -78]]"
+  land = coast_of([west, east, antarctica])
+  expect land.is_land(Point { longitude: each(179.95, -179.95), latitude: -16.75 })
+  expect land.is_land(Point { longitude: 0.0, latitude: -75.0 })
+  expect not land.is_land(Point { longitude: 179.0, latitude: -16.75 })
+}
+
 // A file's longitudes start again at -180 degrees once they pass 180.
 fn wrapped_position(drawn: Survey, spot: Spot) -> Text {
   Point { longitude, latitude } = drawn.point(F64(spot.x), F64(spot.y))

@@ -59,6 +59,11 @@ pub fn Point.degrees_to(self, other: Point) -> F64 {
   east.atan2(north).to_degrees()
 }
 
+// If so, the straight line to `other` goes the long way around the world.
+pub fn Point.is_across_180th_meridian_from(self, other: Point) -> Bool {
+  (other.longitude - @longitude).abs() > 180.0
+}
+
 // Returns the point that's this fraction of the way to `other`.
 pub fn Point.toward(self, other: Point, fraction: F64) -> Point {
   Point {
