@@ -102,3 +102,11 @@ test "a coast by the 180th meridian has no land but what's drawn, or else is ref
   expect land.open_water(far_off, 0) == 500_000.0
   expect not land.is_land(Point { ..far_off, latitude: origin.latitude })
 }
+
+// Cutting off both headlands of a bay leaves them in one ring, joined by a line there and back.
+test "a line that has no land behind it gives no shelter" {
+  corners = [(-9, 0), (9, 0), (9, 1), (2, 1), (2, 0), (-2, 0), (-2, 1), (-9, 1), (-9, 0)]
+  land = coast_of(["[{corners.map(((x, y)) => position(F64(x), F64(y))).join(", ")}]"])
+  expect land.open_water(km(0.0, -0.3), 0) == 500_000.0
+  expect land.open_water(km(5.0, -0.3), 0).round() == 300.0
+}
