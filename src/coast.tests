@@ -110,3 +110,57 @@ test "a line that has no land behind it gives no shelter" {
   expect land.open_water(km(0.0, -0.3), 0) == 500_000.0
   expect land.open_water(km(5.0, -0.3), 0).round() == 300.0
 }
+
+// Positions in a survey's squares, which a cut can put between the grid's lines.
+type Outline = List<(F64, F64)>
+
+// Returns the part of a ring where `inside` isn't negative, by Sutherland and Hodgman's method.
+fn clipped(ring: [Spot], inside: fn(Spot) -> F64) -> Outline {
+  var kept = Outline()
+  for i in 1..ring.size {
+    (a, b) = (ring[i - 1], ring[i])
+    if inside(a) >= 0.0 { kept.push((F64(a.x), F64(a.y))) }
+    if inside(a) * inside(b) < 0.0 {
+      (near, whole) = (inside(a), inside(a) - inside(b))
+      x = (F64(a.x) * whole + F64(b.x - a.x) * near) / whole
+      y = (F64(a.y) * whole + F64(b.y - a.y) * near) / whole
+      kept.push((x, y))
+    }
+  }
+
+  kept
+}
+
+fn tile(drawn: Survey, inside: fn(Spot) -> F64) -> List<Text> {
+  drawn.islands.filter_map(island => {
+    outlines = island.rings.map(ring => clipped(ring, inside)).filter(outline => outline.size >= 3)
+    rings = outlines.map(outline => {
+      points = (outline + [outline[0]]).map(((x, y)) => drawn.point(x, y))
+      "[{points.map(point => "[{point.longitude}, {point.latitude}]").join(", ")}]"
+    })
+
+    if rings.is_empty() { none } else { feature("Polygon", "[{rings.join(", ")}]") }
+  })
+}
+
+test "cutting a drawn coast into tiles changes nobody's open water" (seed: u32, by_row: Bool) {
+  var rng = random.new(seed)
+
+  // The squares are large, so that no piece is too small to give shelter.
+  drawn = Survey { ..survey.draw(edit rng), origin: km(0.0, 0.0), square_metres: 1000.0 }
+  corner = drawn.draw_corner(edit rng)
+  border = F64(if by_row { corner.y } else { corner.x }) + 0.5 * F64(rng.below(5) - 2)
+  tiles = [1.0, -1.0].flat_map(side => {
+    tile(drawn, spot => side * (F64(if by_row { spot.y } else { spot.x }) - border))
+  })
+
+  (whole, cut) = (drawn.coast(), parse(collection(tiles)))
+  for spot in List.filled_by(4, _ => survey.draw_spot(edit rng)) {
+    point = drawn.point(F64(spot.x) + 0.4567, F64(spot.y) + 0.1234)
+    expect cut.is_land(point) == whole.is_land(point)
+    if whole.is_land(point) { continue }
+    for degrees in 0..360 {
+      expect (cut.open_water(point, degrees) - whole.open_water(point, degrees)).abs() < 0.01
+    }
+  }
+}
