@@ -34,7 +34,7 @@ pub fn parse(bytes: [u8]) -> Coast fails json.Error {
   }
 
   all_land = Shore(islands.flat_map(island => island.edges))
-  sheltering_land = Shore(islands.filter(Island.gives_shelter).flat_map(island => island.edges))
+  sheltering_land = Shore(islands.flat_map(Island.sheltering_edges))
   Coast { islands, all_land, sheltering_land }
 }
 
@@ -71,9 +71,11 @@ fn makes_false_land(edge: Edge) -> Bool {
     and max(edge.from.latitude, edge.to.latitude) > southernmost_sea_latitude
 }
 
-fn Island.gives_shelter(self) -> Bool {
-  (width, height) = @bounds.extent()
-  max(width, height) >= min_sheltering_metres
+fn Island.sheltering_edges(self) -> List<Edge> {
+  edges = shore.without_doubled(@edges)
+  if edges.is_empty() { return [] }
+  (width, height) = Bounds.around(edges.flat_map(edge => [edge.from, edge.to])).extent()
+  if max(width, height) >= min_sheltering_metres { edges } else { [] }
 }
 
 // A ray that starts inside a polygon crosses its edges an odd number of times.

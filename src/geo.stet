@@ -14,6 +14,8 @@ type Slope { eastward: F64, northward: F64 }
 
 pub data Bounds { south_west: Point, north_east: Point }
 
+pub fn Point.coordinates(self) -> (F64, F64) { (@longitude, @latitude) }
+
 fn Point.metres_per_degree_east(self) -> F64 { metres_per_degree * @latitude.to_radians().cos() }
 
 // Returns how many metres east and north `other` is.
