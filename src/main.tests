@@ -1,7 +1,8 @@
 // These tests run the real main on a simulated network and clock.
 import tasks
 import server/scenarios {
-  checkpoint, kill, send_sigterm, start, udp_connect_to, wait, write_bytes, write_file,
+  checkpoint, kill, send_sigterm, set_disk_fault, start, udp_connect_to, wait, write_bytes,
+  write_file,
 }
 
 with scenarios
@@ -99,6 +100,25 @@ test "a new forecast takes over without a restart" {
     write_file("forecast", gale_warning())
     wait(15s)
     expect ask("CALM a2 {morning} 20kn 0.7m") == "NONE a2 too rough, as of 8Jan 23:00"
+  })
+}
+
+test "a forecast that arrives while the server is starting is used from the first reply" {
+  with_server(places: one_place, () => {
+    kill()
+
+    // Work takes no time here, so a slow disk stands in for a long coast.
+    set_disk_fault(:stalled("places"))
+    _ = tasks.all(
+      () => start([]),
+      () => {
+        wait(8s)
+        write_file("forecast", gale_warning())
+        set_disk_fault(:ok)
+      },
+    )
+
+    expect ask("CALM a1 {morning} 20kn 0.7m") == "NONE a1 too rough, as of 8Jan 23:00"
   })
 }
 
