@@ -103,6 +103,11 @@ fn serve(socket: net.Socket, places: Chart) -> Bool {
 
 // The exit code is 2 for a bad option or a file with a mistake in it, and 1 for any other failure.
 fn main() -> u8 {
+  // Measuring a coast can take minutes, and the first divers mustn't get a forecast from before it.
+  claim before net.listen_udp(_, _) {
+    load_chart returned _ and after load_chart(_) returned _ { load_forecast returned _ }
+  }
+
   options = cli.read<Options>("shelter")
   forecast_path = options.forecast.path()
   first_forecast = load_forecast(forecast_path)
