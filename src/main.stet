@@ -109,9 +109,9 @@ fn main() -> u8 {
   }
 
   options = cli.read<Options>("shelter")
+  places = load_chart(options)
   forecast_path = options.forecast.path()
   first_forecast = load_forecast(forecast_path)
-  places = load_chart(options)
 
   _serving = serving.begin()
   socket = net.listen_udp(options.listen.host, options.listen.port)
