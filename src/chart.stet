@@ -96,6 +96,13 @@ pub fn parse(bytes: [u8], land: Coast) -> Chart fails json.Error {
     every _, trips in result.trips_by_ramp { trips.all_distinct(trip => trip.site) }
   }
 
+  // So the claim about routes in `read_chart` is about the chart that's returned.
+  claim if succeeds {
+    json.parse(bytes) returns whole
+      and read_chart(whole.root(), land) returns chart
+      and identical(result, chart)
+  }
+
   document = json.parse(bytes)
   read_chart(document.root(), land)
 }

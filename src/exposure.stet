@@ -86,6 +86,12 @@ pub fn worst_of(points: [Exposure]) -> Exposure {
   require not points.is_empty()
   claim every point in points { result.is_as_open_as(point) }
 
+  // The harm: if a route seemed more open than any point on it, calm sites would be left out.
+  claim every degrees in 0..360 {
+    (any point in points { result.fetches[degrees] == point.fetches[degrees] })
+      and any point in points { result.swell_shares[degrees] == point.swell_shares[degrees] }
+  }
+
   var worst = points[0]
   for point in points { worst = worse(worst, point) }
   worst
@@ -93,6 +99,10 @@ pub fn worst_of(points: [Exposure]) -> Exposure {
 
 fn worse(a: Exposure, b: Exposure) -> Exposure {
   claim result.is_as_open_as(a) and result.is_as_open_as(b)
+  claim every degrees in 0..360 {
+    result.fetches[degrees] <= max(a.fetches[degrees], b.fetches[degrees])
+      and result.swell_shares[degrees] <= max(a.swell_shares[degrees], b.swell_shares[degrees])
+  }
 
   var both = a
   for degrees in 0..360 {
