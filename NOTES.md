@@ -4,7 +4,16 @@
 SPEC.md is a brief, so these were decided without the owner.
 
 - **Is the wave model good enough for this coast?** It sees the shoreline, and not depths, tides,
-  currents or the swell's period. Its constants haven't been compared with any real sea.
+  currents or the swell's period. Its constants haven't been compared with any real sea. These
+  answers may be too calm:
+  - Chop doesn't bend around land, as swell does. In 25 knots, a site 100 m behind a 210 m islet is
+    put at 0.07 m while the sea around it is 4.11 m. Chop could be spread as widely as swell.
+  - Chop ends with the wind. The hour after a 40 knot gale is put at 0.06 m in open water, unless the
+    forecast lists what's left as a swell. It could die down over some hours.
+  - Swell is spread so widely that a 2 m swell running straight into a cove 500 m wide is put at
+    1.08 m, 1 km inside. A narrower spread would raise that, and lower it behind headlands.
+- **How old may a forecast be?** Here there's no limit. If updates stop or are refused, divers still
+  get `OK`, and only its `as of` time warns them. The server could refuse one past a certain age.
 - **Does land shelter a diver from the wind itself?** Here it doesn't. Land shortens the chop that
   the wind raises, but the wind limit is compared with the forecast wind everywhere, since an
   offshore wind is what blows a broken-down boat out to sea.
@@ -13,6 +22,8 @@ SPEC.md is a brief, so these were decided without the owner.
 - **Is one forecast enough?** Here one forecast covers the whole chart, so a long coast needs a
   server for each forecast district.
 - **Who may ask?** Anyone who can reach the port. Replies name sites, and never give positions.
+  Nothing limits a caller's pace, so with 1,000 sites on a ramp and 16 days of forecast, 200 requests
+  a second crowd out everyone else. A firewall could admit only the messengers' gateway.
 
 ## Rules that must always hold
 1. I'm never sent to a site unless both it and the boat route stay within my limits for my whole

@@ -53,11 +53,12 @@ get a long one.
 - `ERR a1 no such ramp` says what's wrong with the request.
 
 ## The files
-Copy the shapes in demo/. Positions are `[longitude, latitude]`. A mistake in any file stops the
-server from starting, and it says where.
+Copy the shapes in demo/. Positions are `[longitude, latitude]`. A file that can't be read, or breaks
+a rule below, stops the server from starting, and it says where.
 
 - **The coast** is a GeoJSON FeatureCollection of Polygons and MultiPolygons around the land. One
-  that crosses the 180th meridian has to be cut in two there.
+  that crosses the 180th meridian has to be cut in two there. Nothing checks that an outline doesn't
+  cross itself, or that a polygon's later rings are holes in its first.
 - **The places** are the sites, and the ramps with one route to each site that they serve. `via`
   lists a route's waypoints. Every position, even a ramp's, has to be in the water, and no route may
   touch land. A name is up to 20 letters, digits and hyphens.
@@ -101,8 +102,10 @@ These are only tested:
 - Telling land from water, and accepting places and routes that are in the water. On drawn coasts
   with bays, lagoons, rocks and overlapping islands, they're compared with exact arithmetic.
 - Measuring exposure, which is compared with a plain version on such coasts.
-- That a route is measured often enough. Routes past drawn gaps are compared with the spots on them.
-- The wave formulas, which are compared with the published ones.
+- That a route is measured often enough, and isn't put rougher than it should be. Routes past drawn
+  gaps are compared with the spots on them.
+- The wave formulas. The one for chop is compared with the published ones. How land shelters a
+  place from chop and swell is this program's own estimate.
 - Reading a request and wording its reply, including the reason in a `NONE` or an `ERR`. Whole
   replies are compared with a slow version, for drawn ramps, limits, clocks, winds and swells.
 - That the smallest reply has room for the best site, reading the files, reloading the forecast, and
