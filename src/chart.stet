@@ -183,9 +183,7 @@ fn read_trips(routes: [json.Node], ramp: Place, sites: Sites, land: Coast) -> Li
   }
 
   var trips = List<Trip>()
-  for done, route in routes {
-    invariant trips.size == done
-
+  for route in routes {
     route.deny_unknown_names(["to", "via"])
     site = sites.get(route.at("to").text().lower_ascii())
       else fail route.at("to").error("isn't one of the sites")
