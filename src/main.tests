@@ -4,6 +4,7 @@ import server/scenarios {
   checkpoint, kill, send_sigterm, set_disk_fault, start, udp_connect_to, wait, write_bytes,
   write_file,
 }
+import ./drawing { collection, feature }
 
 with scenarios
 
@@ -13,13 +14,18 @@ const demo_forecast: [u8] = embed "../demo/forecast.json"
 
 const morning = "Southport 2040-01-09T07:00+11:00 5h"
 
-fn with_server(places: [u8] = demo_places, scenario: fn()) {
+fn with_server(
+  land: [u8] = demo_coast,
+  places: [u8] = demo_places,
+  weather: [u8] = demo_forecast,
+  scenario: fn(),
+) {
   scenarios.run(
     main,
     settings: [
       "--listen=127.0.0.1:8090", "--coast=coast", "--places=places", "--forecast=forecast",
     ],
-    files: [("coast", demo_coast), ("places", places), ("forecast", demo_forecast)],
+    files: [("coast", land), ("places", places), ("forecast", weather)],
     scenario,
   )
 }
@@ -180,5 +186,54 @@ test "the server stops at once when it's told to" {
     since = checkpoint()
     send_sigterm()
     expect since.exit_codes() == [0] and checkpoint().at - since.at < 1000
+  })
+}
+
+// The tests below have a ramp R and a site S in one spot by the equator, on 9 January 2040.
+
+fn box(west: F64, south: F64, east: F64, north: F64) -> Text {
+  corners = [(west, south), (east, south), (east, north), (west, north), (west, south)]
+  "[{corners.map(((x, y)) => "[{x}, {y}]").join(", ")}]"
+}
+
+fn polygon(rings: [Text]) -> Text { feature("Polygon", "[{rings.join(", ")}]") }
+
+fn islet() -> Text { collection([polygon([box(-0.001, 0.001, 0.001, 0.003)])]) }
+fn long_shore() -> Text { collection([polygon([box(-5.0, 0.001, 5.0, 1.0)])]) }
+
+fn spot(at: Str = "[0, 0]") -> Text {
+  ramp = "\{\"name\": \"R\", \"at\": {at}, \"routes\": [\{\"to\": \"S\", \"via\": []}]}"
+  "\{\"sites\": [\{\"name\": \"S\", \"at\": {at}}], \"ramps\": [{ramp}]}"
+}
+
+fn row(hour: Int, knots: Int, from: Int = 0) -> Text {
+  wind = "\{\"from\": {from}, \"knots\": {knots}}"
+  "\{\"time\": \"2040-01-09T{hour.zero_pad(2)}:00:00Z\", \"wind\": {wind}, \"swells\": []}"
+}
+
+fn forecast_of(rows: [Text]) -> Text {
+  "\{\"issued\": \"2040-01-09T00:00:00Z\", \"hours\": [{rows.join(", ")}]}"
+}
+
+fn ask_at(hour: Int, limits: Str = "9m") -> Text {
+  ask("CALM a1 R 2040-01-09T{hour.zero_pad(2)}:00Z 1h 30kn {limits}")
+}
+
+fn height_at(hour: Int) -> Text {
+  reply = ask_at(hour)
+  reply.lines().get(1)?.words().get(1) else reply
+}
+
+test "chop gets around an islet" {
+  with_server(islet(), spot(), forecast_of([row(0, knots: 25)]), () => {
+    expect height_at(0) == "1.25m"
+    expect ask_at(0, "0.5m") == "NONE a1 too rough, as of 9Jan 00:00"
+    expect ask_at(0, "9m 0.5m") == "NONE a1 too rough, as of 9Jan 00:00"
+  })
+}
+
+test "a long shore is a real lee" {
+  with_server(long_shore(), spot(), forecast_of([row(0, knots: 25)]), () => {
+    expect height_at(0) == "0.08m"
   })
 }
