@@ -41,6 +41,25 @@ test "an island's shadow fades with distance" {
   expect percents.is_sorted() and percents[0] == 2 and percents[3] == 100
 }
 
+// The integral of the fourth power of the cosine, from 0 to that angle.
+fn weight_within(degrees: F64) -> F64 {
+  x = degrees.to_radians()
+  3.0 * x / 8.0 + (2.0 * x).sin() / 4.0 + (4.0 * x).sin() / 32.0
+}
+
+test "land of any size keeps out no more chop than its part of the view" (seed: u32) {
+  var rng = random.new(seed)
+  (west, width) = (-3.0 * rng.float(), 0.21 + 4.0 * rng.float())
+  (off, wind) = (0.01 + rng.float(), rng.below(121) - 60)
+  exposure = exposure_at(0.0, 0.0, [rectangle(west, off, west + width, off + 0.001)])
+
+  // These are its ends' angles to the wind, with a degree to spare for where the rays fall.
+  left = (west.atan2(off).to_degrees() - F64(wind) - 1.0).clamp(-90.0, 90.0)
+  right = ((west + width).atan2(off).to_degrees() - F64(wind) + 1.0).clamp(-90.0, 90.0)
+  hidden = (weight_within(right) - weight_within(left)) / (2.0 * weight_within(90.0))
+  expect F64(exposure.fetch(wind.floor_mod(360))) + 10.0 >= 500_000.0 * (1.0 - hidden)
+}
+
 test "a narrow gap lets in what comes straight through it" {
   walls = [rectangle(-300.0, 1.0, -0.05, 1.1), rectangle(0.05, 1.0, 300.0, 1.1)]
   exposure = exposure_at(0.0, 0.0, walls)
@@ -133,7 +152,8 @@ test "on a drawn coast, shelter comes from just the land that's in the way" (
   fetches = open_water.map(metres => metres.ceil())
   shares = fetches.map(metres => 1_000_000.0 * min(metres / 20_000.0, 1.0).powi(2))
   for from in bearings {
-    expect is_close(exposure.fetch(from), plain_mean(fetches, from, 30, 2))
+    (upwind, around) = (plain_mean(fetches, from, 30, 2), plain_mean(fetches, from, 90, 4))
+    expect is_close(exposure.fetch(from), max(upwind, around))
     expect is_close(exposure.swell_share(from), plain_mean(shares, from, 180, 8))
   }
 }
