@@ -40,7 +40,7 @@ pub fn Exposure.swell_share(self, from: Bearing) -> Share { @swell_shares[from %
 
 // Returns none for a point that's on the shoreline, where every ray would end at once.
 pub fn measure(land: Coast, point: Point) -> Exposure? {
-  distances = List.filled_by(360, degrees => land.open_water(point, degrees))
+  distances = List.filled_by(360, degrees => land.open_water(point, degrees).to_crossing)
   if distances.any(metres => metres < min_clearance_metres) { return none }
 
   open_water = distances.map(metres => u32(metres.ceil().to_int() else panic("it's finite")))
