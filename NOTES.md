@@ -6,8 +6,6 @@ SPEC.md is a brief, so these were decided without the owner.
 - **Is the wave model good enough for this coast?** It sees the shoreline, and not depths, tides,
   currents or the swell's period. Its constants haven't been compared with any real sea. These
   answers may be too calm:
-  - Chop doesn't bend around land, as swell does. In 25 knots, a site 100 m behind a 210 m islet is
-    put at 0.07 m while the sea around it is 4.11 m. Chop could be spread as widely as swell.
   - Chop ends with the wind. The hour after a 40 knot gale is put at 0.06 m in open water, unless the
     forecast lists what's left as a swell. It could die down over some hours.
   - Swell is spread so widely that a 2 m swell running straight into a cove 500 m wide is put at
@@ -57,9 +55,12 @@ SPEC.md is a brief, so these were decided without the owner.
 - A route gets the worst chop and the worst of each swell from anywhere along it, even if those are
   in different places.
 - A route includes its site, so a route limit that's lower than the site's applies there too.
-- Chop grows with the open water within 30 degrees of the wind, and is taken to be fully grown for
-  that distance as soon as the wind blows. None is left over once the wind drops or turns, unless
-  the forecast lists it as a swell.
+- Chop grows with the longer of two means of the open water: a narrow one within 30 degrees of the
+  wind, and a wide one within 90, weighted by the fourth power of the cosine of the angle to the wind.
+  It's taken to be fully grown for that distance as soon as the wind blows.
+- In the wide mean, a direction that exactly grazes a corner of land ends there. In the narrow one
+  and for swell, rounding decides.
+- No chop is left over once the wind drops or turns, unless the forecast lists it as a swell.
 - Swell bends around land, and its shadow fades to nothing 20 km behind it.
 - Heights are significant wave heights, rounded up to the centimetre. Single waves will be higher.
 - A forecast is refused whole if a value is missing, an hour is listed twice or a time isn't on the

@@ -23,8 +23,8 @@ Then, in bash in another terminal:
 That prints:
 
     OK a1 2 calm, as of 8Jan 17:00
-    Kelp-Corner 0.25m rough 9Jan 15:00
-    Island-Lee 0.32m rough 9Jan 14:00
+    Kelp-Corner 0.26m rough 9Jan 14:00
+    Island-Lee 0.36m rough 9Jan 13:00
 
 ## The protocol
 A request is one datagram of at most 512 bytes, in upper or lower case. If no reply comes, send it

@@ -30,7 +30,7 @@ test "a sheltered site can have an exposed route" {
   chart = read([ramp("Town", [route("south", [position(3.2, 0.1), position(3.2, -1.1)])])])
   trip = (chart.trips_by_ramp.get("town") else panic("it's listed"))[0]
   expect trip.site == "South"
-  expect trip.at_site.fetch(0) < 110 and trip.on_route.fetch(0) == 500_000
+  expect trip.at_site.fetch(0) < 120 and trip.on_route.fetch(0) == 500_000
   expect trip.on_route.fetch(90) == 500_000
 }
 
@@ -38,7 +38,7 @@ test "a gap between two sheltered waypoints is noticed" {
   land = coast_of([rectangle(-9.0, -1.0, 1.43, 0.0), rectangle(1.57, -1.0, 9.0, 0.0)])
   text = "\{\"sites\": [{site("North", 1.0, 0.1)}], \"ramps\": [{ramp("Town", [route("North")])}]}"
   trip = (parse(text, land).trips_by_ramp.get("town") else panic("it's listed"))[0]
-  expect trip.at_site.fetch(180) < 110 and trip.on_route.fetch(180) > 50_000
+  expect trip.at_site.fetch(180) < 120 and trip.on_route.fetch(180) > 50_000
 }
 
 test "so is a gap that's under 100 m wide" {
@@ -83,7 +83,7 @@ test "each ramp's routes start from that ramp" {
   chart = read([ramp("Town", [route("North")]), ramp("Pontoon", [route("North")], north: 4.0)])
   (town, pontoon) = (chart.trips_by_ramp["town"][0], chart.trips_by_ramp["pontoon"][0])
   expect town.at_site == pontoon.at_site
-  expect town.on_route.fetch(180) < 110 and pontoon.on_route.fetch(180) > 4000
+  expect town.on_route.fetch(180) < 120 and pontoon.on_route.fetch(180) > 4000
 }
 
 test "a leg is measured at both ends, and every 100 metres" (metres: u16) {

@@ -21,9 +21,11 @@ pub type Share = Int where 0 <= it <= whole_share
 // Each has an item for every degree that weather can come from.
 pub data Exposure { fetches: [Fetch; 360], swell_shares: [Share; 360] }
 
-// How much the open water counts for at each angle to the weather, from -n degrees to n. Wind waves
-// keep within 30 degrees of the wind. Swell is spread far wider, as it bends around headlands.
-const wind_spread: List<u16> = bell(half_width: 30, power: 2)
+// How much the open water counts for at each angle to the weather, from -n degrees to n. Chop comes
+// straight down a channel, and also around an islet, so it has two spreads and the longer fetch
+// counts. Swell is spread wider still, as it bends around headlands.
+const narrow_wind_spread: List<u16> = bell(half_width: 30, power: 2)
+const wide_wind_spread: List<u16> = bell(half_width: 90, power: 4)
 const swell_spread: List<u16> = bell(half_width: 180, power: 8)
 
 fn bell(half_width: Int, power: Int) -> List<u16> {
@@ -40,20 +42,25 @@ pub fn Exposure.swell_share(self, from: Bearing) -> Share { @swell_shares[from %
 
 // Returns none for a point that's on the shoreline, where every ray would end at once.
 pub fn measure(land: Coast, point: Point) -> Exposure? {
-  distances = List.filled_by(360, degrees => land.open_water(point, degrees).to_crossing)
-  if distances.any(metres => metres < min_clearance_metres) { return none }
+  rays = List.filled_by(360, degrees => land.open_water(point, degrees))
+  if rays.any(ray => ray.to_crossing < min_clearance_metres) { return none }
 
-  open_water = distances.map(metres => u32(metres.ceil().to_int() else panic("it's finite")))
-  fetches = spread(open_water, wind_spread)
+  open_water = rays.map(ray => whole_metres(ray.to_crossing))
+  narrow_fetches = spread(open_water, narrow_wind_spread)
+
+  // Behind an islet, one ray that slipped past a corner by rounding would add centimetres of chop.
+  wide_fetches = spread(rays.map(ray => whole_metres(ray.to_touch)), wide_wind_spread)
   shares = spread(open_water.map(share_past_land), swell_spread)
   var measured = Exposure { fetches: [0; 360], swell_shares: [0; 360] }
   for degrees in 0..360 {
-    measured.fetches[degrees] = fetches[degrees]
+    measured.fetches[degrees] = max(narrow_fetches[degrees], wide_fetches[degrees])
     measured.swell_shares[degrees] = shares[degrees]
   }
 
   measured
 }
+
+fn whole_metres(metres: F64) -> u32 { u32(metres.ceil().to_int() else panic("it's finite")) }
 
 // A swell's height recovers in step with the distance behind land, so its energy does by the
 // square.

@@ -40,8 +40,8 @@ test "a diver is told the calmest sites, and when each turns rough" {
   with_server(() => {
     expect ask("CALM a1 {morning} 20kn 0.7m 1.2m") == """
       OK a1 2 calm, as of 8Jan 17:00
-      Kelp-Corner 0.25m rough 9Jan 15:00
-      Island-Lee 0.32m rough 9Jan 14:00
+      Kelp-Corner 0.26m rough 9Jan 14:00
+      Island-Lee 0.36m rough 9Jan 13:00
       """
   })
 }
@@ -166,7 +166,7 @@ test "divers who ask together as the forecast changes each get an answer from ju
     }))
 
     for i, text in replies {
-      expect text == "OK d{i} 1 calm, as of 8Jan 17:00\nKelp-Corner 0.25m rough 9Jan 15:00"
+      expect text == "OK d{i} 1 calm, as of 8Jan 17:00\nKelp-Corner 0.26m rough 9Jan 15:00"
         or text == "NONE d{i} too rough, as of 8Jan 23:00"
     }
 
