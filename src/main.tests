@@ -198,6 +198,7 @@ fn box(west: F64, south: F64, east: F64, north: F64) -> Text {
 
 fn polygon(rings: [Text]) -> Text { feature("Polygon", "[{rings.join(", ")}]") }
 
+fn open_water() -> Text { collection([polygon([box(20.0, 20.0, 21.0, 21.0)])]) }
 fn islet() -> Text { collection([polygon([box(-0.001, 0.001, 0.001, 0.003)])]) }
 fn long_shore() -> Text { collection([polygon([box(-5.0, 0.001, 5.0, 1.0)])]) }
 
@@ -206,9 +207,10 @@ fn spot(at: Str = "[0, 0]") -> Text {
   "\{\"sites\": [\{\"name\": \"S\", \"at\": {at}}], \"ramps\": [{ramp}]}"
 }
 
-fn row(hour: Int, knots: Int, from: Int = 0) -> Text {
+fn row(hour: Int, knots: Int, from: Int = 0, swell_metres: Int = 0) -> Text {
   wind = "\{\"from\": {from}, \"knots\": {knots}}"
-  "\{\"time\": \"2040-01-09T{hour.zero_pad(2)}:00:00Z\", \"wind\": {wind}, \"swells\": []}"
+  swells = if swell_metres == 0 { "[]" } else { "[\{\"from\": 0, \"metres\": {swell_metres}}]" }
+  "\{\"time\": \"2040-01-09T{hour.zero_pad(2)}:00:00Z\", \"wind\": {wind}, \"swells\": {swells}}"
 }
 
 fn forecast_of(rows: [Text]) -> Text {
@@ -236,4 +238,25 @@ test "a long shore is a real lee" {
   with_server(long_shore(), spot(), forecast_of([row(0, knots: 25)]), () => {
     expect height_at(0) == "0.08m"
   })
+}
+
+fn one_windy_hour() -> List<Text> { [row(0, knots: 25)] + List.filled_by(13, i => row(i + 1, 0)) }
+
+test "chop dies down evenly over 12 hours" {
+  with_server(open_water(), spot(), forecast_of(one_windy_hour()), () => {
+    expect [0, 1, 6, 11, 12].map(height_at) == ["4.11m", "3.77m", "2.06m", "0.35m", "0.00m"]
+    expect ask_at(6, each("2m 9m", "9m 2m")) == "NONE a1 too rough, as of 9Jan 00:00"
+  })
+}
+
+test "chop is left across hours that aren't listed, and combines with swell" {
+  weather = forecast_of([row(0, knots: 25), row(6, knots: 5, swell_metres: 1)])
+  with_server(open_water(), spot(), weather, () => {
+    expect ask_at(6) == "OK a1 1 calm, as of 9Jan 00:00\nS 2.29m nodata 9Jan 07:00"
+  })
+}
+
+test "chop stays at a site after the wind turns offshore" {
+  weather = forecast_of([row(0, knots: 25, from: 180), row(1, knots: 25, from: 0)])
+  with_server(long_shore(), spot(), weather, () => { expect height_at(1) == "3.77m" })
 }
