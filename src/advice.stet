@@ -2,7 +2,7 @@
 import ./chart { Name, Trip }
 import ./forecast { Forecast, Weather }
 import ./request { Limits, Period }
-import ./units { Metres }
+import ./units { Hour, Metres }
 import ./waves
 
 // Why a calm spell ends.
@@ -22,6 +22,13 @@ pub spec fn is_calm(trip: Trip, forecast: Forecast, limits: Limits, hour: Int) -
     and weather.wind.knots <= limits.wind
     and waves.height(trip.at_site, weather) <= limits.site_waves
     and waves.height(trip.on_route, weather) <= limits.route_waves
+}
+
+// The harm: an hour is never called calm while chop that's over a limit is still dying down.
+pub proof fn calm_counts_earlier_chop(trip: Trip, forecast: Forecast, limits: Limits, hour: Hour) {
+  require is_calm(trip, forecast, limits, hour)
+  claim waves.is_chop_within(limits.site_waves, trip.at_site, forecast, hour)
+  claim waves.is_chop_within(limits.route_waves, trip.on_route, forecast, hour)
 }
 
 pub spec fn suits(trip: Trip, forecast: Forecast, limits: Limits, period: Period) -> Bool {

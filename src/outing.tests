@@ -115,10 +115,17 @@ pub fn Plan.message(self) -> Text {
 }
 
 // waves.tests compares these constants with the published formulas.
-fn centimetres_at(place: Exposure, weather: Weather) -> Int {
-  squared = weather.wind.knots * weather.wind.knots
-  var energy = (squared * min(place.fetches[weather.wind.from % 360], 624 * squared) + 1447) / 1448
-  for swell in weather.swells {
+fn Outing.centimetres_at(self, place: Exposure, hour: Hour) -> Int {
+  var energy = 0
+  for raised_in, weather in @forecast.hours {
+    twelfths = 12 - (hour - raised_in)
+    if twelfths is not 1..=12 { continue }
+    squared = weather.wind.knots * weather.wind.knots
+    raised = (squared * min(place.fetches[weather.wind.from % 360], 624 * squared) + 1447) / 1448
+    energy = max(energy, (raised * twelfths * twelfths + 143) / 144)
+  }
+
+  for swell in @forecast.hours[hour].swells {
     share = place.swell_shares[swell.from % 360]
     energy += (swell.metres.units * swell.metres.units * share + 999_999) / 1_000_000
   }
@@ -131,7 +138,8 @@ fn centimetres_at(place: Exposure, weather: Weather) -> Int {
 // Returns the site's waves, if that minute is calm.
 fn Outing.calm_waves(self, trip: Trip, minute: Int) -> Int? {
   weather = try @forecast.hours.get(minute / 60)
-  (site, route) = (centimetres_at(trip.at_site, weather), centimetres_at(trip.on_route, weather))
+  site = @centimetres_at(trip.at_site, minute / 60)
+  route = @centimetres_at(trip.on_route, minute / 60)
   is_rough = weather.wind.knots > @plan.knots
     or site > @plan.site_centimetres
     or route > (@plan.route_centimetres else @plan.site_centimetres)
