@@ -6,8 +6,6 @@ SPEC.md is a brief, so these were decided without the owner.
 - **Is the wave model good enough for this coast?** It sees the shoreline, and not depths, tides,
   currents or the swell's period. Its constants haven't been compared with any real sea. These
   answers may be too calm:
-  - Chop ends with the wind. The hour after a 40 knot gale is put at 0.06 m in open water, unless the
-    forecast lists what's left as a swell. It could die down over some hours.
   - Swell is spread so widely that a 2 m swell running straight into a cove 500 m wide is put at
     1.08 m, 1 km inside. A narrower spread would raise that, and lower it behind headlands.
 - **How old may a forecast be?** Here there's no limit. If updates stop or are refused, divers still
@@ -25,7 +23,7 @@ SPEC.md is a brief, so these were decided without the owner.
 
 ## Rules that must always hold
 1. I'm never sent to a site unless both it and the boat route stay within my limits for my whole
-   period.
+   period, counting the chop that's left from earlier hours.
 2. An hour that has no forecast never counts as calm.
 3. The calmest site comes first, none is listed twice, and no site that suits me is left out while
    there's room for it.
@@ -60,7 +58,11 @@ SPEC.md is a brief, so these were decided without the owner.
   It's taken to be fully grown for that distance as soon as the wind blows.
 - In the wide mean, a direction that exactly grazes a corner of land ends there. In the narrow one
   and for swell, rounding decides.
-- No chop is left over once the wind drops or turns, unless the forecast lists it as a swell.
+- The chop that an hour raises at a place dies down evenly: n hours later, (12 - n)/12 of its height
+  is left there. An hour's chop is the highest of its own and what's left of each earlier hour's,
+  even from before the launch, and its swells combine with that.
+- An earlier hour that the forecast doesn't list leaves no chop, and doesn't stop older chop from
+  counting. Only a period that touches it is refused.
 - Swell bends around land, and its shadow fades to nothing 20 km behind it.
 - Heights are significant wave heights, rounded up to the centimetre. Single waves will be higher.
 - A forecast is refused whole if a value is missing, an hour is listed twice or a time isn't on the

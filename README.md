@@ -67,6 +67,10 @@ a rule below, stops the server from starting, and it says where.
   places. `from` is in whole degrees true. To update it, rename a new file over the old one, and the
   server reads that within five seconds.
 
+**Keep the past 11 hours in every new forecast.** Chop takes 12 hours to die down, and a new file
+replaces the old one entirely. If it leaves out last night's gale, the sea that the gale left is
+called calm.
+
 The coast and the places are measured once, at the start. That took 3 seconds for a coast of 100,000
 corners with 1,000 km of routes, and 93 seconds and 200 MB for ten times as much of each. The
 largest request then took 8 ms and 50 ms. Those routes were offshore. One that keeps 100 m from the

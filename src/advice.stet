@@ -29,6 +29,9 @@ pub proof fn calm_counts_earlier_chop(trip: Trip, forecast: Forecast, limits: Li
   require is_calm(trip, forecast, limits, hour)
   claim waves.is_chop_within(limits.site_waves, trip.at_site, forecast, hour)
   claim waves.is_chop_within(limits.route_waves, trip.on_route, forecast, hour)
+
+  waves.height_counts_earlier_chop(limits.site_waves, trip.at_site, forecast, hour)
+  waves.height_counts_earlier_chop(limits.route_waves, trip.on_route, forecast, hour)
 }
 
 pub spec fn suits(trip: Trip, forecast: Forecast, limits: Limits, period: Period) -> Bool {

@@ -1,6 +1,6 @@
 import ./exposure { Exposure, Share, whole_share }
 import ./forecast { Swell, Wind }
-import ./units { Height, Hour, Knots }
+import ./units { Height, Knots }
 
 const usual = Limits { wind: 20, site_waves: 0.5, route_waves: 1 }
 
@@ -19,10 +19,11 @@ fn weather(metres: Height, knots: Knots = 10) -> Weather {
 }
 
 // The swell in each hour, from hour 0.
-fn swells(heights: [Height]) -> Forecast {
+fn swells(heights: [Height], missing: Int = -1) -> Forecast {
   var hours = Map<Hour, Weather>()
   for hour, metres in heights { hours[hour] = weather(metres) }
-  Forecast { issued: 0, hours }
+  hours.retain((hour, _) => hour != missing)
+  Forecast(0, hours)
 }
 
 fn sites(picks: [Pick]) -> List<Text> { picks.map(pick => pick.site) }
@@ -47,11 +48,11 @@ test "a site's time ends when its route turns rough" {
 }
 
 test "the wind limit holds however sheltered the water is" {
-  var forecast = swells([0, 0, 0])
-  forecast.hours[2] = weather(0, knots: 20)
-  expect rank([trip("pond", 0, 0)], forecast, usual, two_hours).size == 1
-  forecast.hours[2] = weather(0, knots: 21)
-  expect rank([trip("pond", 0, 0)], forecast, usual, two_hours).is_empty()
+  var hours = swells([0, 0, 0]).hours
+  hours[2] = weather(0, knots: 20)
+  expect rank([trip("pond", 0, 0)], Forecast(0, hours), usual, two_hours).size == 1
+  hours[2] = weather(0, knots: 21)
+  expect rank([trip("pond", 0, 0)], Forecast(0, hours), usual, two_hours).is_empty()
 }
 
 test "one minute in a rough hour is enough to rule a site out" {
@@ -63,8 +64,7 @@ test "one minute in a rough hour is enough to rule a site out" {
 
 test "an hour with no forecast isn't calm, even between two flat ones" {
   missing = each(1, 2, 3)
-  var forecast = swells([0, 0, 0, 0, 0])
-  forecast.hours.swap_remove(missing)
+  forecast = swells([0, 0, 0, 0, 0], missing)
   period = Period { start: 90, end: 210 }
   expect rank([trip("pond", 0, 0)], forecast, usual, period).is_empty()
   expect first_gap(forecast, period) == missing
@@ -72,8 +72,7 @@ test "an hour with no forecast isn't calm, even between two flat ones" {
 }
 
 test "a calm spell isn't carried across a gap" {
-  var forecast = swells([0, 0, 0, 0, 0, 0, 9])
-  forecast.hours.swap_remove(4)
+  forecast = swells([0, 0, 0, 0, 0, 0, 9], missing: 4)
   expect rank([trip("reef", 100, 100)], forecast, usual, two_hours)
     == [Pick { site: "reef", waves: 0, calm_until: 4, ending: :no_forecast }]
 }

@@ -1,7 +1,11 @@
 // The forecast for the open water off the chart's coast, an hour at a time.
+import arrays
 import json { Json }
 import time
 import ./units { Bearing, Height, Hour, Knots, Minute }
+
+// An hour's chop lasts into this many later ones.
+pub const lingering_hours = 11
 
 // Wind and swell are both named for where they come from.
 pub data Wind { from: Bearing, knots: Knots }
@@ -9,14 +13,42 @@ pub data Swell { from: Bearing, metres: Height }
 
 // The worst that's expected during one hour. A second swell often reaches a bay that's safe from
 // the first, so there may be several.
-pub data Weather { wind: Wind, swells: Swells }
+pub data Weather {
+  wind: Wind,
+  swells: Swells,
+  earlier_winds: EarlierWinds = [none; lingering_hours],
+}
+
 pub type Swells = List<Swell> where it.size <= 10
 
+// The winds of the hours before, latest first, with none for an hour that isn't listed. A Forecast
+// fills these in once, since looking them up for every site makes a request much slower.
+pub type EarlierWinds = [Wind?; lingering_hours]
+
 // An hour that isn't in the map has no forecast. Gaps are never filled from the hours around them.
-pub data Forecast { issued: Minute, hours: Map<Hour, Weather> }
+pub type Forecast { pub readonly issued: Minute, pub readonly hours: Map<Hour, Weather> }
+  claim every hour, weather in @hours {
+    every n in 1..=lingering_hours { weather.earlier_winds[n - 1] == @hours.get(hour - n)?.wind }
+  }
 
 pub Wind is Json
 pub Swell is Json
+
+pub fn Forecast.new(issued: Minute, listed: Map<Hour, Weather>) -> Forecast {
+  claim result.issued == issued
+  claim every hour: Hour {
+    result.hours.get(hour)?.wind == listed.get(hour)?.wind
+      and result.hours.get(hour)?.swells == listed.get(hour)?.swells
+  }
+
+  var hours = Map<Hour, Weather>()
+  for hour, weather in listed {
+    earlier_winds: EarlierWinds = arrays.filled_by(i => listed.get(hour - 1 - i)?.wind)
+    hours[hour] = Weather { ..weather, earlier_winds }
+  }
+
+  Forecast { issued, hours }
+}
 
 // Reads a forecast file. Every value is required, since a missing one would pass for a calm.
 pub fn parse(bytes: [u8]) -> Forecast fails json.Error {
@@ -36,7 +68,7 @@ pub fn parse(bytes: [u8]) -> Forecast fails json.Error {
     }
   }
 
-  Forecast { issued: read_minute(root.at("issued")), hours }
+  Forecast(read_minute(root.at("issued")), hours)
 }
 
 fn read_moment(node: json.Node) -> Moment fails json.Error {

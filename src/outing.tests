@@ -77,7 +77,7 @@ fn draw_forecast(edit rng: random.Rng) -> Forecast {
     hours[hour] = Weather { wind: Wind { from: rng.below(361), knots: rng.below(25) }, swells }
   }
 
-  Forecast { issued: 60 * first_hour - rng.below(2000), hours }
+  Forecast(60 * first_hour - rng.below(2000), hours)
 }
 
 fn draw_plan(edit rng: random.Rng) -> Plan {

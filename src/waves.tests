@@ -1,4 +1,4 @@
-import ./forecast { Swell, Wind }
+import ./forecast { Swell }
 
 fn all_round(fetch: Fetch, share: Share) -> Exposure {
   Exposure { fetches: [fetch; 360], swell_shares: [share; 360] }
@@ -44,4 +44,12 @@ test "wind and swell each use the exposure on their own side" {
 test "the worst weather that a file can hold doesn't overflow" {
   storm = northerly(200, List.filled(10, Height(99)))
   expect height(all_round(500_000, whole_share), storm) == 315.27
+}
+
+test "an hour has the highest chop that's left, which may be neither the newest nor the strongest" {
+  winds: [(Hour, Knots); 4] = [(0, 25), (5, 21), (7, 10), (9, 0)]
+  forecast = Forecast(0, Map.of(winds, ((hour, knots)) => (hour, northerly(knots))))
+
+  // Those winds raise 4.10 m, 2.89 m and 0.66 m, and 3, 8 and 10 twelfths of them are left.
+  expect height(all_round(500_000, 0), forecast.hours[9]) == 1.93
 }
