@@ -1,8 +1,9 @@
 // These tests run the real main on a simulated network and clock.
 import tasks
+import time
 import server/scenarios {
-  checkpoint, kill, send_sigterm, set_disk_fault, start, udp_connect_to, wait, write_bytes,
-  write_file,
+  checkpoint, kill, move_clock, send_sigterm, set_disk_fault, start, udp_connect_to, wait,
+  write_bytes, write_file,
 }
 import ./drawing { collection, feature }
 
@@ -213,8 +214,8 @@ fn row(hour: Int, knots: Int, from: Int = 0, swell_metres: Int = 0) -> Text {
   "\{\"time\": \"2040-01-09T{hour.zero_pad(2)}:00:00Z\", \"wind\": {wind}, \"swells\": {swells}}"
 }
 
-fn forecast_of(rows: [Text]) -> Text {
-  "\{\"issued\": \"2040-01-09T00:00:00Z\", \"hours\": [{rows.join(", ")}]}"
+fn forecast_of(rows: [Text], issued: Str = "2040-01-09T00:00:00Z") -> Text {
+  "\{\"issued\": \"{issued}\", \"hours\": [{rows.join(", ")}]}"
 }
 
 fn ask_at(hour: Int, limits: Str = "9m") -> Text {
@@ -259,4 +260,34 @@ test "chop is left across hours that aren't listed, and combines with swell" {
 test "chop stays at a site after the wind turns offshore" {
   weather = forecast_of([row(0, knots: 25, from: 180), row(1, knots: 25, from: 0)])
   with_server(long_shore(), spot(), weather, () => { expect height_at(1) == "3.77m" })
+}
+
+fn set_clock(to: Str) {
+  move_clock((time.parse(to) else panic("that's a time")) - Clock.now())
+}
+
+test "a forecast expires after 48 hours by the server's clock, until a new one comes" {
+  weather = forecast_of(one_windy_hour(), issued: "2040-01-07T00:00:00Z")
+  with_server(open_water(), spot(), weather, () => {
+    set_clock("2040-01-09T00:00:00Z")
+    expect ask_at(12).starts_with("OK a1 1 calm, as of 7Jan 00:00")
+
+    set_clock("2040-01-09T00:01:00Z")
+    for reply in [ask_at(12), ask_at(0, "0.5m"), ask_at(20)] {
+      expect reply == "NONE a1 forecast too old, as of 7Jan 00:00"
+    }
+
+    expect ask("CALM a1 Dover 2040-01-09T12:00Z 1h 30kn 9m") == "ERR a1 no such ramp"
+    expect ask("CALM a1 R 2040-01-08T12:00Z 1h 30kn 9m") == "ERR a1 that period is over"
+
+    // The old file still loads.
+    kill()
+    start([])
+    expect ask("CALM a1 R 2040-01-09T23:00+11:00 1h 30kn 9m")
+      == "NONE a1 forecast too old, as of 7Jan 11:00"
+
+    write_file("forecast", forecast_of(one_windy_hour()))
+    wait(15s)
+    expect ask_at(12).starts_with("OK a1 1 calm, as of 9Jan 00:00")
+  })
 }
