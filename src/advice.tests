@@ -23,7 +23,7 @@ fn swells(heights: [Height], missing: Int = -1) -> Forecast {
   var hours = Map<Hour, Weather>()
   for hour, metres in heights { hours[hour] = weather(metres) }
   hours.retain((hour, _) => hour != missing)
-  Forecast(0, hours)
+  Forecast(Moment.epoch(), hours)
 }
 
 fn sites(picks: [Pick]) -> List<Text> { picks.map(pick => pick.site) }
@@ -50,9 +50,9 @@ test "a site's time ends when its route turns rough" {
 test "the wind limit holds however sheltered the water is" {
   var hours = swells([0, 0, 0]).hours
   hours[2] = weather(0, knots: 20)
-  expect rank([trip("pond", 0, 0)], Forecast(0, hours), usual, two_hours).size == 1
+  expect rank([trip("pond", 0, 0)], Forecast(Moment.epoch(), hours), usual, two_hours).size == 1
   hours[2] = weather(0, knots: 21)
-  expect rank([trip("pond", 0, 0)], Forecast(0, hours), usual, two_hours).is_empty()
+  expect rank([trip("pond", 0, 0)], Forecast(Moment.epoch(), hours), usual, two_hours).is_empty()
 }
 
 test "one minute in a rough hour is enough to rule a site out" {

@@ -2,7 +2,7 @@
 import arrays
 import json { Json }
 import time
-import ./units { Bearing, Height, Hour, Knots, Minute }
+import ./units { Bearing, Height, Hour, Knots }
 
 // An hour's chop lasts into this many later ones.
 pub const lingering_hours = 11
@@ -26,7 +26,7 @@ pub type Swells = List<Swell> where it.size <= 10
 pub type EarlierWinds = [Wind?; lingering_hours]
 
 // An hour that isn't in the map has no forecast. Gaps are never filled from the hours around them.
-pub type Forecast { pub readonly issued: Minute, pub readonly hours: Map<Hour, Weather> }
+pub type Forecast { pub readonly issued: Moment, pub readonly hours: Map<Hour, Weather> }
   claim every hour, weather in @hours {
     every n in 1..=lingering_hours { weather.earlier_winds[n - 1] == @hours.get(hour - n)?.wind }
   }
@@ -34,7 +34,7 @@ pub type Forecast { pub readonly issued: Minute, pub readonly hours: Map<Hour, W
 pub Wind is Json
 pub Swell is Json
 
-pub fn Forecast.new(issued: Minute, listed: Map<Hour, Weather>) -> Forecast {
+pub fn Forecast.new(issued: Moment, listed: Map<Hour, Weather>) -> Forecast {
   claim result.issued == issued
   claim every hour: Hour {
     result.hours.get(hour)?.wind == listed.get(hour)?.wind
@@ -68,19 +68,17 @@ pub fn parse(bytes: [u8]) -> Forecast fails json.Error {
     }
   }
 
-  Forecast(read_minute(root.at("issued")), hours)
+  Forecast(read_moment(root.at("issued")), hours)
 }
 
 fn read_moment(node: json.Node) -> Moment fails json.Error {
-  time.parse(node.text()) else fail node.error("must be like 2040-01-09T07:00:00+11:00")
-}
-
-fn read_minute(node: json.Node) -> Minute fails json.Error {
-  units.minute_of(read_moment(node)) else fail node.error("must be in the years 1970 to 9998")
+  moment = time.parse(node.text()) else fail node.error("must be like 2040-01-09T07:00:00+11:00")
+  if units.minute_of(moment) is none { fail node.error("must be in the years 1970 to 9998") }
+  moment
 }
 
 fn read_hour(node: json.Node) -> Hour fails json.Error {
-  hour = read_minute(node) / 60
+  hour = read_moment(node).seconds() / 3600
   if read_moment(node) != Moment.from_seconds(hour * 3600) {
     fail node.error("must be on the hour in UTC")
   }

@@ -11,7 +11,7 @@ test "each row is kept under its hour, in any order, and gaps stay gaps" {
   swells = `"swells": [{"from": 225, "metres": 2.5}, {"from": 90, "metres": 1}]`
   forecast =
     read([row("1970-01-01T16:00:00+11:00"), row("1970-01-01T02:00:00Z", "{breeze}, {swells}")])
-  expect forecast.issued == 10
+  expect forecast.issued == Moment.epoch() + 10m + 59s
   expect forecast.hours.keys() == [5, 2]
   expect forecast.hours.get(2) == Weather {
     wind: Wind { from: 360, knots: 12 },

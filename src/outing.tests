@@ -77,7 +77,7 @@ fn draw_forecast(edit rng: random.Rng) -> Forecast {
     hours[hour] = Weather { wind: Wind { from: rng.below(361), knots: rng.below(25) }, swells }
   }
 
-  Forecast(60 * first_hour - rng.below(2000), hours)
+  Forecast(Moment.from_seconds(60 * (60 * first_hour - rng.below(2000))), hours)
 }
 
 fn draw_plan(edit rng: random.Rng) -> Plan {
@@ -175,7 +175,7 @@ pub fn Outing.expected_reply(self) -> Text {
     }
   }
 
-  (sites, issued) = (@site_lines(trips, end), @plan.time(@forecast.issued))
+  (sites, issued) = (@site_lines(trips, end), @plan.time(@forecast.issued.seconds() / 60))
   if sites.is_empty() { return "NONE {tag} too rough, as of {issued}" }
   var lines = ["OK {tag} {sites.size} calm, as of {issued}"] + sites
   while lines.join("\n").size > min(@plan.size else 160, 3 * @plan.message().size) {

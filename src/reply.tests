@@ -29,7 +29,7 @@ fn forecast_of(swells: [Tenths], gap: Int = -1) -> Forecast {
     hours[hour] = Weather { wind: Wind { from: 0, knots: 5 }, swells: [swell] }
   }
 
-  Forecast(0, hours)
+  Forecast(Moment.epoch(), hours)
 }
 
 fn ask(text: Str, chart: Chart, forecast: Forecast, now: Moment = Moment.epoch()) -> Text {
@@ -133,7 +133,7 @@ test "so do the highest waves and a long count" {
   chart = Chart { trips_by_ramp: Map.of_pairs([("a", trips)]) }
   var hours = forecast_of([0]).hours
   hours[0].swells = [Swell { from: 0, metres: 99 }]
-  forecast = Forecast(0, hours)
+  forecast = Forecast(Moment.epoch(), hours)
   expect ask("CALM 12345678 a 1969-12-31T12:00-12:00 1h 5kn 99m 90b", chart, forecast) == """
     OK 12345678 1000 calm, as of 31Dec 12:00
     00000000000000000000 99.00m nodata 31Dec 13:00

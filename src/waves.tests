@@ -48,7 +48,7 @@ test "the worst weather that a file can hold doesn't overflow" {
 
 test "an hour has the highest chop that's left, which may be neither the newest nor the strongest" {
   winds: [(Hour, Knots); 4] = [(0, 25), (5, 21), (7, 10), (9, 0)]
-  forecast = Forecast(0, Map.of(winds, ((hour, knots)) => (hour, northerly(knots))))
+  forecast = Forecast(Moment.epoch(), Map.of(winds, ((hour, knots)) => (hour, northerly(knots))))
 
   // Those winds raise 4.10 m, 2.89 m and 0.66 m, and 3, 8 and 10 twelfths of them are left.
   expect height(all_round(500_000, 0), forecast.hours[9]) == 1.93

@@ -6,19 +6,18 @@
 import time
 import ./advice { Pick }
 import ./request { Refusal, Tag }
-import ./units { Minute }
 
 // A reply before it's fitted to the messenger. Extras can be dropped, the last one first.
 pub data Draft { heading: Text, extras: List<Text> = [] }
 
 // The heading counts every site that suits, so the diver can tell when some were dropped.
-pub fn sites(tag: Tag, picks: [Pick], issued: Minute, offset: time.Offset) -> Draft {
+pub fn sites(tag: Tag, picks: [Pick], issued: Moment, offset: time.Offset) -> Draft {
   claim result.heading.starts_with("OK {tag} {picks.size} calm")
   claim result.extras.size == picks.size
   claim every i in 0..picks.size { result.extras[i] == site_line(picks[i], offset) }
 
   Draft {
-    heading: "OK {tag} {picks.size} calm, as of {local_time(issued, offset)}",
+    heading: "OK {tag} {picks.size} calm, {as_of(issued, offset)}",
     extras: picks.map(pick => site_line(pick, offset)),
   }
 }
@@ -34,8 +33,8 @@ fn site_line(pick: Pick, offset: time.Offset) -> Text {
   "\n{pick.site} {pick.waves}m {ending} {local_time(60 * pick.calm_until, offset)}"
 }
 
-pub fn too_rough(tag: Tag, issued: Minute, offset: time.Offset) -> Draft {
-  Draft { heading: "NONE {tag} too rough, as of {local_time(issued, offset)}" }
+pub fn too_rough(tag: Tag, issued: Moment, offset: time.Offset) -> Draft {
+  Draft { heading: "NONE {tag} too rough, {as_of(issued, offset)}" }
 }
 
 pub fn no_forecast(tag: Tag, hour: Int, offset: time.Offset) -> Draft {
@@ -44,6 +43,10 @@ pub fn no_forecast(tag: Tag, hour: Int, offset: time.Offset) -> Draft {
 
 pub fn refusal(tag: Tag, reason: Refusal) -> Draft {
   Draft { heading: "ERR {tag}", extras: [" {reason.message}"] }
+}
+
+fn as_of(issued: Moment, offset: time.Offset) -> Text {
+  "as of {local_time(issued.seconds() / 60, offset)}"
 }
 
 fn local_time(minute: Int, offset: time.Offset) -> Text {

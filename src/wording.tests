@@ -1,3 +1,5 @@
+import ./units { Minute }
+
 const noon = 613_801  // the hour that begins at 2040-01-09T12:00+11:00
 
 fn three_sites() -> Draft {
@@ -6,7 +8,7 @@ fn three_sites() -> Draft {
     Pick { site: "Black-Reef-Outer", waves: 0.34, calm_until: noon + 3, ending: :rough },
     Pick { site: "Ox", waves: 1, calm_until: noon, ending: :rough },
   ]
-  sites("a1", picks, 60 * (noon - 19) + 5, 660)
+  sites("a1", picks, Moment.from_seconds(3600 * (noon - 19)) + 5m + 59s, 660)
 }
 
 const whole = """
