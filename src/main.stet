@@ -73,14 +73,17 @@ fn next_datagram(socket: net.Socket) -> tasks.Next<Datagram> {
 }
 
 fn answer(socket: net.Socket, datagram: Datagram, places: Chart) {
-  // What's sent is the reply to this datagram under the latest forecast, and goes to its sender.
+  // What's sent is the reply to this datagram under the latest forecast and the server's clock, and
+  // goes to its sender.
   claim before Udp.reply(_, to, sent) {
     identical(to, datagram.sender)
       and last Latest.get returned latest
-      and last reply.reply_to(asked, used_chart, used_forecast, _) returned some(made)
+      and last Clock.now returned now
+      and last reply.reply_to(asked, used_chart, used_forecast, used_now) returned some(made)
       and asked == datagram.bytes
       and identical(used_chart, places)
       and identical(used_forecast, latest)
+      and used_now == now
       and sent == made
   }
 

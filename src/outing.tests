@@ -29,7 +29,9 @@ pub fn draw(seed: u32) -> Outing {
   var rng = random.new(seed)
   (chart, forecast, plan) = (draw_chart(edit rng), draw_forecast(edit rng), draw_plan(edit rng))
   end = plan.start + 60 * plan.hours
-  Outing { chart, forecast, plan, now_minute: one_of(edit rng, [0, 0, 0, 0, 0, 0, end - 1, end]) }
+  last_good = forecast.issued.seconds() / 60 + 48 * 60
+  now_minute = one_of(edit rng, [0, 0, 0, 0, 0, 0, 0, end - 1, end, last_good, last_good + 1])
+  Outing { chart, forecast, plan, now_minute }
 }
 
 fn one_of<T: Copy>(edit rng: random.Rng, choices: [T]) -> T { choices[rng.below(choices.size)] }
@@ -77,7 +79,7 @@ fn draw_forecast(edit rng: random.Rng) -> Forecast {
     hours[hour] = Weather { wind: Wind { from: rng.below(361), knots: rng.below(25) }, swells }
   }
 
-  Forecast(Moment.from_seconds(60 * (60 * first_hour - rng.below(2000))), hours)
+  Forecast(Moment.from_seconds(60 * (60 * first_hour - rng.below(4000))), hours)
 }
 
 fn draw_plan(edit rng: random.Rng) -> Plan {
@@ -169,13 +171,18 @@ pub fn Outing.expected_reply(self) -> Text {
   trips = @chart.trips_by_ramp.get(@plan.ramp.lower_ascii()) else return "ERR {tag} no such ramp"
   if trips.is_empty() { return "ERR {tag} no routes from that ramp" }
   if @now_minute >= end { return "ERR {tag} that period is over" }
+  issued = @plan.time(@forecast.issued.seconds() / 60)
+  if 60 * @now_minute - @forecast.issued.seconds() > 48 * 3600 {
+    return "NONE {tag} forecast too old, as of {issued}"
+  }
+
   for minute in @plan.start..end {
     if not @forecast.hours.has(minute / 60) {
       return "NONE {tag} no forecast for {@plan.time(minute - minute % 60)}"
     }
   }
 
-  (sites, issued) = (@site_lines(trips, end), @plan.time(@forecast.issued.seconds() / 60))
+  sites = @site_lines(trips, end)
   if sites.is_empty() { return "NONE {tag} too rough, as of {issued}" }
   var lines = ["OK {tag} {sites.size} calm, as of {issued}"] + sites
   while lines.join("\n").size > min(@plan.size else 160, 3 * @plan.message().size) {

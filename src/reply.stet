@@ -49,6 +49,9 @@ pub fn reply_to(datagram: [u8], chart: Chart, forecast: Forecast, now: Moment) -
       == (request_in(datagram) is some((_, asked)) and has_a_site_for(asked, chart, forecast, now))
   }
 
+  // The harm: nobody is sent out on a forecast that's more than 48 hours old.
+  claim if result is some(bytes) and bytes.starts_with("OK") { now - forecast.issued <= 48h }
+
   // That reply is the ranking for this diver, less only the worst sites that there's no room for.
   claim if request_in(datagram) is some((tag, asked))
       and has_a_site_for(asked, chart, forecast, now) {

@@ -88,7 +88,7 @@ test "any ramp, limits and weather get the reply that the slow version gives" (s
 test "the drawn outings meet every kind of reply, and ties and shortened lists" {
   replies = List.filled_by(400, seed => checked_reply(u32(seed)))
   for words in [
-    "no such", "no routes", "is over", "no forecast", "too rough", "m rough", "nodata",
+    "no such", "no routes", "is over", "too old", "no forecast", "too rough", "m rough", "nodata",
   ] {
     expect replies.count(reply => reply.contains(words)) >= 10
   }
@@ -111,6 +111,15 @@ test "a period is refused once it's over, but not while it's under way" {
   text = "CALM t town 1970-01-01T00:00Z 1h 5kn 1m"
   expect ask(text, chart, forecast, Moment.from_seconds(3599)).starts_with("OK t 1 calm")
   expect ask(text, chart, forecast, Moment.from_seconds(3600)) == "ERR t that period is over"
+}
+
+test "a forecast is good for exactly 48 hours, and before it's issued" (seconds: u8) {
+  issued = Moment.from_seconds(Int(seconds))
+  (chart, forecast) = (chart_of([(0, 0)]), Forecast(issued, forecast_of(List.filled(60, 0)).hours))
+  text = "CALM t town 1970-01-03T06:00Z 1h 5kn 1m"
+  expect ask(text, chart, forecast, issued + each(-100h, 0s, 48h)).starts_with("OK t 1 calm")
+  expect ask(text, chart, forecast, issued + 48h + 1us)
+    == "NONE t forecast too old, as of 1Jan 00:0{seconds / 60}"
 }
 
 test "a ramp that has no routes isn't said to be too rough" {
