@@ -8,8 +8,6 @@ SPEC.md is a brief, so these were decided without the owner.
   answers may be too calm:
   - Swell is spread so widely that a 2 m swell running straight into a cove 500 m wide is put at
     1.08 m, 1 km inside. A narrower spread would raise that, and lower it behind headlands.
-- **How old may a forecast be?** Here there's no limit. If updates stop or are refused, divers still
-  get `OK`, and only its `as of` time warns them. The server could refuse one past a certain age.
 - **Does land shelter a diver from the wind itself?** Here it doesn't. Land shortens the chop that
   the wind raises, but the wind limit is compared with the forecast wind everywhere, since an
   offshore wind is what blows a broken-down boat out to sea.
@@ -31,6 +29,7 @@ SPEC.md is a brief, so these were decided without the owner.
 5. A reply fits my messenger. A shortened one loses whole sites, starting with the worst.
 6. Only land that's really in the way gives shelter. A site or a route that was drawn on land is
    never taken for a sheltered one.
+7. I never get `OK` from a forecast that's more than 48 hours old.
 
 ## Other rules
 - A period takes in every forecast hour that it touches, and a value equal to a limit is within it.
@@ -68,4 +67,4 @@ SPEC.md is a brief, so these were decided without the owner.
 - A forecast is refused whole if a value is missing, an hour is listed twice or a time isn't on the
   hour in UTC. A three-hourly forecast has to be written out for every hour.
 - A new forecast replaces the old one entirely. If it's refused, that's logged and the old one stays
-  in use, however old, for the hours that it has.
+  in use until it expires, for the hours that it has.

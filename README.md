@@ -50,7 +50,10 @@ get a long one.
   period. `rough 9Jan 15:00` is when the site or its route first goes over your limits, and
   `nodata 9Jan 19:00` means that the forecast runs out before that happens.
 - `NONE a1 too rough, as of 8Jan 17:00` or `NONE a1 no forecast for 9Jan 19:00` says why none suits.
-- `ERR a1 no such ramp` says what's wrong with the request.
+- `NONE a1 forecast too old, as of 8Jan 17:00` takes the place of all of those once the forecast was
+  issued more than 48 hours ago, by the server's clock. Exactly 48 hours is still good, and so is a
+  time of issue in the future. An old file still loads.
+- `ERR a1 no such ramp` says what's wrong with the request, and comes before any `NONE`.
 
 ## The files
 Copy the shapes in demo/. Positions are `[longitude, latitude]`. A file that can't be read, or breaks

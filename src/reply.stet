@@ -9,6 +9,9 @@ import ./wording { Draft }
 // This is QUIC's limit for an address that hasn't been checked.
 const max_amplification = 3
 
+// If updates stop, divers mustn't go on being sent out on the last one.
+const max_forecast_age = 48h
+
 // The terms of the claims below.
 
 spec fn request_in(datagram: [u8]) -> (Tag, Request)? {
@@ -27,7 +30,7 @@ spec fn trips_for(asked: Request, chart: Chart, now: Moment) -> [Trip] {
 }
 
 spec fn has_a_site_for(asked: Request, chart: Chart, forecast: Forecast, now: Moment) -> Bool {
-  any trip in trips_for(asked, chart, now) {
+  now - forecast.issued <= 48h and any trip in trips_for(asked, chart, now) {
     advice.suits(trip, forecast, asked.limits, asked.period)
   }
 }
@@ -43,7 +46,7 @@ pub fn reply_to(datagram: [u8], chart: Chart, forecast: Forecast, now: Moment) -
     bytes.size <= if request_in(datagram) is some((_, asked)) { asked.reply_size } else { 90 }
   }
 
-  // A diver is told OK exactly when a site suits their ramp, period and limits.
+  // A diver is told OK exactly when a site suits them, by a forecast that hasn't expired.
   claim if result is some(bytes) {
     bytes.starts_with("OK")
       == (request_in(datagram) is some((_, asked)) and has_a_site_for(asked, chart, forecast, now))
@@ -81,6 +84,10 @@ fn draft(tag: Tag, asked: Request, chart: Chart, forecast: Forecast, now: Moment
 
   // A mistyped date could otherwise be answered with yesterday's calm.
   if Moment.from_seconds(60 * period.end) <= now { return wording.refusal(tag, :period_over) }
+
+  if now - forecast.issued > max_forecast_age {
+    return wording.too_old(tag, forecast.issued, offset)
+  }
 
   if advice.first_gap(forecast, period) is some(hour) {
     spec unknown_minute = max(period.start, 60 * hour)

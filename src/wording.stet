@@ -37,6 +37,10 @@ pub fn too_rough(tag: Tag, issued: Moment, offset: time.Offset) -> Draft {
   Draft { heading: "NONE {tag} too rough, {as_of(issued, offset)}" }
 }
 
+pub fn too_old(tag: Tag, issued: Moment, offset: time.Offset) -> Draft {
+  Draft { heading: "NONE {tag} forecast too old, {as_of(issued, offset)}" }
+}
+
 pub fn no_forecast(tag: Tag, hour: Int, offset: time.Offset) -> Draft {
   Draft { heading: "NONE {tag} no forecast for {local_time(60 * hour, offset)}" }
 }
