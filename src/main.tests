@@ -291,3 +291,17 @@ test "a forecast expires after 48 hours by the server's clock, until a new one c
     expect ask_at(12).starts_with("OK a1 1 calm, as of 9Jan 00:00")
   })
 }
+
+test "two rocks don't shelter as one island" {
+  rocks = [box(-0.001, 0.0001, 0.0, 0.0011), box(0.01, 0.01, 0.0101, 0.0101)]
+  apart = collection(rocks.map(rock => polygon([rock])))
+  with_server(apart, spot("[-0.0005, 0]"), forecast_of([row(0, knots: 0, swell_metres: 4)]), () => {
+    expect height_at(0) == "4.00m"
+
+    kill()
+    write_file("coast", collection([polygon(rocks)]))
+    since = checkpoint()
+    start([])
+    expect since.exit_codes() == [2] and since.was_logged("features[0].geometry.coordinates[1]")
+  })
+}
