@@ -52,6 +52,45 @@ test "a lagoon is water, and where two polygons overlap is land" {
   expect not land.is_land(each(km(2.0, 2.0), km(4.0, -1.0), km(4.0, 10.0), km(13.0, 4.0)))
 }
 
+test "a drawn polygon is refused just if a later ring has a corner outside its first" (seed: u32) {
+  var rng = random.new(seed)
+  drawn = survey.draw(edit rng)
+  outline = drawn.islands[0].rings[0]
+  alone = Survey { ..drawn, islands: [survey.Island { rings: [outline] }] }
+
+  // Most corners are on the land or its shore, so that one stray corner often decides.
+  spots = List.filled_by(100, _ => survey.draw_spot(edit rng))
+  ashore = outline + spots.filter(spot => not alone.is_water(spot))
+  rings = [outline] + List.filled_by(1 + rng.below(3), _ => {
+    corners = List.filled_by(3, _ => {
+      if rng.below(8) == 0 { survey.draw_spot(edit rng) } else { ashore[rng.below(ashore.size)] }
+    })
+
+    corners + [corners[0]]
+  })
+
+  whole = Survey { ..drawn, islands: [survey.Island { rings }] }
+  if rings.find_where(ring => ring.any(corner => alone.is_water(corner))) is some(stray) {
+    expect whole.coast() fails json.Error(e)
+      and e.path == "features[0].geometry.coordinates[{stray}]"
+  } else {
+    expect whole.coast() succeeds
+  }
+}
+
+test "a hole may be 9 mm outside its polygon on any side, but not 11 mm" {
+  (side, over) = (each(0..4), each(0.0, 0.000009, 0.000011))
+  edges = List.filled_by(4, i => if i == side { 1.0 + over } else { 0.5 })
+  hole = rectangle(-edges[0], -edges[1], edges[2], edges[3])
+  polygons = "[[{rectangle(5.0, 5.0, 6.0, 6.0)}], [{rectangle(-1.0, -1.0, 1.0, 1.0)}, {hole}]]"
+  file = collection([feature("MultiPolygon", polygons)])
+  if over < 0.00001 {
+    expect parse(file) succeeds
+  } else {
+    expect parse(file) fails json.Error { path: "features[0].geometry.coordinates[1][1]", .. }
+  }
+}
+
 test "a file that doesn't say which side is land is refused" {
   corners = "{position(0.0, 0.0)}, {position(1.0, 0.0)}, {position(1.0, 1.0)}, {position(0.0, 1.0)}"
   broken = each(
