@@ -60,8 +60,9 @@ Copy the shapes in demo/. Positions are `[longitude, latitude]`. A file that can
 a rule below, stops the server from starting, and it says where.
 
 - **The coast** is a GeoJSON FeatureCollection of Polygons and MultiPolygons around the land. One
-  that crosses the 180th meridian has to be cut in two there. Nothing checks that an outline doesn't
-  cross itself, or that a polygon's later rings are holes in its first.
+  that crosses the 180th meridian has to be cut in two there. A polygon's later rings are holes, so
+  none of their corners may be more than about 1 cm outside its first ring. Nothing checks that an
+  outline doesn't cross itself, or that a hole stays inside between its corners.
 - **The places** are the sites, and the ramps with one route to each site that they serve. `via`
   lists a route's waypoints. Every position, even a ramp's, has to be in the water, and no route may
   touch land. A name is up to 20 letters, digits and hyphens.

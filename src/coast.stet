@@ -49,8 +49,25 @@ pub fn read_point(node: json.Node) -> Point fails json.Error {
 }
 
 fn read_island(polygon: json.Node) -> Island fails json.Error {
-  edges = polygon.list(min_items: 1, read_ring).flat_map(ring => ring)
+  rings = polygon.list(min_items: 1, read_ring)
+  if rings.size > 1 { check_holes(polygon, rings) }
+  edges = rings.flat_map(ring => ring)
   Island { bounds: Bounds.around(edges.map(edge => edge.from)), edges }
+}
+
+// A ring outside the first would add to the polygon's size, so two rocks could shelter as an
+// island.
+fn check_holes(polygon: json.Node, rings: [List<Edge>]) fails json.Error {
+  outline = Shore(rings[0])
+  for i, node in polygon.items() {
+    if i > 0 and rings[i].find_where(edge => is_outside(edge.from, outline)) is some(corner) {
+      fail node.error("has corner {corner} outside the polygon's first ring, so it isn't a hole")
+    }
+  }
+}
+
+fn is_outside(point: Point, outline: Shore) -> Bool {
+  not outline.surrounds(point) and not outline.is_within(touching_metres, point)
 }
 
 fn read_ring(ring: json.Node) -> List<Edge> fails json.Error {

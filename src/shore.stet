@@ -29,6 +29,11 @@ pub fn Shore.is_within(self, metres: F64, point: Point) -> Bool {
   @root is some(root) and root.is_within(metres, point)
 }
 
+// A ray that starts inside a closed shore crosses it an odd number of times.
+pub fn Shore.surrounds(self, point: Point) -> Bool {
+  @root is some(root) and root.crossings(Ray(point, 0.0)) % 2 == 1
+}
+
 // Returns the edges less any stretch that's drawn there and back, which has no land behind it.
 // Cutting a polygon into tiles leaves one wherever a tile's border passes through a bay.
 pub fn without_doubled(take edges: List<Edge>) -> List<Edge> {
@@ -86,6 +91,14 @@ fn Node.shorten(self, edit water: OpenWater, ray: Ray) {
       if min(to_a, to_b) < water.to_crossing { near.shorten(edit water, ray) }
       if max(to_a, to_b) < water.to_crossing { far.shorten(edit water, ray) }
     }
+  }
+}
+
+fn Node.crossings(self, ray: Ray) -> Int {
+  if ray.earliest_meeting(@bounds) == F64.infinity() { return 0 }
+  match @contents {
+    :edges(edges) => edges.count(edge => ray.crossing(edge.from, edge.to) is not none)
+    :halves(a, b) => a.crossings(ray) + b.crossings(ray)
   }
 }
 

@@ -76,6 +76,8 @@ test "no ray escapes from a closed shore, even through a corner" {
   for degrees in 0..360 {
     ray = Ray(Point { longitude: 0.0, latitude: 0.0 }, F64(degrees))
     expect shore.open_water(ray, reach).to_crossing.round() == 1112.0
+    expect shore.surrounds(Point { longitude: 0.0, latitude: 0.0 }.moved(F64(degrees), 1111.0))
+    expect not shore.surrounds(Point { longitude: 0.0, latitude: 0.0 }.moved(F64(degrees), 1113.0))
   }
 }
 
