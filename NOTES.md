@@ -1,23 +1,7 @@
 # Notes
 
 ## Open questions
-SPEC.md is a brief, so these were decided without the owner.
-
-- **Is the wave model good enough for this coast?** It sees the shoreline, and not depths, tides,
-  currents or the swell's period. Its constants haven't been compared with any real sea. These
-  answers may be too calm:
-  - Swell is spread so widely that a 2 m swell running straight into a cove 500 m wide is put at
-    1.08 m, 1 km inside. A narrower spread would raise that, and lower it behind headlands.
-- **Does land shelter a diver from the wind itself?** Here it doesn't. Land shortens the chop that
-  the wind raises, but the wind limit is compared with the forecast wind everywhere, since an
-  offshore wind is what blows a broken-down boat out to sea.
-- **Does the working period include the boat trip?** Here it does: it runs from launch to return,
-  and the whole route has to be calm for all of it.
-- **Is one forecast enough?** Here one forecast covers the whole chart, so a long coast needs a
-  server for each forecast district.
-- **Who may ask?** Anyone who can reach the port. Replies name sites, and never give positions.
-  Nothing limits a caller's pace, so with 1,000 sites on a ramp and 16 days of forecast, 200 requests
-  a second crowd out everyone else. A firewall could admit only the messengers' gateway.
+None.
 
 ## Rules that must always hold
 1. I'm never sent to a site unless both it and the boat route stay within my limits for my whole
@@ -30,8 +14,15 @@ SPEC.md is a brief, so these were decided without the owner.
 6. Only land that's really in the way gives shelter. A site or a route that was drawn on land is
    never taken for a sheltered one.
 7. I never get `OK` from a forecast that's more than 48 hours old.
+8. No height is lower than the one that comes from its hour's own weather and the narrow mean of the
+   open water. Earlier hours and the wide mean can only raise it.
 
 ## Other rules
+- A period runs from launch to return, and the whole route has to be calm for all of it.
+- Land shortens the chop, but doesn't lower the wind. The wind limit is compared with the forecast
+  wind everywhere, since an offshore wind is what blows a broken-down boat out to sea.
+- One forecast covers the whole chart, so a long coast needs a server for each forecast district.
+- Replies name sites, and never give positions.
 - A period takes in every forecast hour that it touches, and a value equal to a limit is within it.
 - A period that's over is refused. One that's under way is judged whole, past hours included.
 - Of two equally calm sites, the one that stays calm longer is first, and then the ramp's order of
@@ -41,20 +32,20 @@ SPEC.md is a brief, so these were decided without the owner.
 - Open water is measured at every degree, out to 500 km. Whatever the coast file leaves out, or has
   on the far side of the 180th meridian, counts as open sea. A route can't cross that meridian, and
   nor can a shore that's north of 80 degrees south.
-- Land under 200 m across blocks a route, but gives no shelter. That's a whole polygon's width or its
-  height, whichever is greater.
-- So does a line that an outline draws there and back, as cutting a coast into tiles can leave across
-  a bay. Any land with some thickness counts in full, however thin or low it is.
+- Land under 200 m across blocks a route, but gives no shelter. That's a whole polygon's width or
+  its height, whichever is greater.
+- So does a line that an outline draws there and back, as cutting a coast into tiles can leave
+  across a bay. Any land with some thickness counts in full, however thin or low it is.
 - A ramp, a site or a route is refused within about 1 m of a sheltering shore.
 - A ramp, a site or any part of a route is refused within about 1 cm of any shore, even a rock's.
 - A route is measured every 100 m, and near shelter in steps of at most a quarter of the distance to
-  it. A gap that fills under about 3 degrees of the view from the boat can still be missed.
+  it.
 - A route gets the worst chop and the worst of each swell from anywhere along it, even if those are
   in different places.
 - A route includes its site, so a route limit that's lower than the site's applies there too.
 - Chop grows with the longer of two means of the open water: a narrow one within 30 degrees of the
-  wind, and a wide one within 90, weighted by the fourth power of the cosine of the angle to the wind.
-  It's taken to be fully grown for that distance as soon as the wind blows.
+  wind, and a wide one within 90, weighted by the fourth power of the cosine of the angle to the
+  wind. It's taken to be fully grown for that distance as soon as the wind blows.
 - In the wide mean, a direction that exactly grazes a corner of land ends there. In the narrow one
   and for swell, rounding decides.
 - The chop that an hour raises at a place dies down evenly: n hours later, (12 - n)/12 of its height

@@ -4,8 +4,13 @@ A UDP server that tells a diver which reefs will be calm. It measures the open w
 site and along each boat route on a coastline that you supply, combines that with a forecast of wind
 and swell, and replies in the space of one satellite message.
 
-The wave heights are estimates from the shape of the coast alone. They know nothing of depth, tide
-or a breaking bar, and haven't been compared with a real sea.
+## Limits
+- The wave heights are estimates from the shape of the coast alone. They know nothing of depth, tide
+  or a breaking bar, and haven't been compared with a real sea.
+- Swell that runs straight into a cove may be put too low.
+- On a route, a gap that fills under about 3 degrees of the view from the boat can be missed.
+- Anyone who can reach the port may ask, at any pace, and a flood crowds out other divers. Limiting
+  callers is a firewall's job.
 
 ## Try it
 demo/ has an invented coast, and a forecast for one day in 2040.
@@ -56,8 +61,8 @@ get a long one.
 - `ERR a1 no such ramp` says what's wrong with the request, and comes before any `NONE`.
 
 ## The files
-Copy the shapes in demo/. Positions are `[longitude, latitude]`. A file that can't be read, or breaks
-a rule below, stops the server from starting, and it says where.
+Copy the shapes in demo/. Positions are `[longitude, latitude]`. A file that can't be read, or
+breaks a rule below, stops the server from starting, and it says where.
 
 - **The coast** is a GeoJSON FeatureCollection of Polygons and MultiPolygons around the land. One
   that crosses the 180th meridian has to be cut in two there. A polygon's later rings are holes, so
@@ -75,26 +80,31 @@ a rule below, stops the server from starting, and it says where.
 replaces the old one entirely. If it leaves out last night's gale, the sea that the gale left is
 called calm.
 
-The coast and the places are measured once, at the start. That took 3 seconds for a coast of 100,000
-corners with 1,000 km of routes, and 93 seconds and 200 MB for ten times as much of each. The
-largest request then took 8 ms and 50 ms. Those routes were offshore. One that keeps 100 m from the
-shore takes four times as long to measure, and at 20 m it takes thirty times.
+The coast and the places are measured once, at the start. That took 2 seconds for a coast of 100,000
+corners with 1,000 km of routes, and 30 seconds and 220 MB for ten times as much of each. The
+largest request then took 10 ms and 100 ms. Those routes were offshore. One that keeps 100 m from
+the shore takes four times as long to measure, and at 20 m it takes thirty times.
 
 ## What's proved, and what's tested
 These are proved of the reply. They start from the request as it was read, and take the model's wave
 heights as given.
-- It's `OK` exactly when the period isn't over and a site from the diver's ramp suits. A site suits
-  if every minute of the period has a forecast in which the wind, the site's waves and the route's
-  waves are within that diver's limits.
+- It's `OK` exactly when the period isn't over, the forecast is at most 48 hours old and a site from
+  the diver's ramp suits. A site suits if every minute of the period has a forecast in which the
+  wind, the site's waves and the route's waves are within that diver's limits.
+- No hour counts as calm while what's left of the chop from a listed earlier hour is over the limit,
+  at the site or on the route. Counting earlier hours never lowers a height. How much chop an hour
+  raises in the first place is only tested.
 - An `OK` counts the sites that suit, and ranks each of them once. The order is by their highest
   waves in the period, then by the longer calm, and then by the ramp's order of routes.
 - Each site is ranked with the first hour that's over a limit or has no forecast, and which it is.
-  Its line begins with its name. Writing the height, the word and the time after that is only tested.
+  Its line begins with its name. Writing the height, the word and the time after that is only
+  tested.
 - An `OK` has as many whole lines from the top of that ranking as there's room for.
 - No reply is longer than the size that was asked for, or than 90 bytes if the request couldn't be
   read, or than three times its request.
 - The server sends no other datagram. A reply goes at most once, to whoever asked, and is worked out
-  from the forecast that the server holds at the time. That it's sent at all is only tested.
+  from the server's clock and the forecast that it holds at the time. That it's sent at all is only
+  tested.
 
 These are proved of any places file that's accepted. They start from the names and positions as they
 were read, and take the geometry's answers as given.
@@ -109,12 +119,14 @@ That a reply's heading fits is checked on every call. The proofs don't rule out 
 These are only tested:
 - Telling land from water, and accepting places and routes that are in the water. On drawn coasts
   with bays, lagoons, rocks and overlapping islands, they're compared with exact arithmetic.
-- Measuring exposure, which is compared with a plain version on such coasts.
+- Refusing a polygon's ring that strays outside its first, which is compared in the same way.
+- Measuring exposure, which is compared with a plain version on such coasts. That includes taking
+  the longer of the two lengths of open water that chop grows with.
 - That a route is measured often enough, and isn't put rougher than it should be. Routes past drawn
   gaps are compared with the spots on them.
 - The wave formulas. The one for chop is compared with the published ones. How land shelters a
-  place from chop and swell is this program's own estimate.
+  place from chop and swell, and how fast chop dies down, are this program's own estimates.
 - Reading a request and wording its reply, including the reason in a `NONE` or an `ERR`. Whole
   replies are compared with a slow version, for drawn ramps, limits, clocks, winds and swells.
 - That the smallest reply has room for the best site, reading the files, reloading the forecast, and
-  the rest of the server, including its clock and passing on the chart that it loaded.
+  the rest of the server, including passing on the chart that it loaded.
