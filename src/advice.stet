@@ -31,6 +31,8 @@ pub proof fn calm_counts_earlier_chop(trip: Trip, forecast: Forecast, limits: Li
   claim waves.is_chop_within(limits.route_waves, trip.on_route, forecast, hour)
 
   waves.height_counts_earlier_chop(limits.site_waves, trip.at_site, forecast, hour)
+
+  // A route's exposure stands for all of it, so the same reasoning applies.
   waves.height_counts_earlier_chop(limits.route_waves, trip.on_route, forecast, hour)
 }
 
