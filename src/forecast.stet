@@ -1,5 +1,4 @@
 // The forecast for the open water off the chart's coast, an hour at a time.
-import arrays
 import json { Json }
 import time
 import ./units { Bearing, Height, Hour, Knots }
@@ -43,11 +42,18 @@ pub fn Forecast.new(issued: Moment, listed: Map<Hour, Weather>) -> Forecast {
 
   var hours = Map<Hour, Weather>()
   for hour, weather in listed {
-    earlier_winds: EarlierWinds = arrays.filled_by(i => listed.get(hour - 1 - i)?.wind)
-    hours[hour] = Weather { ..weather, earlier_winds }
+    hours[hour] = Weather { ..weather, earlier_winds: winds_before(hour, listed) }
   }
 
   Forecast { issued, hours }
+}
+
+fn winds_before(hour: Hour, listed: Map<Hour, Weather>) -> EarlierWinds {
+  claim every i in 0..lingering_hours { result[i] == listed.get(hour - 1 - i)?.wind }
+
+  var winds: EarlierWinds = [none; lingering_hours]
+  for i in 0..lingering_hours { winds[i] = listed.get(hour - 1 - i)?.wind }
+  winds
 }
 
 // Reads a forecast file. Every value is required, since a missing one would pass for a calm.
