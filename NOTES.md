@@ -7,15 +7,18 @@ None.
 1. I'm never sent to a site unless both it and the boat route stay within my limits for my whole
    period, counting the chop that's left from earlier hours.
 2. An hour that has no forecast never counts as calm.
-3. The calmest site comes first, none is listed twice, and no site that suits me is left out while
-   there's room for it.
+3. In a reply to `CALM`, the calmest site comes first, none is listed twice, and no site that suits
+   me is left out while there's room for it.
 4. A site stays within my limits right up to the time that I'm given for it.
-5. A reply fits my messenger. A shortened one loses whole sites, starting with the worst.
+5. A reply fits my messenger. A shortened one loses whole lines, the roughest first.
 6. Only land that's really in the way gives shelter. A site or a route that was drawn on land is
    never taken for a sheltered one.
 7. I never get `OK` from a forecast that's more than 48 hours old.
 8. No height is lower than the one that comes from its hour's own weather and the narrow mean of the
    open water. Earlier hours and the wide mean can only raise it.
+9. Every launch that `WHEN` offers me is one for which `CALM` would send me to that site, with that
+   height and time. It isn't in the past, and has me back in time.
+10. A day is never `N` if a launch suits me, or if one that was tried lacks a forecast.
 
 ## Other rules
 - A period runs from launch to return, and the whole route has to be calm for all of it.
@@ -24,11 +27,17 @@ None.
 - One forecast covers the whole chart, so a long coast needs a server for each forecast district.
 - Replies name sites, and never give positions.
 - A period takes in every forecast hour that it touches, and a value equal to a limit is within it.
-- A period that's over is refused. One that's under way is judged whole, past hours included.
+- `CALM` refuses a period that's over. One that's under way is judged whole, past hours included.
+- `WHEN` leaves out a launch as soon as the server's clock is past it, even by part of a second. A
+  launch that's left out has no part in its day's mark.
+- All of a `WHEN`'s days keep its start's offset from UTC, even if the clocks change during them.
 - Of two equally calm sites, the one that stays calm longer is first, and then the ramp's order of
   routes decides.
-- A datagram that doesn't begin with `CALM` and a tag gets no reply. An `ERR` drops its reason if
-  that doesn't fit.
+- A datagram that doesn't begin with `CALM` or `WHEN` and a tag gets no reply. An `ERR` drops its
+  reason if that doesn't fit.
+- A `WHEN` with several mistakes is told of a word that can't be read, then of hours that don't fit
+  the day, then of the first ramp named that's unknown or has no routes, and then that it's over.
+- Times end with the year 9998. A `WHEN` whose last day ends later is refused for its start.
 - Open water is measured at every degree, out to 500 km. Whatever the coast file leaves out, or has
   on the far side of the 180th meridian, counts as open sea. A route can't cross that meridian, and
   nor can a shore that's north of 80 degrees south.
@@ -46,8 +55,7 @@ None.
 - Chop grows with the longer of two means of the open water: a narrow one within 30 degrees of the
   wind, and a wide one within 90, weighted by the fourth power of the cosine of the angle to the
   wind. It's taken to be fully grown for that distance as soon as the wind blows.
-- In the wide mean, a direction that exactly grazes a corner of land ends there. In the narrow one
-  and for swell, rounding decides.
+- Rounding decides whether a direction that exactly grazes a corner of land ends there.
 - The chop that an hour raises at a place dies down evenly: n hours later, (12 - n)/12 of its height
   is left there. An hour's chop is the highest of its own and what's left of each earlier hour's,
   even from before the launch, and its swells combine with that.
