@@ -1,7 +1,7 @@
 // The land, as a GeoJSON file of polygons gives it. Everything else is taken to be open sea.
 import json
 import ./geo { Bounds, Point, Ray }
-import ./shore { Edge, OpenWater, Shore }
+import ./shore { Edge, Shore }
 
 // Swell closes up behind anything that's shorter than its own wavelength. So a smaller rock is in a
 // boat's way, but gives no shelter, however much of the horizon it hides.
@@ -97,7 +97,7 @@ fn Island.sheltering_edges(self) -> List<Edge> {
 
 // A ray that starts inside a polygon crosses its edges an odd number of times.
 fn Island.surrounds_start_of(self, ray: Ray) -> Bool {
-  ray.earliest_meeting(@bounds) <= 0.0
+  ray.earliest_crossing(@bounds) <= 0.0
     and @edges.count(edge => ray.crossing(edge.from, edge.to) is not none) % 2 == 1
 }
 
@@ -124,11 +124,12 @@ pub fn Coast.is_shoreline(self, point: Point) -> Bool { @has_shore_between(point
 
 fn Coast.is_crossed_by(self, from: Point, to: Point) -> Bool {
   metres = from.metres_to(to)
-  @all_land.open_water(Ray(from, from.degrees_to(to)), metres).to_crossing < metres
+  @all_land.open_water(Ray(from, from.degrees_to(to)), metres) < metres
 }
 
-// It reaches to the first land that gives shelter in that direction, or else to the horizon.
-pub fn Coast.open_water(self, from: Point, degrees: Int) -> OpenWater {
+// Returns the metres to the first land that gives shelter in that direction, or else to the
+// horizon.
+pub fn Coast.open_water(self, from: Point, degrees: Int) -> F64 {
   @sheltering_land.open_water(Ray(from, F64(degrees)), F64(horizon_metres))
 }
 

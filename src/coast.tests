@@ -4,15 +4,15 @@ import ./survey { Spot, Survey }
 
 test "open water ends at the first land in each direction" {
   land = coast_of([rectangle(5.0, -1.0, 6.0, 1.0), rectangle(2.0, -1.0, 3.0, 1.0)])
-  expect land.open_water(km(0.0, 0.0), 90).to_crossing.round() == 2000.0
-  expect land.open_water(km(0.0, 0.0), 70).to_crossing.round() == 2128.0
-  expect land.open_water(km(4.5, 0.0), 270).to_crossing.round() == 1500.0
-  expect land.open_water(km(0.0, 0.0), each(0, 60, 180, 270)).to_crossing == 500_000.0
+  expect land.open_water(km(0.0, 0.0), 90).round() == 2000.0
+  expect land.open_water(km(0.0, 0.0), 70).round() == 2128.0
+  expect land.open_water(km(4.5, 0.0), 270).round() == 1500.0
+  expect land.open_water(km(0.0, 0.0), each(0, 60, 180, 270)) == 500_000.0
 }
 
 test "a small rock is in a boat's way, but gives no shelter" {
   land = coast_of([rectangle(0.01, -0.09, 0.1, 0.09)])
-  expect land.open_water(km(0.0, 0.0), 90).to_crossing == 500_000.0
+  expect land.open_water(km(0.0, 0.0), 90) == 500_000.0
   expect land.has_shore_between(km(0.0, 0.0), km(1.0, 0.0))
   expect land.is_land(km(0.05, 0.0))
 }
@@ -21,8 +21,7 @@ test "land gives shelter once it's 200 m across, either way" {
   long = each(0.199, 0.201)
   (width, height) = each((long, 0.05), (0.05, long))
   land = coast_of([rectangle(1.0, -0.01, 1.0 + width, height - 0.01)])
-  expect land.open_water(km(0.0, 0.0), 90).to_crossing.round()
-    == if long > 0.2 { 1000.0 } else { 500_000.0 }
+  expect land.open_water(km(0.0, 0.0), 90).round() == if long > 0.2 { 1000.0 } else { 500_000.0 }
 }
 
 test "a line that stops short of the shore, or passes it, doesn't cross it" {
@@ -139,7 +138,7 @@ test "a coast by the 180th meridian has no land but what's drawn, or else is ref
   }
 
   far_off = Point { longitude: 340.0 * rng.float() - 170.0, latitude: origin.latitude - 0.1 }
-  expect land.open_water(far_off, 0).to_crossing == 500_000.0
+  expect land.open_water(far_off, 0) == 500_000.0
   expect not land.is_land(Point { ..far_off, latitude: origin.latitude })
 }
 
@@ -147,8 +146,8 @@ test "a coast by the 180th meridian has no land but what's drawn, or else is ref
 test "a line that has no land behind it gives no shelter" {
   corners = [(-9, 0), (9, 0), (9, 1), (2, 1), (2, 0), (-2, 0), (-2, 1), (-9, 1), (-9, 0)]
   land = coast_of(["[{corners.map(((x, y)) => position(F64(x), F64(y))).join(", ")}]"])
-  expect land.open_water(km(0.0, -0.3), 0).to_crossing == 500_000.0
-  expect land.open_water(km(5.0, -0.3), 0).to_crossing.round() == 300.0
+  expect land.open_water(km(0.0, -0.3), 0) == 500_000.0
+  expect land.open_water(km(5.0, -0.3), 0).round() == 300.0
 }
 
 // Positions in a survey's squares, which a cut can put between the grid's lines.
@@ -200,9 +199,7 @@ test "cutting a drawn coast into tiles changes nobody's open water" (seed: u32, 
     expect cut.is_land(point) == whole.is_land(point)
     if whole.is_land(point) { continue }
     for degrees in 0..360 {
-      (after, before) = (cut.open_water(point, degrees), whole.open_water(point, degrees))
-      expect (after.to_crossing - before.to_crossing).abs() < 0.01
-      expect (after.to_touch - before.to_touch).abs() < 0.01
+      expect (cut.open_water(point, degrees) - whole.open_water(point, degrees)).abs() < 0.01
     }
   }
 }

@@ -42,14 +42,12 @@ pub fn Exposure.swell_share(self, from: Bearing) -> Share { @swell_shares[from %
 
 // Returns none for a point that's on the shoreline, where every ray would end at once.
 pub fn measure(land: Coast, point: Point) -> Exposure? {
-  rays = List.filled_by(360, degrees => land.open_water(point, degrees))
-  if rays.any(ray => ray.to_crossing < min_clearance_metres) { return none }
+  distances = List.filled_by(360, degrees => land.open_water(point, degrees))
+  if distances.any(metres => metres < min_clearance_metres) { return none }
 
-  open_water = rays.map(ray => whole_metres(ray.to_crossing))
+  open_water = distances.map(whole_metres)
   narrow_fetches = spread(open_water, narrow_wind_spread)
-
-  // Behind an islet, one ray that slipped past a corner by rounding would add centimetres of chop.
-  wide_fetches = spread(rays.map(ray => whole_metres(ray.to_touch)), wide_wind_spread)
+  wide_fetches = spread(open_water, wide_wind_spread)
   shares = spread(open_water.map(share_past_land), swell_spread)
   var measured = Exposure { fetches: [0; 360], swell_shares: [0; 360] }
   for degrees in 0..360 {

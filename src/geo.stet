@@ -3,9 +3,6 @@
 
 const metres_per_degree = 111_195.0  // of latitude
 
-// A point that's this near a ray is on it, but for rounding.
-const rounding_metres = 0.000001
-
 pub data Point { longitude: F64, latitude: F64 }
 
 // A half line, which gives each point two coordinates in metres: how far along the line it is, and
@@ -139,21 +136,10 @@ pub fn Ray.crossing(self, a: Point, b: Point) -> F64? {
   if metres >= 0.0 { metres } else { none }
 }
 
-// Returns how far along the ray a corner is, if it's on the ray.
-pub fn Ray.touch(self, corner: Point) -> F64? {
-  if @across.at(@origin, corner).abs() > rounding_metres { return none }
-  metres = @along.at(@origin, corner)
-  if metres >= 0.0 { metres } else { none }
-}
-
-// Returns a distance that no crossing or touch within the bounds is less than, or infinity if there
-// can't be one.
-pub fn Ray.earliest_meeting(self, bounds: Bounds) -> F64 {
+// Returns a distance that no crossing of an edge within the bounds is less than, or infinity if the
+// ray can't cross one.
+pub fn Ray.earliest_crossing(self, bounds: Bounds) -> F64 {
   (left, right) = @across.range(@origin, bounds)
   (near, far) = @along.range(@origin, bounds)
-  if left > rounding_metres or right < -rounding_metres or far < 0.0 {
-    F64.infinity()
-  } else {
-    near
-  }
+  if left > 0.0 or right <= 0.0 or far < 0.0 { F64.infinity() } else { near }
 }

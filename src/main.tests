@@ -229,7 +229,7 @@ fn height_at(hour: Int) -> Text {
 
 test "chop gets around an islet" {
   with_server(islet(), spot(), forecast_of([row(0, knots: 25)]), () => {
-    expect height_at(0) == "1.25m"
+    expect height_at(0) == "1.28m"
     expect ask_at(0, "0.5m") == "NONE a1 too rough, as of 9Jan 00:00"
     expect ask_at(0, "9m 0.5m") == "NONE a1 too rough, as of 9Jan 00:00"
   })

@@ -5,10 +5,6 @@ const edges_per_leaf = 8
 
 pub data Edge { from: Point, to: Point }
 
-// The metres along a ray until it crosses the shore, and until it first touches it. They differ
-// only if it grazes a corner on the way.
-pub data OpenWater { to_crossing: F64, to_touch: F64 }
-
 pub type Shore { root: Node? }
 
 type Node { bounds: Bounds, contents: Contents }
@@ -18,11 +14,9 @@ pub fn Shore.new(take edges: List<Edge>) -> Shore {
   Shore { root: if edges.is_empty() { none } else { Node(edit edges) } }
 }
 
-// Returns the open water along the ray, up to `reach` metres.
-pub fn Shore.open_water(self, ray: Ray, reach: F64) -> OpenWater {
-  var water = OpenWater { to_crossing: reach, to_touch: reach }
-  if @root is some(root) { root.shorten(edit water, ray) }
-  OpenWater { ..water, to_touch: min(water.to_touch, water.to_crossing) }
+// Returns how many metres of open water lie along the ray, up to `reach`.
+pub fn Shore.open_water(self, ray: Ray, reach: F64) -> F64 {
+  if @root is some(root) { root.open_water(ray, reach) } else { reach }
 }
 
 pub fn Shore.is_within(self, metres: F64, point: Point) -> Bool {
@@ -71,31 +65,28 @@ fn Node.new(edit edges: [Edge]) -> Node {
   Node { bounds, contents: :halves(Node(edit edges[..middle]), Node(edit edges[middle..])) }
 }
 
-fn Node.shorten(self, edit water: OpenWater, ray: Ray) {
+fn Node.open_water(self, ray: Ray, reach: F64) -> F64 {
+  var nearest = reach
   match @contents {
     :edges(edges) => for edge in edges {
-      if ray.crossing(edge.from, edge.to) is some(metres) {
-        water.to_crossing = min(water.to_crossing, metres)
-      }
-
-      for corner in [edge.from, edge.to] {
-        if ray.touch(corner) is some(metres) { water.to_touch = min(water.to_touch, metres) }
-      }
+      if ray.crossing(edge.from, edge.to) is some(metres) { nearest = min(nearest, metres) }
     }
     :halves(a, b) => {
       // The nearer half goes first, since land there usually hides all of the other.
-      to_a = ray.earliest_meeting(a.bounds)
-      to_b = ray.earliest_meeting(b.bounds)
+      to_a = ray.earliest_crossing(a.bounds)
+      to_b = ray.earliest_crossing(b.bounds)
       near = if to_a <= to_b { a } else { b }
       far = if to_a <= to_b { b } else { a }
-      if min(to_a, to_b) < water.to_crossing { near.shorten(edit water, ray) }
-      if max(to_a, to_b) < water.to_crossing { far.shorten(edit water, ray) }
+      if min(to_a, to_b) < nearest { nearest = near.open_water(ray, nearest) }
+      if max(to_a, to_b) < nearest { nearest = far.open_water(ray, nearest) }
     }
   }
+
+  nearest
 }
 
 fn Node.crossings(self, ray: Ray) -> Int {
-  if ray.earliest_meeting(@bounds) == F64.infinity() { return 0 }
+  if ray.earliest_crossing(@bounds) == F64.infinity() { return 0 }
   match @contents {
     :edges(edges) => edges.count(edge => ray.crossing(edge.from, edge.to) is not none)
     :halves(a, b) => a.crossings(ray) + b.crossings(ray)

@@ -37,8 +37,7 @@ test "the tree finds the same land as trying every edge" (seed: u32, edge_count:
   origin = somewhere(edit rng)
   for degrees in 0..360 by 15 {
     found = shore.open_water(Ray(origin, F64(degrees)), reach)
-    expect (found.to_crossing - plain_open_water(edges, origin, F64(degrees))).abs() < 0.001
-    expect found.to_touch == found.to_crossing
+    expect (found - plain_open_water(edges, origin, F64(degrees))).abs() < 0.001
   }
 }
 
@@ -75,18 +74,8 @@ test "no ray escapes from a closed shore, even through a corner" {
   shore = Shore(List.filled_by(360, i => Edge { from: corners[i], to: corners[i + 1] }))
   for degrees in 0..360 {
     ray = Ray(Point { longitude: 0.0, latitude: 0.0 }, F64(degrees))
-    expect shore.open_water(ray, reach).to_crossing.round() == 1112.0
+    expect shore.open_water(ray, reach).round() == 1112.0
     expect shore.surrounds(Point { longitude: 0.0, latitude: 0.0 }.moved(F64(degrees), 1111.0))
     expect not shore.surrounds(Point { longitude: 0.0, latitude: 0.0 }.moved(F64(degrees), 1113.0))
   }
-}
-
-test "a ray touches a corner that it grazes on either side, but not one that's 1 mm off" {
-  origin = Point { longitude: each(0.0, 147.0), latitude: each(0.0, -43.0) }
-  (degrees, side, miss) = (F64(each(0..8) * 45), each(-90.0, 90.0), each(0.0, 0.001))
-  corner = origin.moved(degrees + side / 90.0 * (miss / 100.0).to_degrees(), 100.0)
-  shore = Shore([Edge { from: corner, to: corner.moved(degrees + side, 300.0) }])
-  water = shore.open_water(Ray(origin, degrees), reach)
-  expect water.to_touch.round() == if miss == 0.0 { 100.0 } else { reach }
-  expect shore.open_water(Ray(origin, degrees + 180.0), reach).to_touch == reach
 }
