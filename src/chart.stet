@@ -21,8 +21,10 @@ pub type Name = Text
 // A site, as it's reached from one ramp.
 pub data Trip { site: Name, at_site: Exposure, on_route: Exposure }
 
+pub data Ramp { name: Name, trips: List<Trip> }
+
 // The keys are the ramps' names in lower case.
-pub data Chart { trips_by_ramp: Map<Text, List<Trip>> }
+pub data Chart { ramps: Map<Text, Ramp> }
 
 type Place { name: Name, point: Point, exposure: Exposure }
 type Sites = Map<Text, Place>  // by their names in lower case
@@ -69,13 +71,15 @@ spec fn follows(trip: Trip, route: json.Node, ramp: Place, sites: Sites, land: C
     and covers_route(trip.on_route, [ramp.point] + via + [site.point], land)
 }
 
-// The ramp has this key, and a trip for each of its routes, in the file's order.
-spec fn is_ramp_in(key: Text, trips: [Trip], node: json.Node, sites: Sites, land: Coast) -> Bool {
-  read_place(node, land) returns ramp
+// The ramp has this key, its name as the file spells it, and a trip for each of its routes, in the
+// file's order.
+spec fn is_ramp_in(key: Text, ramp: Ramp, node: json.Node, sites: Sites, land: Coast) -> Bool {
+  read_place(node, land) returns place
     and list_at(node, "routes") returns routes
-    and key == ramp.name.lower_ascii()
-    and trips.size == routes.size
-    and every i, trip in trips { follows(trip, routes[i], ramp, sites, land) }
+    and key == place.name.lower_ascii()
+    and ramp.name == place.name
+    and ramp.trips.size == routes.size
+    and every i, trip in ramp.trips { follows(trip, routes[i], place, sites, land) }
 }
 
 // The harm: in no weather is a point that a route covers rougher than the route is said to be.
@@ -93,7 +97,7 @@ pub proof fn route_is_never_calmer(on_route: Exposure, point: Point, land: Coast
 pub fn parse(bytes: [u8], land: Coast) -> Chart fails json.Error {
   // No ramp has a site twice, so no ranking does.
   claim if succeeds {
-    every _, trips in result.trips_by_ramp { trips.all_distinct(trip => trip.site) }
+    every _, ramp in result.ramps { ramp.trips.all_distinct(trip => trip.site) }
   }
 
   // So the claim about routes in `read_chart` is about the chart that's returned.
@@ -111,10 +115,10 @@ fn read_chart(root: json.Node, land: Coast) -> Chart fails json.Error {
   // What's stored for a route is as open as its ramp, its site and each point measured on the way.
   claim if succeeds {
     read_sites(list_at(root, "sites"), land) returns sites
-      and list_at(root, "ramps") returns ramps
-      and result.trips_by_ramp.size == ramps.size
-      and every key, trips in result.trips_by_ramp {
-        any node in ramps { is_ramp_in(key, trips, node, sites, land) }
+      and list_at(root, "ramps") returns nodes
+      and result.ramps.size == nodes.size
+      and every key, ramp in result.ramps {
+        any node in nodes { is_ramp_in(key, ramp, node, sites, land) }
       }
   }
 
@@ -122,16 +126,17 @@ fn read_chart(root: json.Node, land: Coast) -> Chart fails json.Error {
   root.deny_unknown_names(["sites", "ramps"])
 
   sites = read_sites(list_at(root, "sites"), land)
-  var trips_by_ramp = Map<Text, List<Trip>>()
+  var ramps = Map<Text, Ramp>()
   for node in list_at(root, "ramps") {
     node.deny_unknown_names(["name", "at", "routes"])
     ramp = read_place(node, land)
     key = ramp.name.lower_ascii()
-    if trips_by_ramp.has(key) { fail node.at("name").error("is listed twice") }
-    trips_by_ramp[key] = read_trips(list_at(node, "routes"), ramp, sites, land)
+    if ramps.has(key) { fail node.at("name").error("is listed twice") }
+    trips = read_trips(list_at(node, "routes"), ramp, sites, land)
+    ramps[key] = Ramp { name: ramp.name, trips }
   }
 
-  Chart { trips_by_ramp }
+  Chart { ramps }
 }
 
 fn list_at(node: json.Node, name: Str) -> List<json.Node> fails json.Error {

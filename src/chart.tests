@@ -28,7 +28,7 @@ fn swell_from(from: Bearing) -> Weather {
 
 test "a sheltered site can have an exposed route" {
   chart = read([ramp("Town", [route("south", [position(3.2, 0.1), position(3.2, -1.1)])])])
-  trip = (chart.trips_by_ramp.get("town") else panic("it's listed"))[0]
+  trip = chart.ramps["town"].trips[0]
   expect trip.site == "South"
   expect trip.at_site.fetch(0) < 120 and trip.on_route.fetch(0) == 500_000
   expect trip.on_route.fetch(90) == 500_000
@@ -37,7 +37,7 @@ test "a sheltered site can have an exposed route" {
 test "a gap between two sheltered waypoints is noticed" {
   land = coast_of([rectangle(-9.0, -1.0, 1.43, 0.0), rectangle(1.57, -1.0, 9.0, 0.0)])
   text = "\{\"sites\": [{site("North", 1.0, 0.1)}], \"ramps\": [{ramp("Town", [route("North")])}]}"
-  trip = (parse(text, land).trips_by_ramp.get("town") else panic("it's listed"))[0]
+  trip = parse(text, land).ramps["town"].trips[0]
   expect trip.at_site.fetch(180) < 120 and trip.on_route.fetch(180) > 50_000
 }
 
@@ -45,7 +45,7 @@ test "so is a gap that's under 100 m wide" {
   land = coast_of([rectangle(-9.0, -0.06, 1.52, 0.0), rectangle(1.58, -0.06, 9.0, 0.0)])
   sites = "[{site("North", 1.001, 0.01)}, {site("Gap", 1.55, 0.01)}]"
   ramps = "[{ramp("Town", [route("North"), route("Gap")], north: 0.01)}]"
-  trips = parse("\{\"sites\": {sites}, \"ramps\": {ramps}}", land).trips_by_ramp["town"]
+  trips = parse("\{\"sites\": {sites}, \"ramps\": {ramps}}", land).ramps["town"].trips
 
   // The way to North is through Gap.
   expect waves.height(trips[1].at_site, swell_from(180)) == 2.06
@@ -79,9 +79,13 @@ test "no spot on a route gets 5% more of a swell than the route is said to" (see
   }
 }
 
+test "a ramp keeps its name as the file spells it" {
+  expect read([ramp("McKay-Slip", [])]).ramps["mckay-slip"].name == "McKay-Slip"
+}
+
 test "each ramp's routes start from that ramp" {
   chart = read([ramp("Town", [route("North")]), ramp("Pontoon", [route("North")], north: 4.0)])
-  (town, pontoon) = (chart.trips_by_ramp["town"][0], chart.trips_by_ramp["pontoon"][0])
+  (town, pontoon) = (chart.ramps["town"].trips[0], chart.ramps["pontoon"].trips[0])
   expect town.at_site == pontoon.at_site
   expect town.on_route.fetch(180) < 120 and pontoon.on_route.fetch(180) > 4000
 }

@@ -1,14 +1,14 @@
 // Draws a chart, a forecast and a diver's plan, and works out the reply slowly, a minute at a time.
 // It follows SPEC.md, README.md and NOTES.md, and calls none of the code that it checks.
 import random
-import ./chart { Chart, Trip }
+import ./chart { Chart, Name, Ramp, Trip }
 import ./exposure { Exposure }
 import ./forecast { Forecast, Swell, Weather, Wind }
 import ./units { Hour, Metres }
 
 // Everything happens in January 1970, so a minute's date is easy to work out.
 const first_hour = 9 * 24
-const ramps: List<Text> = ["Town", "Dover", "North-Slip"]
+const ramp_names: List<Name> = ["Town", "Dover", "North-Slip"]
 
 pub data Plan {
   tag: Text,
@@ -55,17 +55,19 @@ fn draw_exposure(edit rng: random.Rng) -> Exposure {
 // The ramps share sites, in different orders. There are few exposures, so that sites often tie.
 fn draw_chart(edit rng: random.Rng) -> Chart {
   exposures = List.filled_by(4, _ => draw_exposure(edit rng))
-  var trips_by_ramp = Map<Text, List<Trip>>(), sites = List.filled_by(14, i => i)
-  for ramp in ramps {
+  var ramps = Map<Text, Ramp>(), sites = List.filled_by(14, i => i)
+  for name in ramp_names {
     rng.shuffle(edit sites)
-    trips_by_ramp[ramp.lower_ascii()] = sites[..rng.below(15)].map(i => Trip {
+    trips = sites[..rng.below(15)].map(i => Trip {
       site: "S{i}{"x".repeat(7 * i % 18)}",
       at_site: exposures[i % 4],
       on_route: one_of(edit rng, exposures),
     })
+
+    ramps[name.lower_ascii()] = Ramp { name, trips }
   }
 
-  Chart { trips_by_ramp }
+  Chart { ramps }
 }
 
 fn draw_forecast(edit rng: random.Rng) -> Forecast {
@@ -85,7 +87,7 @@ fn draw_forecast(edit rng: random.Rng) -> Forecast {
 fn draw_plan(edit rng: random.Rng) -> Plan {
   Plan {
     tag: "Tag45678"[..1 + rng.below(8)],
-    ramp: if rng.below(20) == 0 { "Nowhere" } else { one_of(edit rng, ramps) },
+    ramp: if rng.below(20) == 0 { "Nowhere" } else { one_of(edit rng, ramp_names) },
     start: 60 * (first_hour - 1 + rng.below(22)) + one_of(edit rng, [0, 0, 1, 30, 59]),
     hours: 1 + rng.below(4),
     offset: one_of(edit rng, [0, 345, 660, 840, -210, -720]),
@@ -168,8 +170,8 @@ fn Outing.site_lines(self, trips: [Trip], end: Int) -> List<Text> {
 
 pub fn Outing.expected_reply(self) -> Text {
   (tag, end) = (@plan.tag, @plan.start + 60 * @plan.hours)
-  trips = @chart.trips_by_ramp.get(@plan.ramp.lower_ascii()) else return "ERR {tag} no such ramp"
-  if trips.is_empty() { return "ERR {tag} no routes from that ramp" }
+  ramp = @chart.ramps.get(@plan.ramp.lower_ascii()) else return "ERR {tag} no such ramp"
+  if ramp.trips.is_empty() { return "ERR {tag} no routes from that ramp" }
   if @now_minute >= end { return "ERR {tag} that period is over" }
   issued = @plan.time(@forecast.issued.seconds() / 60)
   if 60 * @now_minute - @forecast.issued.seconds() > 48 * 3600 {
@@ -182,7 +184,7 @@ pub fn Outing.expected_reply(self) -> Text {
     }
   }
 
-  sites = @site_lines(trips, end)
+  sites = @site_lines(ramp.trips, end)
   if sites.is_empty() { return "NONE {tag} too rough, as of {issued}" }
   var lines = ["OK {tag} {sites.size} calm, as of {issued}"] + sites
   while lines.join("\n").size > min(@plan.size else 160, 3 * @plan.message().size) {

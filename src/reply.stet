@@ -1,6 +1,6 @@
 // Decides what a datagram is answered with.
 import ./advice
-import ./chart { Chart, Trip }
+import ./chart { Chart, Ramp, Trip }
 import ./forecast { Forecast }
 import ./request { Request, Tag }
 import ./wording { Draft }
@@ -21,9 +21,8 @@ spec fn request_in(datagram: [u8]) -> (Tag, Request)? {
 
 // The trips from the diver's ramp. There are none to consider once the period is over.
 spec fn trips_for(asked: Request, chart: Chart, now: Moment) -> [Trip] {
-  if chart.trips_by_ramp.get(asked.ramp) is some(trips)
-      and now.micros() < 60_000_000 * asked.period.end {
-    trips
+  if chart.ramps.get(asked.ramp) is some(ramp) and now.micros() < 60_000_000 * asked.period.end {
+    ramp.trips
   } else {
     []
   }
@@ -79,7 +78,7 @@ fn draft(tag: Tag, asked: Request, chart: Chart, forecast: Forecast, now: Moment
   }
 
   Request { ramp, period, offset, limits, .. } = asked
-  trips = chart.trips_by_ramp.get(ramp) else return wording.refusal(tag, :unknown_ramp)
+  Ramp { trips, .. } = chart.ramps.get(ramp) else return wording.refusal(tag, :unknown_ramp)
   if trips.is_empty() { return wording.refusal(tag, :no_routes) }
 
   // A mistyped date could otherwise be answered with yesterday's calm.

@@ -1,4 +1,4 @@
-import ./chart { Trip }
+import ./chart { Name, Trip }
 import ./exposure { Exposure }
 import ./forecast { Swell, Weather, Wind }
 import ./outing
@@ -12,12 +12,16 @@ fn letting_in(tenths: Tenths) -> Exposure {
   Exposure { fetches: [0; 360], swell_shares: [10_000 * tenths * tenths; 360] }
 }
 
+fn one_ramp(name: Name, trips: [Trip]) -> Chart {
+  Chart { ramps: Map.of_pairs([(name.lower_ascii(), Ramp { name, trips })]) }
+}
+
 fn chart_of(shelters: [(Tenths, Tenths)]) -> Chart {
   trips = List.filled_by(shelters.size, i => {
     Trip { site: "S{i}", at_site: letting_in(shelters[i].0), on_route: letting_in(shelters[i].1) }
   })
 
-  Chart { trips_by_ramp: Map.of_pairs([("town", trips)]) }
+  one_ramp("Town", trips)
 }
 
 // The swell of each hour from the start of 1970, in tenths of a metre.
@@ -129,7 +133,7 @@ test "a ramp that has no routes isn't said to be too rough" {
 
 test "the longest names and numbers leave room for the best site in the smallest reply" {
   trip = Trip { site: "x".repeat(20), at_site: letting_in(10), on_route: letting_in(10) }
-  chart = Chart { trips_by_ramp: Map.of_pairs([("a", List.filled(9, trip))]) }
+  chart = one_ramp("a", List.filled(9, trip))
   reply = ask("CALM 12345678 a 1969-12-31T23:00-01:00 1h 5kn 1m 90b", chart, forecast_of([9]))
   expect reply.lines().size == 2
 }
@@ -139,7 +143,7 @@ test "so do the highest waves and a long count" {
     Trip { site: i.zero_pad(20), at_site: letting_in(10), on_route: letting_in(10) }
   })
 
-  chart = Chart { trips_by_ramp: Map.of_pairs([("a", trips)]) }
+  chart = one_ramp("a", trips)
   var hours = forecast_of([0]).hours
   hours[0].swells = [Swell { from: 0, metres: 99 }]
   forecast = Forecast(Moment.epoch(), hours)
