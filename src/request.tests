@@ -62,3 +62,81 @@ test "no bytes make the reader panic" (words: [List<u8>; 5], at: u8) {
   mixed[at % 5] = words[at % 5]
   _ = parse(mixed) catch _ { return }
 }
+
+fn search(text: Str) -> Search { parse_search(text.bytes.words().list()) }
+
+const dawn = "2040-01-09T07:00+11:00"
+
+test "a search is read with all of its parts" {
+  expect search("Southport,Dover {dawn} 18:30 3D 5h 20kn 0.7m 1.2m 99b") == Search {
+    ramps: ["southport", "dover"],
+    schedule: Schedule {
+      start: seven_in_hobart,
+      offset: 660,
+      back_by: 18 * 60 + 30,
+      day_count: 3,
+      trip_minutes: 300,
+    },
+    limits: Limits { wind: 20, site_waves: 0.7, route_waves: 1.2 },
+    reply_size: 99,
+  }
+}
+
+test "a search has the same defaults" {
+  plain = search("x {dawn} 18:00 10d 5h 20kn 1m")
+  expect plain.limits.route_waves == 1 and plain.reply_size == 160
+  expect search("x {dawn} 18:00 1d 5h 20kn 1m 90b").limits.route_waves == 1
+}
+
+test "a ramp that's named twice counts once, where it was first named" {
+  expect search("b,A,B,c,d,e,a {dawn} 18:00 1d 5h 20kn 1m").ramps == ["b", "a", "c", "d", "e"]
+}
+
+test "a day ends when the diver's clock next shows the time to be back by" {
+  start = "2040-01-09T07:00{each("Z", "+11:00", "-09:30")}"
+  (back_by, minutes) = each(("18:00", 660), ("00:00", 1020), ("06:59", 1439), ("07:00", 1440))
+  expect search("x {start} {back_by} 2d 1h 20kn 1m").schedule.day_minutes() == minutes
+}
+
+test "the hours have to fit the day, if only just" {
+  expect search("x {dawn} {each("12:00 1d 5h", "07:00 1d 24h")} 20kn 1m").ramps == ["x"]
+  day = each("11:59 1d 5h", "07:01 1d 1h", "07:00 2d 25h")
+  expect search("x {dawn} {day} 20kn 1m") fails :day_too_short
+}
+
+test "each word of a search has its own refusal" {
+  ramps = each("a,b,c,d,e,f", "a,", ",a", "a,,b", ",")
+  expect search("{ramps} {dawn} 18:00 1d 5h 20kn 1m") fails :bad_ramps
+  expect search("x 07:00 18:00 1d 5h 20kn 1m") fails :bad_start
+  expect search("x {dawn} 18:00 1d 0h 20kn 1m") fails :bad_hours
+  expect search("x {dawn} 18:00 1d 5h 20 1m") fails :bad_wind
+  expect search("x {dawn} 18:00 1d 5h 20kn 1m 2") fails :bad_waves
+  expect search("x {dawn} 18:00 1d 5h 20kn 1m 89b") fails :bad_size
+}
+
+test "the time to be back by is from 00:00 to 23:59" {
+  expect search("x {dawn} 23:59 1d 5h 20kn 1m").schedule.back_by == 1439
+  back_by = each("24:00", "18:60", "8:00", "1800", "18:00:00", "18:00Z", "+8:00", "18.00")
+  expect search("x {dawn} {back_by} 1d 5h 20kn 1m") fails :bad_back_by
+}
+
+test "a search is for 1 to 10 days" {
+  expect search("x {dawn} 18:00 {each("0d", "11d", "3", "-1d", "3h")} 5h 20kn 1m") fails :bad_days
+}
+
+test "a search with too few words or too many is refused" {
+  expect search(
+    each("", "x {dawn} 18:00 5h 20kn 1m", "x {dawn} 18:00 1d 5h 20kn 1m 1m 1m")
+  ) fails :bad_search_form
+}
+
+test "a search can't run past the year 9998" {
+  expect search("x 9998-12-30T06:00Z 23:59 2d 5h 20kn 1m").ramps == ["x"]
+  expect search("x 9998-12-30T06:00Z 23:59 3d 5h 20kn 1m") fails :bad_start
+}
+
+test "no bytes make the reader of a search panic" (word: List<u8>, at: u8) {
+  var mixed = "x 2040-01-08T20:00Z 18:00 3d 6h 20kn 1m".bytes.words().list()
+  mixed[at % 7] = word
+  _ = parse_search(mixed) catch _ { return }
+}
