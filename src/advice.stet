@@ -1,6 +1,6 @@
 // Decides which sites suit a diver, and puts them in order.
 import ./chart { Name, Trip }
-import ./forecast { Forecast, Weather }
+import ./forecast { Forecast }
 import ./request { Limits, Period }
 import ./units { Hour, Metres }
 import ./waves
@@ -14,6 +14,14 @@ pub data Pick {
   calm_until: Int,  // the first hour, from the period's start, that isn't known to be calm
   ending: Ending,
 }
+
+// A trip's calm hours, up to the first that isn't known to be calm.
+type Spell {
+  from: Int,
+  waves: List<Metres>,  // at the site, in each hour
+}
+
+fn Spell.end(self) -> Int { @from + @waves.size }
 
 // The rules, in SPEC.md's words. Only claims use these, and they're kept apart from the code.
 
@@ -113,56 +121,83 @@ pub fn rank(trips: [Trip], forecast: Forecast, limits: Limits, period: Period) -
   }
 
   prove if trips.all_distinct(trip => trip.site) { picks.all_distinct(pick => pick.site) }
-  picks.sorted_by(pick => (pick.waves, -pick.calm_until))
+  picks.sorted_by(standing)
+}
+
+fn standing(pick: Pick) -> (Metres, Int) { (pick.waves, -pick.calm_until) }
+
+// Returns the site that `rank` would put first for each period. If the periods are in order, no
+// hour of a trip is worked out twice, so all of them together take about as long as one ranking.
+pub fn best_for_each(
+  trips: [Trip],
+  forecast: Forecast,
+  limits: Limits,
+  periods: [Period],
+) -> List<Pick?> {
+  var best: List<Pick?> = List.filled(periods.size, none)
+  for trip in trips {
+    for i, assessed in assess_each(trip, forecast, limits, periods) {
+      pick = assessed else continue
+      if best[i] is some(leader) and standing(leader) <= standing(pick) { continue }
+      best[i] = pick
+    }
+  }
+
+  best
+}
+
+fn assess_each(trip: Trip, forecast: Forecast, limits: Limits, periods: [Period]) -> List<Pick?> {
+  first = periods.first() else return []
+  var picks = List<Pick?>(), spell = calm_spell(trip, forecast, limits, first.first_hour())
+  for period in periods {
+    if not (spell.from <= period.first_hour() <= spell.end()) {
+      spell = calm_spell(trip, forecast, limits, period.first_hour())
+    }
+
+    picks.push(spell.pick(trip, forecast, period))
+  }
+
+  picks
 }
 
 fn assess(trip: Trip, forecast: Forecast, limits: Limits, period: Period) -> Pick? {
   claim (result is not none) == suits(trip, forecast, limits, period)
   claim if result is some(pick) { describes(pick, trip, forecast, limits, period) }
 
-  calm_until = end_of_calm(trip, forecast, limits, period.first_hour())
-  if calm_until < period.end_hour() {
-    spec first_bad_minute = max(period.start, 60 * calm_until)
-    prove not is_calm(trip, forecast, limits, first_bad_minute / 60)
-    return none
-  }
+  calm_spell(trip, forecast, limits, period.first_hour()).pick(trip, forecast, period)
+}
 
+fn calm_spell(trip: Trip, forecast: Forecast, limits: Limits, from: Int) -> Spell {
+  claim result.from == from and not is_calm(trip, forecast, limits, result.end())
+  claim every hour in from..result.end() { is_calm(trip, forecast, limits, hour) }
+
+  var spell = Spell { from, waves: [] }
+  while calm_waves(trip, forecast, limits, spell.end()) is some(height) { spell.waves.push(height) }
+  spell
+}
+
+// Returns the waves at the site, if the hour is calm.
+fn calm_waves(trip: Trip, forecast: Forecast, limits: Limits, hour: Int) -> Metres? {
+  weather = try forecast.hours.get(hour)
+  if weather.wind.knots > limits.wind { return none }
+  at_site = waves.height(trip.at_site, weather)
+  if at_site > limits.site_waves { return none }
+  if waves.height(trip.on_route, weather) > limits.route_waves { return none }
+  at_site
+}
+
+// Returns none if the period outlasts the spell.
+fn Spell.pick(self, trip: Trip, forecast: Forecast, period: Period) -> Pick? {
+  require @from <= period.first_hour() <= @end()
+
+  if @end() < period.end_hour() { return none }
+  during = @waves[period.first_hour() - @from..period.end_hour() - @from]
   Pick {
     site: trip.site,
-    waves: highest_waves(trip, forecast, period),
-    calm_until,
-    ending: if forecast.hours.has(calm_until) { :rough } else { :no_forecast },
+    waves: during.max() else panic("a period touches an hour"),
+    calm_until: @end(),
+    ending: if forecast.hours.has(@end()) { :rough } else { :no_forecast },
   }
-}
-
-fn end_of_calm(trip: Trip, forecast: Forecast, limits: Limits, from: Int) -> Int {
-  claim result >= from and not is_calm(trip, forecast, limits, result)
-  claim every hour in from..result { is_calm(trip, forecast, limits, hour) }
-
-  var hour = from
-  while forecast.hours.get(hour) is some(weather) and is_within(limits, trip, weather) { hour += 1 }
-  hour
-}
-
-fn is_within(limits: Limits, trip: Trip, weather: Weather) -> Bool {
-  weather.wind.knots <= limits.wind
-    and waves.height(trip.at_site, weather) <= limits.site_waves
-    and waves.height(trip.on_route, weather) <= limits.route_waves
-}
-
-fn highest_waves(trip: Trip, forecast: Forecast, period: Period) -> Metres {
-  claim is_highest(result, trip, forecast, period)
-
-  var highest = waves_at_site(trip, forecast, period.first_hour())
-  for hour in period.first_hour() + 1..period.end_hour() {
-    highest = max(highest, waves_at_site(trip, forecast, hour))
-  }
-
-  highest
-}
-
-fn waves_at_site(trip: Trip, forecast: Forecast, hour: Int) -> Metres {
-  waves.height(trip.at_site, forecast.hours.get(hour) else panic("a calm hour has a forecast"))
 }
 
 // Returns the period's first hour that has no forecast.

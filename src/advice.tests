@@ -1,5 +1,5 @@
 import ./exposure { Exposure, Share, whole_share }
-import ./forecast { Swell, Wind }
+import ./forecast { Swell, Weather, Wind }
 import ./units { Height, Knots }
 
 const usual = Limits { wind: 20, site_waves: 0.5, route_waves: 1 }
@@ -85,4 +85,32 @@ test "a tie goes to the longer calm, and then to the chart's order" {
 test "a long list of ties keeps the chart's order, and has each site once" {
   trips = List.filled_by(100, i => trip("S{37 * i % 100}", 10, 10))
   expect sites(rank(trips, swells([1, 1, 1]), usual, two_hours)) == trips.map(trip => trip.site)
+}
+
+type Tenths = Int where 0 <= it <= 10
+type Small = Int where 0 <= it < 16
+
+test "the best site for each period is the first in its ranking, in any order of periods" (
+  shelters: [(Tenths, Tenths); 5],
+  heights: [Tenths; 14],
+  missing: Small,
+  times: [(Small, Small); 8],
+) {
+  trips = List.filled_by(5, i => trip("S{i}", 10 * shelters[i].0, 10 * shelters[i].1))
+  forecast = swells(heights.map(tenths => Height(Metres.units(15 * tenths))), missing)
+  periods =
+    times.map(((start, length)) => Period { start: 50 * start, end: 50 * start + 1 + 15 * length })
+  expect best_for_each(trips, forecast, usual, periods)
+    == periods.map(period => rank(trips, forecast, usual, period).get(0))
+}
+
+test "a site's height for a later period leaves out the spell's earlier hours" {
+  periods = List.filled_by(5, hour => Period { start: 60 * hour, end: 60 * hour + 60 })
+  expect best_for_each([trip("reef", 100, 100)], swells([0.4, 0.1, 3, 0.2]), usual, periods) == [
+    Pick { site: "reef", waves: 0.4, calm_until: 2, ending: :rough },
+    Pick { site: "reef", waves: 0.1, calm_until: 2, ending: :rough },
+    none,
+    Pick { site: "reef", waves: 0.2, calm_until: 4, ending: :no_forecast },
+    none,
+  ]
 }
