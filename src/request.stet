@@ -12,7 +12,7 @@ import ./units { Height, Knots, Metres, Minute }
 
 const default_reply_size = 160  // one text message
 const max_ramps = 5
-pub const minutes_per_day = 24 * 60
+const minutes_per_day = 24 * 60
 
 // The reply repeats this, since datagrams can be duplicated and reordered.
 pub type Tag = Text where 1 <= it.size <= 8 and it.bytes.all(c => c.is_letter() or c.is_digit())
@@ -58,6 +58,7 @@ pub fn Schedule.day_minutes(self) -> Int {
 
 pub fn Schedule.start_of(self, day: Int) -> Int { @start + minutes_per_day * day }
 pub fn Schedule.end_of(self, day: Int) -> Int { @start_of(day) + @day_minutes() }
+pub fn Schedule.day_of(self, launch: Minute) -> Int { (launch - @start) / minutes_per_day }
 
 // What WHEN asks.
 pub data Search {
