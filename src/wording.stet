@@ -3,8 +3,12 @@
 //     OK a1 3 calm, as of 8Jan 17:00
 //     Lee-Bank 0.21m nodata 10Jan 06:00
 //     Black-Reef 0.34m rough 9Jan 15:00
+//
+//     OK w1 YN?, as of 8Jan 17:00
+//     9Jan 06:00 Southport Lee-Bank 0.21m nodata 10Jan 06:00
 import time
 import ./advice { Pick }
+import ./launches { Day, Offer }
 import ./request { Refusal, Tag }
 
 // A reply before it's fitted to the messenger. Extras can be dropped, the last one first.
@@ -25,12 +29,46 @@ pub fn sites(tag: Tag, picks: [Pick], issued: Moment, offset: time.Offset) -> Dr
 fn site_line(pick: Pick, offset: time.Offset) -> Text {
   claim result.starts_with("\n{pick.site} ")
 
+  "\n{site_words(pick, offset)}"
+}
+
+fn site_words(pick: Pick, offset: time.Offset) -> Text {
   ending = match pick.ending {
     :rough => "rough"
     :no_forecast => "nodata"
   }
 
-  "\n{pick.site} {pick.waves}m {ending} {local_time(60 * pick.calm_until, offset)}"
+  "{pick.site} {pick.waves}m {ending} {local_time(60 * pick.calm_until, offset)}"
+}
+
+// The lines are in order of date, so the last isn't the one to drop. This takes the room, and
+// returns only those that fit. The heading still marks every day.
+pub fn days(tag: Tag, planned: [Day], issued: Moment, offset: time.Offset, room: Int) -> Draft {
+  offers = planned.filter_map(day => if day is :suits(offer) { offer } else { none })
+  verdict = if offers.is_empty() { "NONE" } else { "OK" }
+  heading = "{verdict} {tag} {planned.map(mark).join("")}, {as_of(issued, offset)}"
+  shown = calmest_that_fit(offers, offset, room - heading.size)
+  Draft { heading, extras: shown.map(offer => offer_line(offer, offset)) }
+}
+
+table mark(day: Day) -> Str {
+  :suits(_)    => "Y"
+  :no_forecast => "?"
+  :rough       => "N"
+  :over        => "-"
+}
+
+fn offer_line(offer: Offer, offset: time.Offset) -> Text {
+  "\n{local_time(offer.launch, offset)} {offer.ramp} {site_words(offer.pick, offset)}"
+}
+
+fn calmest_that_fit(take offers: List<Offer>, offset: time.Offset, room: Int) -> List<Offer> {
+  while offers.sum(offer => offer_line(offer, offset).size) > room
+      and offers.find_max_by(offer => (offer.pick.waves, offer.launch)) is some(roughest) {
+    _ = offers.remove(roughest)
+  }
+
+  offers
 }
 
 pub fn too_rough(tag: Tag, issued: Moment, offset: time.Offset) -> Draft {

@@ -1,4 +1,5 @@
-import ./units { Minute }
+import ./chart { Name }
+import ./units { Metres, Minute }
 
 const noon = 613_801  // the hour that begins at 2040-01-09T12:00+11:00
 
@@ -36,4 +37,51 @@ test "times are on the diver's clock" {
 
 test "every time that a forecast can hold has a text" (minute: Minute, offset: time.Offset) {
   expect local_time(minute + 60, offset).size is 10 | 11
+}
+
+fn day_at(day: Int, site: Name, waves: Metres) -> Day {
+  launch = noon + 24 * day
+  pick = Pick { site, waves, calm_until: launch + 3, ending: :rough }
+  :suits(Offer { launch: 60 * launch, ramp: "Dover", pick })
+}
+
+fn days_within(room: Int, planned: [Day]) -> Text {
+  days("w1", planned, Moment.from_seconds(3600 * (noon - 19)), 660, room).fit(room).utf8_lossy()
+}
+
+fn week() -> List<Day> {
+  [
+    :over,
+    day_at(1, "Lee-Bank", 0.5),
+    :rough,
+    day_at(3, "Ox", 0.5),
+    day_at(4, "Black-Reef-Outer", 0.2),
+    day_at(5, "Ox", 0.3),
+    :no_forecast,
+  ]
+}
+
+const whole_week = """
+  OK w1 -YNYYY?, as of 8Jan 17:00
+  10Jan 12:00 Dover Lee-Bank 0.50m rough 10Jan 15:00
+  12Jan 12:00 Dover Ox 0.50m rough 12Jan 15:00
+  13Jan 12:00 Dover Black-Reef-Outer 0.20m rough 13Jan 15:00
+  14Jan 12:00 Dover Ox 0.30m rough 14Jan 15:00
+  """
+
+test "every day has a mark, and each that suits has a line" {
+  expect days_within(whole_week.size, week()) == whole_week
+  expect days_within(90, [:over, :rough, :no_forecast]) == "NONE w1 -N?, as of 8Jan 17:00"
+}
+
+test "a short reply drops the roughest day first, and the later of two that are equal" {
+  var lines = whole_week.lines()
+
+  // Twice, a shorter line that was dropped would fit in place of a calmer one.
+  for dropped in ["12Jan", "10Jan", "14Jan", "13Jan"] {
+    too_short = lines.join("\n").size - 1
+    lines.retain(line => not line.starts_with(dropped))
+    expected = lines.join("\n")
+    expect [too_short, expected.size].all(room => days_within(room, week()) == expected)
+  }
 }
