@@ -2,7 +2,8 @@
 import ./advice
 import ./chart { Chart, Ramp, Trip }
 import ./forecast { Forecast }
-import ./request { Request, Tag }
+import ./launches
+import ./request { Request, Search, Tag }
 import ./wording { Draft }
 
 // A sender's address can be forged, so a long reply to a short request could flood someone else.
@@ -15,8 +16,8 @@ const max_forecast_age = 48h
 // The terms of the claims below.
 
 spec fn request_in(datagram: [u8]) -> (Tag, Request)? {
-  (tag, words) = try request.split_tag(datagram)
-  if request.parse(words) returns asked { (tag, asked) } else { none }
+  (keyword, tag, words) = try request.split_tag(datagram)
+  if keyword is :calm and request.parse(words) returns asked { (tag, asked) } else { none }
 }
 
 // The trips from the diver's ramp. There are none to consider once the period is over.
@@ -62,13 +63,25 @@ pub fn reply_to(datagram: [u8], chart: Chart, forecast: Forecast, now: Moment) -
     result is some(bytes) and whole.shortens_to(bytes, min(asked.reply_size, 3 * datagram.size))
   }
 
-  (tag, words) = try request.split_tag(datagram)
-  room = max_amplification * datagram.size
-  asked = request.parse(words) catch reason { return wording.refusal(tag, reason).fit(room) }
-  draft(tag, asked, chart, forecast, now).fit(min(room, asked.reply_size))
+  (keyword, tag, words) = try request.split_tag(datagram)
+  most = max_amplification * datagram.size
+  match keyword {
+    :calm => {
+      asked = request.parse(words) catch reason { return wording.refusal(tag, reason).fit(most) }
+      draft_sites(tag, asked, chart, forecast, now).fit(min(most, asked.reply_size))
+    }
+    :when => {
+      search = request.parse_search(words) catch reason {
+        return wording.refusal(tag, reason).fit(most)
+      }
+
+      room = min(most, search.reply_size)
+      draft_days(tag, search, chart, forecast, now, room).fit(room)
+    }
+  }
 }
 
-fn draft(tag: Tag, asked: Request, chart: Chart, forecast: Forecast, now: Moment) -> Draft {
+fn draft_sites(tag: Tag, asked: Request, chart: Chart, forecast: Forecast, now: Moment) -> Draft {
   claim if has_a_site_for(asked, chart, forecast, now) {
     picks = advice.rank(trips_for(asked, chart, now), forecast, asked.limits, asked.period)
     result == wording.sites(tag, picks, forecast.issued, asked.offset)
@@ -84,9 +97,7 @@ fn draft(tag: Tag, asked: Request, chart: Chart, forecast: Forecast, now: Moment
   // A mistyped date could otherwise be answered with yesterday's calm.
   if Moment.from_seconds(60 * period.end) <= now { return wording.refusal(tag, :period_over) }
 
-  if now - forecast.issued > max_forecast_age {
-    return wording.too_old(tag, forecast.issued, offset)
-  }
+  if has_expired(forecast, now) { return wording.too_old(tag, forecast.issued, offset) }
 
   if advice.first_gap(forecast, period) is some(hour) {
     spec unknown_minute = max(period.start, 60 * hour)
@@ -98,3 +109,27 @@ fn draft(tag: Tag, asked: Request, chart: Chart, forecast: Forecast, now: Moment
   if picks.is_empty() { return wording.too_rough(tag, forecast.issued, offset) }
   wording.sites(tag, picks, forecast.issued, offset)
 }
+
+fn draft_days(
+  tag: Tag,
+  search: Search,
+  chart: Chart,
+  forecast: Forecast,
+  now: Moment,
+  room: Int,
+) -> Draft {
+  for key in search.ramps {
+    ramp = chart.ramps.get(key) else return wording.refusal(tag, :unknown_ramp)
+    if ramp.trips.is_empty() { return wording.refusal(tag, :no_routes) }
+  }
+
+  if launches.periods_left(search.schedule, now).is_empty() {
+    return wording.refusal(tag, :period_over)
+  }
+
+  offset = search.schedule.offset
+  if has_expired(forecast, now) { return wording.too_old(tag, forecast.issued, offset) }
+  wording.days(tag, launches.plan(search, chart, forecast, now), forecast.issued, offset, room)
+}
+
+fn has_expired(forecast: Forecast, now: Moment) -> Bool { now - forecast.issued > max_forecast_age }

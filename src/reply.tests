@@ -154,7 +154,7 @@ test "so do the highest waves and a long count" {
 }
 
 test "no datagram gets a reply that's itself a request" (rest: List<u8>) {
-  datagram = concat([each("", "CALM ", "CALM CALM "), rest])
+  datagram = concat([each("", "CALM ", "CALM CALM ", "WHEN ", "WHEN WHEN "), rest])
   bytes = reply_to(datagram, chart_of([]), forecast_of([]), Moment.epoch()) else return
   expect request.split_tag(bytes) is none
 }

@@ -14,6 +14,8 @@ const default_reply_size = 160  // one text message
 const max_ramps = 5
 const minutes_per_day = 24 * 60
 
+pub type Keyword = calm | when
+
 // The reply repeats this, since datagrams can be duplicated and reordered.
 pub type Tag = Text where 1 <= it.size <= 8 and it.bytes.all(c => c.is_letter() or c.is_digit())
 
@@ -85,12 +87,13 @@ pub table Refusal | message: Str {
   period_over     | "that period is over"
 }
 
-// Returns a request's tag and the words after it, or none if the datagram isn't a request at all.
-pub fn split_tag(datagram: [u8]) -> (Tag, List<[u8]>)? {
+// Returns a request's keyword, its tag and the words after those, or none if the datagram isn't a
+// request at all.
+pub fn split_tag(datagram: [u8]) -> (Keyword, Tag, List<[u8]>)? {
   words = datagram.words().list()
-  [keyword, tag, ..] = words[..] else return none
-  if not keyword.equals_no_case_ascii("CALM") { return none }
-  (try Tag.of(try tag.utf8()), copy words[2..])
+  [first, tag, ..] = words[..] else return none
+  keyword = try Keyword.from_name(first.utf8_lossy().lower_ascii())
+  (keyword, try Tag.of(try tag.utf8()), copy words[2..])
 }
 
 // Reads the words after CALM's tag.

@@ -52,8 +52,10 @@ test "too few words or too many are refused" {
   ) fails :bad_form
 }
 
-test "only CALM and a tag begin a request" {
-  expect split_tag("calm A1 x\r\n") is some((tag, rest)) and tag == "A1" and rest.size == 1
+test "only CALM or WHEN and a tag begin a request" {
+  expect split_tag("calm A1 x\r\n") is some((:calm, tag, rest)) and tag == "A1" and rest.size == 1
+  expect split_tag("When w1") is some((:when, _, _))
+  expect split_tag(each("WHEN", "WHEN 123456789", "WHENEVER w1")) is none
   expect split_tag(each("", "CALM", "CALM 123456789", "CALM a\0", "ERR CALM a1")) is none
 }
 
