@@ -7,8 +7,8 @@ import ./forecast { Forecast, Swell, Weather, Wind }
 import ./units { Hour, Metres }
 
 // Everything happens in January 1970, so a minute's date is easy to work out.
-const first_hour = 9 * 24
-const ramp_names: List<Name> = ["Town", "Dover", "North-Slip"]
+pub const first_hour = 9 * 24
+pub const ramp_names: List<Name> = ["Town", "Dover", "North-Slip"]
 
 pub data Plan {
   tag: Text,
@@ -34,9 +34,9 @@ pub fn draw(seed: u32) -> Outing {
   Outing { chart, forecast, plan, now_minute }
 }
 
-fn one_of<T: Copy>(edit rng: random.Rng, choices: [T]) -> T { choices[rng.below(choices.size)] }
+pub fn one_of<T: Copy>(edit rng: random.Rng, choices: [T]) -> T { choices[rng.below(choices.size)] }
 
-fn sometimes(edit rng: random.Rng, low: Int, high: Int) -> Int? {
+pub fn sometimes(edit rng: random.Rng, low: Int, high: Int) -> Int? {
   if rng.below(3) == 0 { none } else { low + rng.below(high - low + 1) }
 }
 
@@ -53,7 +53,7 @@ fn draw_exposure(edit rng: random.Rng) -> Exposure {
 }
 
 // The ramps share sites, in different orders. There are few exposures, so that sites often tie.
-fn draw_chart(edit rng: random.Rng) -> Chart {
+pub fn draw_chart(edit rng: random.Rng) -> Chart {
   exposures = List.filled_by(4, _ => draw_exposure(edit rng))
   var ramps = Map<Text, Ramp>(), sites = List.filled_by(14, i => i)
   for name in ramp_names {
@@ -84,7 +84,7 @@ fn draw_forecast(edit rng: random.Rng) -> Forecast {
   Forecast(Moment.from_seconds(60 * (60 * first_hour - rng.below(4000))), hours)
 }
 
-fn draw_plan(edit rng: random.Rng) -> Plan {
+pub fn draw_plan(edit rng: random.Rng) -> Plan {
   Plan {
     tag: "Tag45678"[..1 + rng.below(8)],
     ramp: if rng.below(20) == 0 { "Nowhere" } else { one_of(edit rng, ramp_names) },
@@ -99,7 +99,7 @@ fn draw_plan(edit rng: random.Rng) -> Plan {
   }
 }
 
-fn clock(minutes: Int) -> Text {
+pub fn clock(minutes: Int) -> Text {
   "{(minutes / 60 % 24).zero_pad(2)}:{(minutes % 60).zero_pad(2)}"
 }
 
@@ -107,16 +107,21 @@ fn metres(centimetres: Int) -> Text { "{centimetres / 100}.{(centimetres % 100).
 
 fn Plan.day(self, minute: Int) -> Int { 1 + (minute + @offset) / (24 * 60) }
 
-fn Plan.time(self, minute: Int) -> Text { "{@day(minute)}Jan {clock(minute + @offset)}" }
+pub fn Plan.time(self, minute: Int) -> Text { "{@day(minute)}Jan {clock(minute + @offset)}" }
 
-pub fn Plan.message(self) -> Text {
+pub fn Plan.start_word(self) -> Text {
   zone = "{if @offset < 0 { "-" } else { "+" }}{clock(@offset.abs())}"
-  start = "1970-01-{@day(@start).zero_pad(2)}T{clock(@start + @offset)}{zone}"
-  var text = "CALM {@tag} {@ramp} {start} {@hours}h {@knots}kn {metres(@site_centimetres)}"
+  "1970-01-{@day(@start).zero_pad(2)}T{clock(@start + @offset)}{zone}"
+}
+
+pub fn Plan.last_words(self) -> Text {
+  var text = "{@hours}h {@knots}kn {metres(@site_centimetres)}"
   if @route_centimetres is some(limit) { text.add(" {metres(limit)}") }
   if @size is some(size) { text.add(" {size}b") }
   text + " ".repeat(@padding)
 }
+
+pub fn Plan.message(self) -> Text { "CALM {@tag} {@ramp} {@start_word()} {@last_words()}" }
 
 // waves.tests compares these constants with the published formulas.
 fn Outing.centimetres_at(self, place: Exposure, hour: Hour) -> Int {

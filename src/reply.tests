@@ -1,6 +1,7 @@
 import ./chart { Name, Trip }
 import ./exposure { Exposure }
 import ./forecast { Swell, Weather, Wind }
+import ./guessing
 import ./outing
 import ./units { Hour, Metres }
 
@@ -101,6 +102,40 @@ test "the drawn outings meet every kind of reply, and ties and shortened lists" 
   expect lists.count(reply => reply.words().get(2) != "{reply.lines().size - 1}") >= 40
   heights = lists.map(reply => reply.lines()[1..].filter_map(line => line.words().get(1)))
   expect heights.count(listed => listed.size > 1 and listed[0] == listed[1]) >= 40
+}
+
+// Returns the reply to a drawn search, once it's known to be what CALM's replies add up to.
+fn checked_days(seed: u32) -> Text {
+  drawn = guessing.draw(seed)
+  now = Moment.from_seconds(drawn.now_second)
+  reply = ask(drawn.message(), drawn.chart, drawn.forecast, now)
+  expect reply == drawn.expected_reply(calm => ask(calm, drawn.chart, drawn.forecast, now))
+  reply
+}
+
+test "WHEN tells a diver what sending CALM for every launch and ramp would" (seed: u32) {
+  _ = checked_days(seed)
+}
+
+test "the drawn searches meet every mark and kind of reply, and shortened lists" {
+  replies = List.filled_by(400, seed => checked_days(u32(seed)))
+  for words in ["fit the day", "no such", "no routes", "is over", "too old", "rough", "nodata"] {
+    expect replies.count(reply => reply.contains(words)) >= 5
+  }
+
+  marked = replies.filter(reply => not reply.starts_with("ERR") and not reply.contains("too old"))
+  marks = marked.map(reply => reply.words().list()[2])
+  for mark in ["Y", "?", "N", "-"] { expect marks.count(days => days.contains(mark)) >= 20 }
+  expect marked.count(reply => reply.starts_with("NONE")) >= 10
+  expect marked.count(reply => reply.words().list()[2].count("Y") >= reply.lines().size) >= 40
+}
+
+test "the longest heading fits the smallest reply, alone if the longest line doesn't" {
+  name = "x".repeat(20)
+  chart = one_ramp(name, [Trip { site: name, at_site: letting_in(0), on_route: letting_in(0) }])
+  text = "WHEN 12345678 {name} 1969-12-31T12:00-12:00 13:00 10d 1h 5kn 1m 90b"
+  expect ask(text, chart, forecast_of([0])) == "OK 12345678 Y?????????, as of 31Dec 12:00"
+  expect ask(text, chart, forecast_of([])) == "NONE 12345678 ??????????, as of 31Dec 12:00"
 }
 
 test "a short request can be padded to get a long reply" {
