@@ -1,5 +1,6 @@
 // Runs the built server on real sockets and files, at a realistic size: a ragged island of 100,000
-// corners, 100 sites with 1,000 km of routes, and 16 days of forecast.
+// corners, 100 sites with 1,000 km of routes, 1,000 short routes from five more ramps, and 16 days
+// of forecast.
 import exec
 import io
 import net
@@ -9,6 +10,8 @@ import time
 
 const corner_count = 100_000
 const site_count = 100
+const slip_count = 5
+const routes_per_slip = 200
 const hour_count = 16 * 24
 const client_count = 50
 
@@ -29,15 +32,25 @@ fn coast() -> Text {
   "\{\"features\": [\{\"geometry\": {geometry}}]}"
 }
 
-// The ramp and the sites are off the north coast.
+// A ramp off the north coast, with a route to each of the sites that have that name and a number.
+fn ramp(name: Str, sites: Str, count: Size) -> Text {
+  routes = List.filled_by(count, i => "\{\"to\": \"{sites}-{i}\", \"via\": []}")
+  "\{\"name\": \"{name}\", \"at\": {position(36.0, 0.0)}, \"routes\": [{routes.join(",")}]}"
+}
+
+// The reefs are all where the ramps are, so they're quick to measure and every one of them ties.
 fn places() -> Text {
   sites = List.filled_by(site_count, i => {
     "\{\"name\": \"Site-{i}\", \"at\": {position(36.0, 0.0115 * F64(i - site_count / 2))}}"
   })
 
-  routes = List.filled_by(site_count, i => "\{\"to\": \"Site-{i}\", \"via\": []}")
-  ramp = "\{\"name\": \"North\", \"at\": {position(36.0, 0.0)}, \"routes\": [{routes.join(",")}]}"
-  "\{\"sites\": [{sites.join(",")}], \"ramps\": [{ramp}]}"
+  reefs = List.filled_by(routes_per_slip, i => {
+    "\{\"name\": \"Reef-{i}\", \"at\": {position(36.0, 0.0)}}"
+  })
+
+  slips = List.filled_by(slip_count, i => ramp("Slip-{i}", "Reef", routes_per_slip))
+  ramps = [ramp("North", "Site", site_count)] + slips
+  "\{\"sites\": [{(sites + reefs).join(",")}], \"ramps\": [{ramps.join(",")}]}"
 }
 
 fn forecast(knots: Int) -> Text {
@@ -51,11 +64,14 @@ fn forecast(knots: Int) -> Text {
   "\{\"issued\": \"{first}\", \"hours\": [{hours.join(",")}]}"
 }
 
-// Sends the largest request, which is for every hour and the longest reply.
+// Sends the largest CALM, which is for every hour and the longest reply.
 fn ask(port: net.Port, tag: Int) -> Text {
+  send(port, "CALM {tag} North 2099-01-01T00:00Z {hour_count}h 20kn 3m 999b")
+}
+
+fn send(port: net.Port, request: Str) -> Text {
   :ok(socket) = Udp.connect("127.0.0.1", port) else panic("no socket")
-  request = "CALM {tag} North 2099-01-01T00:00Z {hour_count}h 20kn 3m 999b".pad_end(512)
-  if Udp.write(socket, request) is not :sent { panic("the request wasn't sent") }
+  if Udp.write(socket, request.pad_end(512)) is not :sent { panic("the request wasn't sent") }
   var reply = List<u8>()
   if tasks.limit_waits(30s, () => Udp.receive(socket, edit reply, 2000)) is not :ok(_, _) {
     panic("no reply")
@@ -72,6 +88,36 @@ fn check_ranking(reply: Str, tag: Int) {
     and heights.is_sorted()
     and lines[1..].all(line => line.ends_with("m nodata 17Jan 00:00"))
   if not is_right { panic("a wrong reply: {reply}") }
+}
+
+// Sends the largest WHEN, and returns how long it took. Every launch suits, and every calm lasts
+// until the forecast ends.
+fn time_search(port: net.Port, hours: Int) -> Duration {
+  slips = List.filled_by(slip_count, i => "Slip-{i}").join(",")
+  began = Clock.monotonic()
+  reply = send(port, "WHEN w {slips} 2099-01-01T00:30Z 00:30 10d {hours}h 20kn 3m 999b")
+  took = Clock.monotonic() - began
+
+  lines = reply.lines()
+  is_right = lines[0] == "OK w YYYYYYYYYY, as of 1Jan 00:00"
+    and lines.size == 11
+    and List.filled_by(10, i => i + 1).all(day => {
+      lines[day].starts_with("{day}Jan 00:30 Slip-0 Reef-0 ")
+        and lines[day].ends_with("m nodata 17Jan 00:00")
+    })
+
+  if not is_right { panic("a wrong reply: {reply}") }
+  took
+}
+
+// The shortest trip has the most launches, and one of half a day has the most hours among them.
+fn check_searches(port: net.Port) {
+  for hours in [1, 12] {
+    // Other work on the machine can hold up any one try.
+    took = min(time_search(port, hours), time_search(port, hours))
+    Log.line("searched for {hours}h trips in {took}")
+    if took >= 500ms { panic("the largest WHEN took {took}") }
+  }
 }
 
 fn main() {
@@ -98,6 +144,7 @@ fn main() {
   }
 
   Log.line("started in {ready - began}, and answered {client_count} in {Clock.monotonic() - ready}")
+  check_searches(port)
 
   io.save("forecast", forecast(knots: 30))
   deadline = Clock.monotonic() + 60s
