@@ -87,6 +87,116 @@ spec fn is_listed_before(a: Name, b: Name, trips: [Trip]) -> Bool {
   }
 }
 
+pub spec fn is_pick_for(
+  pick: Pick,
+  trip: Trip,
+  forecast: Forecast,
+  limits: Limits,
+  period: Period,
+) -> Bool {
+  opaque
+
+  suits(trip, forecast, limits, period) and describes(pick, trip, forecast, limits, period)
+}
+
+spec fn is_assessment(
+  assessed: Pick?,
+  trip: Trip,
+  forecast: Forecast,
+  limits: Limits,
+  period: Period,
+) -> Bool {
+  if assessed is some(pick) {
+    is_pick_for(pick, trip, forecast, limits, period)
+  } else {
+    not suits(trip, forecast, limits, period)
+  }
+}
+
+spec fn is_calmer(a: Pick, b: Pick) -> Bool {
+  a.waves < b.waves or (a.waves == b.waves and a.calm_until > b.calm_until)
+}
+
+// No site that suits is calmer than the best, and none that's listed before it is as calm. There's
+// none if no site suits.
+pub spec fn is_best(
+  best: Pick?,
+  trips: [Trip],
+  forecast: Forecast,
+  limits: Limits,
+  period: Period,
+) -> Bool {
+  opaque
+
+  pick = best else return every trip in trips { not suits(trip, forecast, limits, period) }
+  any j in 0..trips.size {
+    is_pick_for(pick, trips[j], forecast, limits, period) and every i in 0..trips.size {
+      every other: Pick {
+        if is_pick_for(other, trips[i], forecast, limits, period) {
+          if i < j { is_calmer(pick, other) } else { not is_calmer(other, pick) }
+        }
+      }
+    }
+  }
+}
+
+proof fn one_pick_for(trip: Trip, forecast: Forecast, limits: Limits, period: Period) {
+  claim every a: Pick, b: Pick {
+    if is_pick_for(a, trip, forecast, limits, period)
+        and is_pick_for(b, trip, forecast, limits, period) {
+      a == b
+    }
+  }
+}
+
+// The best site is the one that CALM puts first, with the same height and time.
+pub proof fn best_is_ranked_first(
+  best: Pick?,
+  trips: [Trip],
+  forecast: Forecast,
+  limits: Limits,
+  period: Period,
+) {
+  require is_best(best, trips, forecast, limits, period), trips.all_distinct(trip => trip.site)
+  claim best == rank(trips, forecast, limits, period).get(0)
+
+  ranked = rank(trips, forecast, limits, period)
+  if best is some(pick) {
+    prove every trip in trips {
+      if is_pick_for(pick, trip, forecast, limits, period) { ranked.has(pick) }
+    } by {
+      one_pick_for(trip, forecast, limits, period)
+    }
+
+    prove ranked.has(pick)
+    prove any trip in trips { is_pick_for(ranked[0], trip, forecast, limits, period) }
+    none_is_better(pick, ranked[0], trips, forecast, limits, period)
+  }
+}
+
+proof fn none_is_better(
+  best: Pick,
+  other: Pick,
+  trips: [Trip],
+  forecast: Forecast,
+  limits: Limits,
+  period: Period,
+) {
+  require is_best(best, trips, forecast, limits, period), trips.all_distinct(trip => trip.site)
+  require any trip in trips { is_pick_for(other, trip, forecast, limits, period) }
+  claim not is_better(other, best, trips)
+}
+
+// The spell is all of the trip's calm from its first hour on, with each hour's waves.
+spec fn Spell.is_for(self, trip: Trip, forecast: Forecast, limits: Limits) -> Bool {
+  not is_calm(trip, forecast, limits, @from + @waves.size)
+    and every hour in @from..@from + @waves.size {
+      is_calm(trip, forecast, limits, hour)
+        and forecast.hours.get(hour) is some(weather)
+        and @waves[hour - @from] == waves.height(trip.at_site, weather)
+    }
+}
+
 // Returns the sites that suit, best first.
 pub fn rank(trips: [Trip], forecast: Forecast, limits: Limits, period: Period) -> List<Pick> {
   claim every pick in result {
@@ -134,27 +244,66 @@ pub fn best_for_each(
   limits: Limits,
   periods: [Period],
 ) -> List<Pick?> {
+  claim result.size == periods.size
+  claim every i, period in periods { is_best(result[i], trips, forecast, limits, period) }
+
   var best: List<Pick?> = List.filled(periods.size, none)
-  for trip in trips {
-    for i, assessed in assess_each(trip, forecast, limits, periods) {
-      pick = assessed else continue
-      if best[i] is some(leader) and standing(leader) <= standing(pick) { continue }
-      best[i] = pick
+  for done, trip in trips {
+    invariant best.size == periods.size
+    invariant every i, period in periods {
+      is_best(best[i], trips[..done], forecast, limits, period)
     }
+
+    picks = assess_each(trip, forecast, limits, periods)
+    prove every i, period in periods {
+      is_best(calmer_of(best[i], picks[i]), trips[..done + 1], forecast, limits, period)
+    } by {
+      best_of_one_more(best[i], picks[i], trips[..done + 1], forecast, limits, period)
+    }
+
+    best = List.filled_by(periods.size, i => calmer_of(best[i], picks[i]))
   }
 
   best
 }
 
+// A tie goes to the first.
+fn calmer_of(first: Pick?, second: Pick?) -> Pick? {
+  a = first else return second
+  b = second else return first
+  if standing(b) < standing(a) { b } else { a }
+}
+
+proof fn best_of_one_more(
+  best: Pick?,
+  last: Pick?,
+  trips: [Trip],
+  forecast: Forecast,
+  limits: Limits,
+  period: Period,
+) {
+  require trips.size > 0, is_best(best, trips[..trips.size - 1], forecast, limits, period)
+  require is_assessment(last, trips[trips.size - 1], forecast, limits, period)
+  claim is_best(calmer_of(best, last), trips, forecast, limits, period)
+
+  one_pick_for(trips[trips.size - 1], forecast, limits, period)
+}
+
 fn assess_each(trip: Trip, forecast: Forecast, limits: Limits, periods: [Period]) -> List<Pick?> {
+  claim result.size == periods.size
+  claim every i, period in periods { is_assessment(result[i], trip, forecast, limits, period) }
+
   first = periods.first() else return []
   var picks = List<Pick?>(), spell = calm_spell(trip, forecast, limits, first.first_hour())
-  for period in periods {
+  for done, period in periods {
+    invariant spell.is_for(trip, forecast, limits) and picks.size == done
+    invariant every i in 0..done { is_assessment(picks[i], trip, forecast, limits, periods[i]) }
+
     if not (spell.from <= period.first_hour() <= spell.end()) {
       spell = calm_spell(trip, forecast, limits, period.first_hour())
     }
 
-    picks.push(spell.pick(trip, forecast, period))
+    picks.push(spell.pick(trip, forecast, limits, period))
   }
 
   picks
@@ -164,12 +313,11 @@ fn assess(trip: Trip, forecast: Forecast, limits: Limits, period: Period) -> Pic
   claim (result is not none) == suits(trip, forecast, limits, period)
   claim if result is some(pick) { describes(pick, trip, forecast, limits, period) }
 
-  calm_spell(trip, forecast, limits, period.first_hour()).pick(trip, forecast, period)
+  calm_spell(trip, forecast, limits, period.first_hour()).pick(trip, forecast, limits, period)
 }
 
 fn calm_spell(trip: Trip, forecast: Forecast, limits: Limits, from: Int) -> Spell {
-  claim result.from == from and not is_calm(trip, forecast, limits, result.end())
-  claim every hour in from..result.end() { is_calm(trip, forecast, limits, hour) }
+  claim result.from == from and result.is_for(trip, forecast, limits)
 
   var spell = Spell { from, waves: [] }
   while calm_waves(trip, forecast, limits, spell.end()) is some(height) { spell.waves.push(height) }
@@ -187,10 +335,17 @@ fn calm_waves(trip: Trip, forecast: Forecast, limits: Limits, hour: Int) -> Metr
 }
 
 // Returns none if the period outlasts the spell.
-fn Spell.pick(self, trip: Trip, forecast: Forecast, period: Period) -> Pick? {
+fn Spell.pick(self, trip: Trip, forecast: Forecast, limits: Limits, period: Period) -> Pick? {
   require @from <= period.first_hour() <= @end()
+  proved require @is_for(trip, forecast, limits)
+  claim is_assessment(result, trip, forecast, limits, period)
 
-  if @end() < period.end_hour() { return none }
+  if @end() < period.end_hour() {
+    spec first_bad_minute = max(period.start, 60 * @end())
+    prove not is_calm(trip, forecast, limits, first_bad_minute / 60)
+    return none
+  }
+
   during = @waves[period.first_hour() - @from..period.end_hour() - @from]
   Pick {
     site: trip.site,
