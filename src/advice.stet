@@ -1,4 +1,6 @@
 // Decides which sites suit a diver, and puts them in order.
+part proofs/advice
+
 import ./chart { Name, Trip }
 import ./forecast { Forecast }
 import ./request { Limits, Period }
@@ -140,15 +142,6 @@ pub spec fn is_best(
   }
 }
 
-proof fn one_pick_for(trip: Trip, forecast: Forecast, limits: Limits, period: Period) {
-  claim every a: Pick, b: Pick {
-    if is_pick_for(a, trip, forecast, limits, period)
-        and is_pick_for(b, trip, forecast, limits, period) {
-      a == b
-    }
-  }
-}
-
 // The best site is the one that CALM puts first, with the same height and time.
 pub proof fn best_is_ranked_first(
   best: Pick?,
@@ -172,19 +165,6 @@ pub proof fn best_is_ranked_first(
     prove any trip in trips { is_pick_for(ranked[0], trip, forecast, limits, period) }
     none_is_better(pick, ranked[0], trips, forecast, limits, period)
   }
-}
-
-proof fn none_is_better(
-  best: Pick,
-  other: Pick,
-  trips: [Trip],
-  forecast: Forecast,
-  limits: Limits,
-  period: Period,
-) {
-  require is_best(best, trips, forecast, limits, period), trips.all_distinct(trip => trip.site)
-  require any trip in trips { is_pick_for(other, trip, forecast, limits, period) }
-  claim not is_better(other, best, trips)
 }
 
 // The spell is all of the trip's calm from its first hour on, with each hour's waves.
@@ -274,21 +254,6 @@ fn calmer_of(first: Pick?, second: Pick?) -> Pick? {
   if standing(b) < standing(a) { b } else { a }
 }
 
-proof fn best_of_one_more(
-  best: Pick?,
-  last: Pick?,
-  trips: [Trip],
-  forecast: Forecast,
-  limits: Limits,
-  period: Period,
-) {
-  require trips.size > 0, is_best(best, trips[..trips.size - 1], forecast, limits, period)
-  require is_assessment(last, trips[trips.size - 1], forecast, limits, period)
-  claim is_best(calmer_of(best, last), trips, forecast, limits, period)
-
-  one_pick_for(trips[trips.size - 1], forecast, limits, period)
-}
-
 fn assess_each(trip: Trip, forecast: Forecast, limits: Limits, periods: [Period]) -> List<Pick?> {
   claim result.size == periods.size
   claim every i, period in periods { is_assessment(result[i], trip, forecast, limits, period) }
@@ -361,6 +326,7 @@ pub fn first_gap(forecast: Forecast, period: Period) -> Int? {
     period.start < 60 * (gap + 1) and 60 * gap < period.end and not forecast.hours.has(gap)
   }
 
+  claim if result is some(gap) { not forecast.hours.has(max(period.start, 60 * gap) / 60) }
   claim every minute in period.start..period.end {
     forecast.hours.has(minute / 60) or (result is some(gap) and gap <= minute / 60)
   }

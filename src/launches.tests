@@ -1,4 +1,4 @@
-import ./chart { Trip }
+import ./chart { Ramp, Trip }
 import ./exposure { Exposure }
 import ./forecast { Swell, Weather, Wind }
 import ./units { Height, Hour }
@@ -49,7 +49,7 @@ fn days_for(search: Search, swells: [(Hour, Height)], now: Moment = Moment.epoch
 
 fn best_of(ramps: Str, swells: [(Hour, Height)]) -> Text {
   :suits(offer) = days_for(search_of(ramps, "00:00", "03:00 1d 1h"), swells)[0] else return "none"
-  "{offer.launch} {offer.ramp} {offer.pick.site} {offer.pick.waves}"
+  "{offer.period.start} {offer.ramp} {offer.pick.site} {offer.pick.waves}"
 }
 
 test "a day's offer has the lowest waves, then the earliest launch, then the first ramp named" {

@@ -59,12 +59,12 @@ table mark(day: Day) -> Str {
 }
 
 fn offer_line(offer: Offer, offset: time.Offset) -> Text {
-  "\n{local_time(offer.launch, offset)} {offer.ramp} {site_words(offer.pick, offset)}"
+  "\n{local_time(offer.period.start, offset)} {offer.ramp} {site_words(offer.pick, offset)}"
 }
 
 fn calmest_that_fit(take offers: List<Offer>, offset: time.Offset, room: Int) -> List<Offer> {
   while offers.sum(offer => offer_line(offer, offset).size) > room
-      and offers.find_max_by(offer => (offer.pick.waves, offer.launch)) is some(roughest) {
+      and offers.find_max_by(offer => (offer.pick.waves, offer.period.start)) is some(roughest) {
     _ = offers.remove(roughest)
   }
 

@@ -1,4 +1,5 @@
 import ./chart { Name }
+import ./request { Period }
 import ./units { Metres, Minute }
 
 const noon = 613_801  // the hour that begins at 2040-01-09T12:00+11:00
@@ -42,7 +43,8 @@ test "every time that a forecast can hold has a text" (minute: Minute, offset: t
 fn day_at(day: Int, site: Name, waves: Metres) -> Day {
   launch = noon + 24 * day
   pick = Pick { site, waves, calm_until: launch + 3, ending: :rough }
-  :suits(Offer { launch: 60 * launch, ramp: "Dover", pick })
+  period = Period { start: 60 * launch, end: 60 * launch + 60 }
+  :suits(Offer { period, ramp: "Dover", choice: 0, pick })
 }
 
 fn days_within(room: Int, planned: [Day]) -> Text {

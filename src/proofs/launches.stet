@@ -1,0 +1,104 @@
+// The steps from a day's launches and offers to what's said of it.
+part of launches
+
+proof fn launch_is_in_its_day(period: Period, schedule: Schedule, day: Int, now: Moment) {
+  require is_launch(period, schedule, day, now)
+  claim period.end <= schedule.end_of(day) and schedule.day_of(period.start) == day
+
+  prove shows_back_by(schedule, schedule.end_of(day))
+}
+
+proof fn offer_has_site(offer: Offer, search: Search, chart: Chart, forecast: Forecast) {
+  require is_offer(offer, search, chart, forecast)
+  claim has_site(offer.choice, offer.period, search, chart, forecast)
+  claim every other: Offer {
+    if is_offer(other, search, chart, forecast)
+        and other.choice == offer.choice
+        and other.period == offer.period {
+      other.pick.waves == offer.pick.waves
+    }
+  }
+
+  trips = chart.ramps[search.ramps[offer.choice]].trips
+  advice.best_has_one_height(offer.pick, offer.pick, trips, forecast, search.limits, offer.period)
+  prove every other: Pick {
+    if advice.is_best(other, trips, forecast, search.limits, offer.period) {
+      other.waves == offer.pick.waves
+    }
+  } by {
+    advice.best_has_one_height(offer.pick, other, trips, forecast, search.limits, offer.period)
+  }
+}
+
+// These are all of the offers for the periods.
+spec fn are_offers(
+  offers: [Offer],
+  periods: [Period],
+  search: Search,
+  chart: Chart,
+  forecast: Forecast,
+) -> Bool {
+  (every offer in offers {
+    periods.has(offer.period) and is_offer(offer, search, chart, forecast)
+  })
+    and every choice in 0..search.ramps.size {
+      every period in periods {
+        if has_site(choice, period, search, chart, forecast) {
+          any offer in offers { offer.choice == choice and offer.period == period }
+        }
+      }
+    }
+}
+
+proof fn sum_describes(
+  said: Day,
+  periods: [Period],
+  offers: [Offer],
+  day: Int,
+  search: Search,
+  chart: Chart,
+  forecast: Forecast,
+  now: Moment,
+) {
+  require every period: Period {
+    periods.has(period) == is_launch(period, search.schedule, day, now)
+  }
+
+  require are_offers(offers, periods, search, chart, forecast)
+  require is_sum(said, periods, offers, forecast)
+  claim describes(said, day, search, chart, forecast, now)
+
+  if said is :suits(offer) {
+    offer_has_site(offer, search, chart, forecast)
+    prove is_launch(offer.period, search.schedule, day, now)
+    prove day_suits(day, search, chart, forecast, now)
+    prove every other: Offer {
+      if is_launch(other.period, search.schedule, day, now)
+          and is_offer(other, search, chart, forecast) {
+        is_as_good_as(offer, other)
+      }
+    } by {
+      offer_has_site(other, search, chart, forecast)
+      prove periods.has(other.period)
+      prove any same in offers {
+        same.choice == other.choice
+          and same.period == other.period
+          and same.pick.waves == other.pick.waves
+      }
+    }
+  } else {
+    prove not day_suits(day, search, chart, forecast, now)
+  }
+}
+
+spec fn is_sum(said: Day, periods: [Period], offers: [Offer], forecast: Forecast) -> Bool {
+  match said {
+    :suits(best) => offers.has(best) and every offer in offers { is_as_good_as(best, offer) }
+    :no_forecast => offers.is_empty()
+      and any period in periods { not has_forecast(period, forecast) }
+    :rough => offers.is_empty()
+      and not periods.is_empty()
+      and every period in periods { has_forecast(period, forecast) }
+    :over => offers.is_empty() and periods.is_empty()
+  }
+}
