@@ -3,7 +3,7 @@ import ./advice
 import ./chart { Chart, Ramp, Trip }
 import ./forecast { Forecast }
 import ./launches
-import ./request { Request, Search, Tag }
+import ./request { Period, Request, Search, Tag }
 import ./wording { Draft }
 
 // A sender's address can be forged, so a long reply to a short request could flood someone else.
@@ -18,6 +18,16 @@ const max_forecast_age = 48h
 spec fn request_in(datagram: [u8]) -> (Tag, Request)? {
   (keyword, tag, words) = try request.split_tag(datagram)
   if keyword is :calm and request.parse(words) returns asked { (tag, asked) } else { none }
+}
+
+spec fn search_in(datagram: [u8]) -> (Tag, Search)? {
+  (keyword, tag, words) = try request.split_tag(datagram)
+  if keyword is :when and request.parse_search(words) returns search { (tag, search) } else { none }
+}
+
+spec fn size_asked_in(datagram: [u8]) -> Int? {
+  if request_in(datagram) is some((_, asked)) { return asked.reply_size }
+  if search_in(datagram) is some((_, search)) { search.reply_size } else { none }
 }
 
 // The trips from the diver's ramp. There are none to consider once the period is over.
@@ -35,6 +45,19 @@ spec fn has_a_site_for(asked: Request, chart: Chart, forecast: Forecast, now: Mo
   }
 }
 
+// Every ramp has a route, a launch is left and the forecast hasn't expired.
+spec fn can_plan(search: Search, chart: Chart, forecast: Forecast, now: Moment) -> Bool {
+  now - forecast.issued <= 48h
+    and (every key in search.ramps { chart.ramps.get(key) is some(ramp) and ramp.trips.size > 0 })
+    and any period: Period, day: Int { launches.is_launch(period, search.schedule, day, now) }
+}
+
+spec fn has_a_day_for(search: Search, chart: Chart, forecast: Forecast, now: Moment) -> Bool {
+  can_plan(search, chart, forecast, now) and any day in 0..search.schedule.day_count {
+    launches.day_suits(day, search, chart, forecast, now)
+  }
+}
+
 // Returns none for a datagram that isn't a request. No reply begins as a request does, so two
 // servers can't be set talking to each other.
 pub fn reply_to(datagram: [u8], chart: Chart, forecast: Forecast, now: Moment) -> List<u8>? {
@@ -42,20 +65,23 @@ pub fn reply_to(datagram: [u8], chart: Chart, forecast: Forecast, now: Moment) -
   claim (result is none) == (request.split_tag(datagram) is none)
 
   // A reply fits the size that was asked for, or the smallest messenger if that can't be read.
-  claim if result is some(bytes) {
-    bytes.size <= if request_in(datagram) is some((_, asked)) { asked.reply_size } else { 90 }
-  }
+  claim if result is some(bytes) { bytes.size <= (size_asked_in(datagram) else 90) }
 
   // A diver is told OK exactly when a site suits them, by a forecast that hasn't expired.
-  claim if result is some(bytes) {
+  claim if result is some(bytes) and search_in(datagram) is none {
     bytes.starts_with("OK")
       == (request_in(datagram) is some((_, asked)) and has_a_site_for(asked, chart, forecast, now))
+  }
+
+  claim if result is some(bytes) and search_in(datagram) is some((_, search)) {
+    bytes.starts_with("OK") == has_a_day_for(search, chart, forecast, now)
   }
 
   // The harm: nobody is sent out on a forecast that's more than 48 hours old.
   claim if result is some(bytes) and bytes.starts_with("OK") { now - forecast.issued <= 48h }
 
-  // That reply is the ranking for this diver, less only the worst sites that there's no room for.
+  // An OK to CALM is the ranking for this diver, less only the worst sites that there's no room
+  // for.
   claim if request_in(datagram) is some((tag, asked))
       and has_a_site_for(asked, chart, forecast, now) {
     picks = advice.rank(trips_for(asked, chart, now), forecast, asked.limits, asked.period)
@@ -63,12 +89,23 @@ pub fn reply_to(datagram: [u8], chart: Chart, forecast: Forecast, now: Moment) -
     result is some(bytes) and whole.shortens_to(bytes, min(asked.reply_size, 3 * datagram.size))
   }
 
+  // The reply to WHEN is this diver's days, with all of the lines that were kept for its room.
+  claim if search_in(datagram) is some((tag, search)) and can_plan(search, chart, forecast, now) {
+    planned = launches.plan(search, chart, forecast, now)
+    room = min(search.reply_size, 3 * datagram.size)
+    kept = wording.days(tag, planned, forecast.issued, search.schedule.offset, room)
+    result is some(bytes) and bytes == kept.cut_to(kept.extras.size)
+  }
+
   (keyword, tag, words) = try request.split_tag(datagram)
   most = max_amplification * datagram.size
   match keyword {
     :calm => {
       asked = request.parse(words) catch reason { return wording.refusal(tag, reason).fit(most) }
-      draft_sites(tag, asked, chart, forecast, now).fit(min(most, asked.reply_size))
+      bytes = draft_sites(tag, asked, chart, forecast, now).fit(min(most, asked.reply_size))
+      prove bytes.starts_with("OK") == has_a_site_for(asked, chart, forecast, now)
+      prove request_in(datagram) == (tag, asked)
+      bytes
     }
     :when => {
       search = request.parse_search(words) catch reason {
@@ -118,6 +155,21 @@ fn draft_days(
   now: Moment,
   room: Int,
 ) -> Draft {
+  claim if has_a_day_for(search, chart, forecast, now) {
+    result.heading.starts_with("OK")
+  } else {
+    result.heading.starts_with("ERR") or result.heading.starts_with("NONE")
+  }
+
+  claim if can_plan(search, chart, forecast, now) {
+    planned = launches.plan(search, chart, forecast, now)
+    result == wording.days(tag, planned, forecast.issued, search.schedule.offset, room)
+  }
+
+  claim result.extras.is_empty()
+    or result.size() <= room
+    or not can_plan(search, chart, forecast, now)
+
   for key in search.ramps {
     ramp = chart.ramps.get(key) else return wording.refusal(tag, :unknown_ramp)
     if ramp.trips.is_empty() { return wording.refusal(tag, :no_routes) }

@@ -10,9 +10,13 @@ import time
 import ./advice { Pick }
 import ./launches { Day, Offer }
 import ./request { Refusal, Tag }
+import ./units { Metres, Minute }
 
 // A reply before it's fitted to the messenger. Extras can be dropped, the last one first.
 pub data Draft { heading: Text, extras: List<Text> = [] }
+
+// A day's line, and what decides how soon it's dropped.
+data Line { waves: Metres, launch: Minute, text: Text }
 
 // The heading counts every site that suits, so the diver can tell when some were dropped.
 pub fn sites(tag: Tag, picks: [Pick], issued: Moment, offset: time.Offset) -> Draft {
@@ -44,11 +48,17 @@ fn site_words(pick: Pick, offset: time.Offset) -> Text {
 // The lines are in order of date, so the last isn't the one to drop. This takes the room, and
 // returns only those that fit. The heading still marks every day.
 pub fn days(tag: Tag, planned: [Day], issued: Moment, offset: time.Offset, room: Int) -> Draft {
-  offers = planned.filter_map(day => if day is :suits(offer) { offer } else { none })
-  verdict = if offers.is_empty() { "NONE" } else { "OK" }
+  claim result.heading.starts_with(if planned.any(day => day is :suits(_)) { "OK" } else { "NONE" })
+  claim result.extras
+    == calmest_that_fit(lines_for(planned, offset), room - result.heading.size)
+      .map(line => line.text)
+  claim result.extras.is_empty() or result.size() <= room
+
+  lines = lines_for(planned, offset)
+  verdict = if lines.is_empty() { "NONE" } else { "OK" }
   heading = "{verdict} {tag} {planned.map(mark).join("")}, {as_of(issued, offset)}"
-  shown = calmest_that_fit(offers, offset, room - heading.size)
-  Draft { heading, extras: shown.map(offer => offer_line(offer, offset)) }
+  shown = calmest_that_fit(lines, room - heading.size)
+  Draft { heading, extras: shown.map(line => line.text) }
 }
 
 table mark(day: Day) -> Str {
@@ -58,17 +68,53 @@ table mark(day: Day) -> Str {
   :over        => "-"
 }
 
-fn offer_line(offer: Offer, offset: time.Offset) -> Text {
-  "\n{local_time(offer.period.start, offset)} {offer.ramp} {site_words(offer.pick, offset)}"
-}
-
-fn calmest_that_fit(take offers: List<Offer>, offset: time.Offset, room: Int) -> List<Offer> {
-  while offers.sum(offer => offer_line(offer, offset).size) > room
-      and offers.find_max_by(offer => (offer.pick.waves, offer.period.start)) is some(roughest) {
-    _ = offers.remove(roughest)
+fn lines_for(planned: [Day], offset: time.Offset) -> List<Line> {
+  claim result.size == planned.count(day => day is :suits(_))
+  claim every line in result {
+    any day in planned {
+      day is :suits(offer)
+        and line.waves == offer.pick.waves
+        and line.launch == offer.period.start
+        and line == line_for(offer, offset)
+    }
   }
 
-  offers
+  planned.filter_map(day => if day is :suits(offer) { line_for(offer, offset) } else { none })
+}
+
+fn line_for(offer: Offer, offset: time.Offset) -> Line {
+  Offer { period, ramp, pick, .. } = offer
+  text = "\n{local_time(period.start, offset)} {ramp} {site_words(pick, offset)}"
+  Line { waves: pick.waves, launch: period.start, text }
+}
+
+spec fn goes_before(a: Line, b: Line) -> Bool {
+  a.waves > b.waves or (a.waves == b.waves and a.launch > b.launch)
+}
+
+fn calmest_that_fit(lines: [Line], room: Int) -> List<Line> {
+  claim result.is_empty() or result.sum(line => line.text.size) <= room
+  claim every line in result { lines.has(line) }
+
+  // The harm: no line is kept while a calmer one is lost.
+  claim every line in lines {
+    result.has(line) or every kept in result { not goes_before(kept, line) }
+  }
+
+  // The last to be dropped didn't fit beside those that are left.
+  claim result == lines or any last in lines {
+    result.sum(line => line.text.size) + last.text.size > room
+      and (every kept in result { not goes_before(kept, last) })
+      and every line in lines { result.has(line) or not goes_before(last, line) }
+  }
+
+  var shown = copy lines
+  while shown.sum(line => line.text.size) > room
+      and shown.find_max_by(line => (line.waves, line.launch)) is some(roughest) {
+    _ = shown.remove(roughest)
+  }
+
+  shown
 }
 
 pub fn too_rough(tag: Tag, issued: Moment, offset: time.Offset) -> Draft {
@@ -98,6 +144,8 @@ fn local_time(minute: Int, offset: time.Offset) -> Text {
   "{date.day}{month} {clock.hour.zero_pad(2)}:{clock.minute.zero_pad(2)}"
 }
 
+pub spec fn Draft.size(self) -> Int { @heading.size + @extras.sum(extra => extra.size) }
+
 // The heading, and the first `count` extras in full.
 pub spec fn Draft.cut_to(self, count: Int) -> [u8] {
   require 0 <= count <= @extras.size
@@ -119,11 +167,14 @@ pub fn Draft.fit(self, room: Int) -> List<u8> {
   require @heading.size <= room
   claim result.size <= room and result.starts_with(@heading)
   claim @shortens_to(result, room)
+  claim if @extras.is_empty() or @size() <= room { result == @cut_to(@extras.size) }
 
   var bytes = copy @heading.bytes
   for count, extra in @extras {
     invariant bytes == @cut_to(count) and bytes.size <= room
+    invariant bytes.size == @heading.size + @extras[..count].sum(added => added.size)
 
+    prove @heading.size + @extras[..count + 1].sum(added => added.size) <= @size()
     if bytes.size + extra.size > room { return bytes }
     bytes.extend(extra)
   }
