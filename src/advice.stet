@@ -157,12 +157,8 @@ pub proof fn best_is_ranked_first(
   if best is some(pick) {
     prove every trip in trips {
       if is_pick_for(pick, trip, forecast, limits, period) { ranked.has(pick) }
-    } by {
-      one_pick_for(trip, forecast, limits, period)
     }
 
-    prove ranked.has(pick)
-    prove any trip in trips { is_pick_for(ranked[0], trip, forecast, limits, period) }
     none_is_better(pick, ranked[0], trips, forecast, limits, period)
   }
 }
@@ -229,7 +225,6 @@ pub fn best_for_each(
 
   var best: List<Pick?> = List.filled(periods.size, none)
   for done, trip in trips {
-    invariant best.size == periods.size
     invariant every i, period in periods {
       is_best(best[i], trips[..done], forecast, limits, period)
     }
@@ -262,7 +257,6 @@ fn assess_each(trip: Trip, forecast: Forecast, limits: Limits, periods: [Period]
   var picks = List<Pick?>(), spell = calm_spell(trip, forecast, limits, first.first_hour())
   for done, period in periods {
     invariant spell.is_for(trip, forecast, limits) and picks.size == done
-    invariant every i in 0..done { is_assessment(picks[i], trip, forecast, limits, periods[i]) }
 
     if not (spell.from <= period.first_hour() <= spell.end()) {
       spell = calm_spell(trip, forecast, limits, period.first_hour())

@@ -137,8 +137,6 @@ fn draft_sites(tag: Tag, asked: Request, chart: Chart, forecast: Forecast, now: 
   if has_expired(forecast, now) { return wording.too_old(tag, forecast.issued, offset) }
 
   if advice.first_gap(forecast, period) is some(hour) {
-    spec unknown_minute = max(period.start, 60 * hour)
-    prove not forecast.hours.has(unknown_minute / 60)
     return wording.no_forecast(tag, hour, offset)
   }
 

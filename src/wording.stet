@@ -174,7 +174,6 @@ pub fn Draft.fit(self, room: Int) -> List<u8> {
     invariant bytes == @cut_to(count) and bytes.size <= room
     invariant bytes.size == @heading.size + @extras[..count].sum(added => added.size)
 
-    prove @heading.size + @extras[..count + 1].sum(added => added.size) <= @size()
     if bytes.size + extra.size > room { return bytes }
     bytes.extend(extra)
   }

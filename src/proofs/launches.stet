@@ -18,16 +18,6 @@ proof fn offer_has_site(offer: Offer, search: Search, chart: Chart, forecast: Fo
       other.pick.waves == offer.pick.waves
     }
   }
-
-  trips = chart.ramps[search.ramps[offer.choice]].trips
-  advice.best_has_one_height(offer.pick, offer.pick, trips, forecast, search.limits, offer.period)
-  prove every other: Pick {
-    if advice.is_best(other, trips, forecast, search.limits, offer.period) {
-      other.waves == offer.pick.waves
-    }
-  } by {
-    advice.best_has_one_height(offer.pick, other, trips, forecast, search.limits, offer.period)
-  }
 }
 
 // These are all of the offers for the periods.
@@ -69,9 +59,6 @@ proof fn sum_describes(
   claim describes(said, day, search, chart, forecast, now)
 
   if said is :suits(offer) {
-    offer_has_site(offer, search, chart, forecast)
-    prove is_launch(offer.period, search.schedule, day, now)
-    prove day_suits(day, search, chart, forecast, now)
     prove every other: Offer {
       if is_launch(other.period, search.schedule, day, now)
           and is_offer(other, search, chart, forecast) {
@@ -79,15 +66,12 @@ proof fn sum_describes(
       }
     } by {
       offer_has_site(other, search, chart, forecast)
-      prove periods.has(other.period)
       prove any same in offers {
         same.choice == other.choice
           and same.period == other.period
           and same.pick.waves == other.pick.waves
       }
     }
-  } else {
-    prove not day_suits(day, search, chart, forecast, now)
   }
 }
 
