@@ -79,6 +79,10 @@ fn lines_for(planned: [Day], offset: time.Offset) -> List<Line> {
     }
   }
 
+  claim every day in planned {
+    if day is :suits(offer) { result.has(line_for(offer, offset)) }
+  }
+
   planned.filter_map(day => if day is :suits(offer) { line_for(offer, offset) } else { none })
 }
 
@@ -103,7 +107,8 @@ fn calmest_that_fit(lines: [Line], room: Int) -> List<Line> {
 
   // The last to be dropped didn't fit beside those that are left.
   claim result == lines or any last in lines {
-    result.sum(line => line.text.size) + last.text.size > room
+    result.count_of(last) < lines.count_of(last)
+      and result.sum(line => line.text.size) + last.text.size > room
       and (every kept in result { not goes_before(kept, last) })
       and every line in lines { result.has(line) or not goes_before(last, line) }
   }
@@ -111,6 +116,8 @@ fn calmest_that_fit(lines: [Line], room: Int) -> List<Line> {
   var shown = copy lines
   while shown.sum(line => line.text.size) > room
       and shown.find_max_by(line => (line.waves, line.launch)) is some(roughest) {
+    invariant every line: Line { shown.count_of(line) <= lines.count_of(line) }
+
     _ = shown.remove(roughest)
   }
 
