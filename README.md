@@ -2,7 +2,8 @@
 
 A UDP server that tells a diver which reefs will be calm. It measures the open water around each
 site and along each boat route on a coastline that you supply, combines that with a forecast of wind
-and swell, and replies in the space of one satellite message.
+and swell, and replies in the space of one satellite message. It can also say when and where to
+launch in the days ahead.
 
 ## Limits
 - The wave heights are estimates from the shape of the coast alone. They know nothing of depth, tide
@@ -31,13 +32,25 @@ That prints:
     Kelp-Corner 0.26m rough 9Jan 14:00
     Island-Lee 0.36m rough 9Jan 13:00
 
+To find the best five hours between 06:00 and 18:00 on each of two days:
+
+    printf 'WHEN w1 Southport 2040-01-09T06:00+11:00 18:00 2d 5h 20kn 0.7m 1.2m' >&3
+    dd bs=999 count=1 status=none <&3
+
+The first day suits, and the second has no forecast:
+
+    OK w1 Y?, as of 8Jan 17:00
+    9Jan 06:00 Southport Kelp-Corner 0.25m rough 9Jan 14:00
+
 ## The protocol
 A request is one datagram of at most 512 bytes, in upper or lower case. If no reply comes, send it
 again.
 
+### CALM: which sites suit one launch
+
 | Word | Meaning |
 |-|-|
-| `CALM` | Begins every request |
+| `CALM` | Begins the request |
 | `a1` | A tag of 1 to 8 letters and digits, which the reply repeats |
 | `Southport` | The launch ramp |
 | `2040-01-09T07:00+11:00` | The launch time, with your offset from UTC or `Z`. The reply uses the same clock |
@@ -60,6 +73,42 @@ get a long one.
   time of issue in the future. An old file still loads.
 - `ERR a1 no such ramp` says what's wrong with the request, and comes before any `NONE`.
 
+### WHEN: the best launch on each day
+
+| Word | Meaning |
+|-|-|
+| `WHEN` | Begins the request |
+| `w1` | A tag, as in `CALM` |
+| `Southport,Dover` | One to five ramps. One that's named twice counts once |
+| `2040-01-09T06:00+11:00` | The earliest launch on the first day |
+| `18:00` | The time to be back by, on the same clock, from `00:00` to `23:59` |
+| `3d` | The days, from `1d` to `10d` |
+| `5h 20kn 0.7m 1.2m 160b` | As in `CALM`, with the same options and defaults |
+
+Each day begins 24 hours after the one before, and ends when the clock next shows the time to be
+back by. That may be past midnight, or a full 24 hours later. Its launches are its beginning and
+every 60 minutes after, so long as you're back by its end, or exactly at it. A launch that's earlier
+than the server's clock is left out.
+
+The heading, such as `OK w1 YN?, as of 8Jan 17:00`, has a mark for each day. It begins `OK` if
+there's a `Y`, and else `NONE`.
+
+| Mark | Meaning |
+|-|-|
+| `Y` | A site suits for some launch from one of your ramps, by the rules of `CALM` |
+| `?` | None does, and some launch's period touches an hour that has no forecast |
+| `N` | None does, and every launch's period has a forecast |
+| `-` | The day has no launch left |
+
+- Each `Y` day has a line, in order of date: a launch, a ramp, and the first site line that `CALM`
+  would give for them. It's the one with the lowest waves, then the earliest launch, then the ramp
+  that you named first.
+- A reply's length is limited as for `CALM`. If the lines don't all fit, the one with the highest
+  waves is dropped, the later of two that are equal, until the rest do. The marks don't change, and
+  the heading may go alone.
+- The whole request gets an `ERR` if the hours don't fit the day, if any ramp is unknown or has no
+  routes, or if no day has a launch left. After those comes `forecast too old`, as for `CALM`.
+
 ## The files
 Copy the shapes in demo/. Positions are `[longitude, latitude]`. A file that can't be read, or
 breaks a rule below, stops the server from starting, and it says where.
@@ -81,13 +130,16 @@ replaces the old one entirely. If it leaves out last night's gale, the sea that 
 called calm.
 
 The coast and the places are measured once, at the start. That took 2 seconds for a coast of 100,000
-corners with 1,000 km of routes, and 30 seconds and 220 MB for ten times as much of each. The
-largest request then took 10 ms and 100 ms. Those routes were offshore. One that keeps 100 m from
-the shore takes four times as long to measure, and at 20 m it takes thirty times.
+corners with 1,000 km of routes, and 30 seconds and 220 MB for ten times as much of each. Those
+routes were offshore. One that keeps 100 m from the shore takes four times as long to measure, and
+at 20 m it takes thirty times. With 1,000 routes and 16 days of forecast, the largest `CALM` and the
+largest `WHEN` each took 50 to 100 ms.
 
 ## What's proved, and what's tested
-These are proved of the reply. They start from the request as it was read, and take the model's wave
-heights as given.
+The proofs about replies start from the request as it was read, and take the model's wave heights as
+given.
+
+These are proved of a reply to `CALM`.
 - It's `OK` exactly when the period isn't over, the forecast is at most 48 hours old and a site from
   the diver's ramp suits. A site suits if every minute of the period has a forecast in which the
   wind, the site's waves and the route's waves are within that diver's limits.
@@ -100,6 +152,20 @@ heights as given.
   Its line begins with its name. Writing the height, the word and the time after that is only
   tested.
 - An `OK` has as many whole lines from the top of that ranking as there's room for.
+
+These are proved of a reply to `WHEN`.
+- It's `OK` exactly when every ramp is known and has a route, the forecast is at most 48 hours old,
+  and a site suits for one of the launches.
+- Each day is judged as the table of marks says. So none is called rough if a launch suits, or if
+  one lacks a forecast. Writing the marks is only tested.
+- A day's offer is one of that day's launches, from one of the diver's ramps. It isn't in the past,
+  and has the diver back in time. Its site, height and time are those that `CALM` ranks first.
+- No other launch or ramp on that day has lower waves, and a tie goes to the earlier launch and then
+  to the ramp that was named first.
+- A shortened reply loses whole lines, the roughest first and the later of two that are equal, and
+  stops as soon as the rest fit. Writing each line, and their order, are only tested.
+
+These are proved of both.
 - No reply is longer than the size that was asked for, or than 90 bytes if the request couldn't be
   read, or than three times its request.
 - The server sends no other datagram. A reply goes at most once, to whoever asked, and is worked out
@@ -108,7 +174,8 @@ heights as given.
 
 These are proved of any places file that's accepted. They start from the names and positions as they
 were read, and take the geometry's answers as given.
-- A site has the exposure that was measured at its own position, and no ramp has a site twice.
+- A site has the exposure that was measured at its own position, and no ramp has a site twice. A
+  ramp keeps its name as the file spells it.
 - In no weather are a route's waves put lower than those at its ramp, its site, a waypoint or any
   point that was measured on any leg. That those points are close enough together is only tested.
 - No site or ramp was found to be on land or on the shoreline, and no leg was found to meet a shore.
@@ -127,6 +194,8 @@ These are only tested:
 - The wave formulas. The one for chop is compared with the published ones. How land shelters a
   place from chop and swell, and how fast chop dies down, are this program's own estimates.
 - Reading a request and wording its reply, including the reason in a `NONE` or an `ERR`. Whole
-  replies are compared with a slow version, for drawn ramps, limits, clocks, winds and swells.
-- That the smallest reply has room for the best site, reading the files, reloading the forecast, and
-  the rest of the server, including passing on the chart that it loaded.
+  replies are compared with a slow version, for drawn ramps, limits, clocks, winds and swells. For
+  `WHEN`, the slow version sends `CALM` for every launch from every ramp.
+- That the largest `WHEN` on 1,000 routes and 16 days of forecast takes under half a second.
+- That the smallest reply to `CALM` has room for the best site, reading the files, reloading the
+  forecast, and the rest of the server, including passing on the chart that it loaded.

@@ -1,7 +1,8 @@
 // shelter --listen HOST:PORT --coast FILE --places FILE --forecast FILE
 //
-// Tells a diver which sites will be calm. Each request is one datagram, and so is its reply.
-// Nothing is remembered about a caller, so one who hears nothing just asks again.
+// Tells a diver which sites will be calm, or when and where to launch. Each request is one
+// datagram, and so is its reply. Nothing is remembered about a caller, so one who hears nothing
+// asks again.
 
 import cli
 import io
