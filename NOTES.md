@@ -1,7 +1,9 @@
 # Notes
 
 ## Open questions
-None.
+- Should an update renew the hours that it leaves out? They're to be kept "through any number of
+  updates", but then a one-hour amendment would let a week-old forecast give `OK`, against rule 7.
+  For now it doesn't: each hour expires 48 hours after the issue of the file that last listed it.
 
 ## Rules that must always hold
 1. I'm never sent to a site unless both it and the boat route stay within my limits for my whole
@@ -13,12 +15,15 @@ None.
 5. A reply fits my messenger. A shortened one loses whole lines, the roughest first.
 6. Only land that's really in the way gives shelter. A site or a route that was drawn on land is
    never taken for a sheltered one.
-7. I never get `OK` from a forecast that's more than 48 hours old.
+7. I never get `OK` from a forecast that's more than 48 hours old. A kept hour is as old as the file
+   that last listed it.
 8. No height is lower than the one that comes from its hour's own weather and the narrow mean of the
    open water. Earlier hours and the wide mean can only raise it.
 9. Every launch that `WHEN` offers me is one for which `CALM` would send me to that site, with that
    height and time. It isn't in the past, and has me back in time.
 10. A day is never `N` if a launch suits me, or if one that was tried lacks a forecast.
+11. An hour that the latest good file lists is always judged by that file's wind and swells.
+12. An update that leaves out an hour never makes the server forget that hour's chop.
 
 ## Other rules
 - A period runs from launch to return, and the whole route has to be calm for all of it.
@@ -31,8 +36,8 @@ None.
 - `WHEN` leaves out a launch as soon as the server's clock is past it, even by part of a second. A
   launch that's left out has no part in its day's mark.
 - All of a `WHEN`'s days keep its start's offset from UTC, even if the clocks change during them.
-- Of two equally calm sites, the one that stays calm longer is first, and then the ramp's order of
-  routes decides.
+- Of two equally calm sites, the one that stays calm longer is first, even if that's only in hours
+  that have expired. Then the ramp's order of routes decides.
 - A datagram that doesn't begin with `CALM` or `WHEN` and a tag gets no reply. An `ERR` drops its
   reason if that doesn't fit.
 - A `WHEN` with several mistakes is told of a word that can't be read, then of hours that don't fit
@@ -59,11 +64,13 @@ None.
 - The chop that an hour raises at a place dies down evenly: n hours later, (12 - n)/12 of its height
   is left there. An hour's chop is the highest of its own and what's left of each earlier hour's,
   even from before the launch, and its swells combine with that.
-- An earlier hour that the forecast doesn't list leaves no chop, and doesn't stop older chop from
+- An earlier hour that no file has listed leaves no chop, and doesn't stop older chop from
   counting. Only a period that touches it is refused.
 - Swell bends around land, and its shadow fades to nothing 20 km behind it.
 - Heights are significant wave heights, rounded up to the centimetre. Single waves will be higher.
 - A forecast is refused whole if a value is missing, an hour is listed twice or a time isn't on the
   hour in UTC. A three-hourly forecast has to be written out for every hour.
-- A new forecast replaces the old one entirely. If it's refused, that's logged and the old one stays
-  in use until it expires, for the hours that it has.
+- A new file replaces the hours that it lists and gives the time of issue, even if it was issued
+  before the last one. If it's refused, that's logged and nothing changes.
+- An expired hour can count against a trip, but never for it. Its chop still carries, and it can
+  still be too rough. Where it would have been calm, it's reported as having no forecast.
