@@ -16,6 +16,7 @@ pub data Weather {
   wind: Wind,
   swells: Swells,
   earlier_winds: EarlierWinds = [none; lingering_hours],
+  issued: Moment = Moment.epoch(),  // of the file that listed this hour, which a Forecast fills in
 }
 
 pub type Swells = List<Swell> where it.size <= 10
@@ -25,6 +26,7 @@ pub type Swells = List<Swell> where it.size <= 10
 pub type EarlierWinds = [Wind?; lingering_hours]
 
 // An hour that isn't in the map has no forecast. Gaps are never filled from the hours around them.
+// The time of issue is the latest file's, and an hour that was kept from before has its own.
 pub type Forecast { pub readonly issued: Moment, pub readonly hours: Map<Hour, Weather> }
   claim every hour, weather in @hours {
     every n in 1..=lingering_hours { weather.earlier_winds[n - 1] == @hours.get(hour - n)?.wind }
@@ -40,6 +42,19 @@ pub fn Forecast.new(issued: Moment, listed: Map<Hour, Weather>) -> Forecast {
       and result.hours.get(hour)?.swells == listed.get(hour)?.swells
   }
 
+  var dated = Map<Hour, Weather>()
+  for hour, weather in listed { dated[hour] = Weather { ..weather, issued } }
+  with_earlier_winds(issued, dated)
+}
+
+// Each hour that the newer forecast lists replaces that hour whole, and the others are kept.
+pub fn Forecast.updated_by(self, newer: Forecast) -> Forecast {
+  var listed = copy @hours
+  for hour, weather in newer.hours { listed[hour] = weather }
+  with_earlier_winds(newer.issued, listed)
+}
+
+fn with_earlier_winds(issued: Moment, listed: Map<Hour, Weather>) -> Forecast {
   var hours = Map<Hour, Weather>()
   for hour, weather in listed {
     hours[hour] = Weather { ..weather, earlier_winds: winds_before(hour, listed) }

@@ -16,6 +16,7 @@ test "each row is kept under its hour, in any order, and gaps stay gaps" {
   expect forecast.hours.get(2) == Weather {
     wind: Wind { from: 360, knots: 12 },
     swells: [Swell { from: 225, metres: 2.5 }, Swell { from: 90, metres: 1 }],
+    issued: forecast.issued,
   }
 }
 
@@ -43,4 +44,34 @@ test "an hour is listed once, and begins on the hour" {
     path: "hours[1].time",
     ..,
   }
+}
+
+fn issue(at: Duration, rows: [(Hour, Knots, Swells)]) -> Forecast {
+  hours = Map.of(rows, ((hour, knots, swells)) => {
+    (hour, Weather { wind: Wind { from: 0, knots }, swells })
+  })
+
+  Forecast(Moment.epoch() + at, hours)
+}
+
+test "an update replaces the hours that it lists whole, and the others keep their own issue" {
+  swell = Swell { from: 90, metres: 2 }
+  first = issue(1h, [(1, 11, [swell]), (2, 12, [swell]), (3, 13, []), (5, 15, [])])
+  updated = first.updated_by(issue(2h, [(2, 2, []), (4, 4, [swell]), (7, 7, [])]))
+  expect updated.issued == Moment.epoch() + 2h
+
+  held = updated.hours.map((hour, weather) => {
+    (Int(hour), Int(weather.wind.knots), weather.swells.size, weather.issued - Moment.epoch())
+  })
+
+  expect held.sorted()
+    == [(1, 11, 1, 1h), (2, 2, 0, 2h), (3, 13, 0, 1h), (4, 4, 1, 2h), (5, 15, 0, 1h), (7, 7, 0, 2h)]
+}
+
+test "winds carry between kept and new hours as if the files had been spliced into one" {
+  updated = issue(0h, [(1, 30, []), (2, 40, []), (9, 9, [])])
+    .updated_by(issue(0h, [(2, 2, []), (6, 50, [])]))
+    .updated_by(issue(0h, []))
+    .updated_by(issue(0h, [(0, 20, [])]))
+  expect updated == issue(0h, [(0, 20, []), (1, 30, []), (2, 2, []), (6, 50, []), (9, 9, [])])
 }
