@@ -17,6 +17,11 @@ pub data Pick {
   ending: Ending,
 }
 
+// Returns the pick with no calm promised from that hour on.
+pub fn Pick.cut_at(self, hour: Int) -> Pick {
+  if hour < @calm_until { Pick { ..self, calm_until: hour, ending: :no_forecast } } else { self }
+}
+
 // A trip's calm hours, up to the first that isn't known to be calm.
 type Spell {
   from: Int,
@@ -211,6 +216,11 @@ pub fn rank(trips: [Trip], forecast: Forecast, limits: Limits, period: Period) -
 }
 
 fn standing(pick: Pick) -> (Metres, Int) { (pick.waves, -pick.calm_until) }
+
+// This stops at the first site that suits, so it's usually much quicker than `rank`.
+pub fn any_suits(trips: [Trip], forecast: Forecast, limits: Limits, period: Period) -> Bool {
+  trips.any(trip => assess(trip, forecast, limits, period) is not none)
+}
 
 // Returns the site that `rank` would put first for each period. If the periods are in order, no
 // hour of a trip is worked out twice, so all of them together take about as long as one ranking.

@@ -6,6 +6,9 @@ import ./units { Bearing, Height, Hour, Knots }
 // An hour's chop lasts into this many later ones.
 pub const lingering_hours = 11
 
+// Divers mustn't go on being sent out on an old file, whether updates stop or leave its hours out.
+const max_age = 48h
+
 // Wind and swell are both named for where they come from.
 pub data Wind { from: Bearing, knots: Knots }
 pub data Swell { from: Bearing, metres: Height }
@@ -69,6 +72,15 @@ fn winds_before(hour: Hour, listed: Map<Hour, Weather>) -> EarlierWinds {
   var winds: EarlierWinds = [none; lingering_hours]
   for i in 0..lingering_hours { winds[i] = listed.get(hour - 1 - i)?.wind }
   winds
+}
+
+pub fn Forecast.has_expired(self, now: Moment) -> Bool { now - @issued > max_age }
+
+// Returns the first hour, from `from` on, that has expired or has no forecast.
+pub fn Forecast.fresh_until(self, from: Int, now: Moment) -> Int {
+  var hour = from
+  while @hours.get(hour) is some(weather) and now - weather.issued <= max_age { hour += 1 }
+  hour
 }
 
 // Reads a forecast file. Every value is required, since a missing one would pass for a calm.

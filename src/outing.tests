@@ -1,4 +1,4 @@
-// Draws a chart, a forecast and a diver's plan, and works out the reply slowly, a minute at a time.
+// Draws a chart, forecasts and a diver's plan, and works out the reply slowly, a minute at a time.
 // It follows SPEC.md, README.md and NOTES.md, and calls none of the code that it checks.
 import random
 import ./chart { Chart, Name, Ramp, Trip }
@@ -23,15 +23,16 @@ pub data Plan {
   padding: Int,
 }
 
-pub data Outing { chart: Chart, forecast: Forecast, plan: Plan, now_minute: Int }
+// The files are in the order that they're loaded.
+pub data Outing { chart: Chart, files: List<Forecast>, plan: Plan, now_minute: Int }
 
 pub fn draw(seed: u32) -> Outing {
   var rng = random.new(seed)
-  (chart, forecast, plan) = (draw_chart(edit rng), draw_forecast(edit rng), draw_plan(edit rng))
+  (chart, files, plan) = (draw_chart(edit rng), draw_files(edit rng), draw_plan(edit rng))
   end = plan.start + 60 * plan.hours
-  last_good = forecast.issued.seconds() / 60 + 48 * 60
-  now_minute = one_of(edit rng, [0, 0, 0, 0, 0, 0, 0, end - 1, end, last_good, last_good + 1])
-  Outing { chart, forecast, plan, now_minute }
+  last_good = one_of(edit rng, files).issued.seconds() / 60 + 48 * 60
+  now_minute = one_of(edit rng, [0, 0, 0, 0, 0, 0, end - 1, end, last_good, last_good + 1])
+  Outing { chart, files, plan, now_minute }
 }
 
 pub fn one_of<T: Copy>(edit rng: random.Rng, choices: [T]) -> T { choices[rng.below(choices.size)] }
@@ -70,10 +71,19 @@ pub fn draw_chart(edit rng: random.Rng) -> Chart {
   Chart { ramps }
 }
 
-fn draw_forecast(edit rng: random.Rng) -> Forecast {
+// A file for nearly the whole day, and then up to three updates, which may have been issued
+// earlier.
+fn draw_files(edit rng: random.Rng) -> List<Forecast> {
+  List.filled_by(
+    1 + rng.below(4),
+    i => draw_forecast(edit rng, rng.below(if i == 0 { 3 } else { 25 })),
+  )
+}
+
+fn draw_forecast(edit rng: random.Rng, left_out: Int) -> Forecast {
   var hours = Map<Hour, Weather>(), order = List.filled_by(24, i => first_hour + i)
   rng.shuffle(edit order)
-  for hour in order[rng.below(3)..] {
+  for hour in order[left_out..] {
     swells = List.filled_by(one_of(edit rng, [0, 1, 2, 2, 3, 10]), _ => {
       Swell { from: rng.below(361), metres: Metres.units(rng.below(150)) }
     })
@@ -123,18 +133,32 @@ pub fn Plan.last_words(self) -> Text {
 
 pub fn Plan.message(self) -> Text { "CALM {@tag} {@ramp} {@start_word()} {@last_words()}" }
 
+// Returns the last file that lists the hour.
+fn Outing.file_for(self, hour: Int) -> read Forecast? {
+  @files.last_where(file => file.hours.has(hour))
+}
+
+fn Outing.weather_in(self, hour: Int) -> read Weather? { (try @file_for(hour)).hours.get(hour) }
+
+fn Outing.is_too_old(self, file: Forecast) -> Bool {
+  60 * @now_minute - file.issued.seconds() > 48 * 3600
+}
+
+fn Outing.has_expired(self, minute: Int) -> Bool {
+  @file_for(minute / 60) is some(file) and @is_too_old(file)
+}
+
 // waves.tests compares these constants with the published formulas.
 fn Outing.centimetres_at(self, place: Exposure, hour: Hour) -> Int {
   var energy = 0
-  for raised_in, weather in @forecast.hours {
-    twelfths = 12 - (hour - raised_in)
-    if twelfths is not 1..=12 { continue }
+  for twelfths in 1..=12 {
+    weather = @weather_in(hour - (12 - twelfths)) else continue
     squared = weather.wind.knots * weather.wind.knots
     raised = (squared * min(place.fetches[weather.wind.from % 360], 624 * squared) + 1447) / 1448
     energy = max(energy, (raised * twelfths * twelfths + 143) / 144)
   }
 
-  for swell in @forecast.hours[hour].swells {
+  for swell in (@weather_in(hour) else panic("it's listed")).swells {
     share = place.swell_shares[swell.from % 360]
     energy += (swell.metres.units * swell.metres.units * share + 999_999) / 1_000_000
   }
@@ -146,7 +170,7 @@ fn Outing.centimetres_at(self, place: Exposure, hour: Hour) -> Int {
 
 // Returns the site's waves, if that minute is calm.
 fn Outing.calm_waves(self, trip: Trip, minute: Int) -> Int? {
-  weather = try @forecast.hours.get(minute / 60)
+  weather = try @weather_in(minute / 60)
   site = @centimetres_at(trip.at_site, minute / 60)
   route = @centimetres_at(trip.on_route, minute / 60)
   is_rough = weather.wind.knots > @plan.knots
@@ -165,8 +189,10 @@ fn Outing.site_lines(self, trips: [Trip], end: Int) -> List<Text> {
       minute += 1
     }
 
-    why = if @forecast.hours.has(minute / 60) { "rough" } else { "nodata" }
-    line = "{trip.site} {metres(highest)} {why} {@plan.time(minute)}"
+    var told = @plan.start
+    while told < minute and not @has_expired(told) { told += 1 }
+    why = if told == minute and @file_for(minute / 60) is not none { "rough" } else { "nodata" }
+    line = "{trip.site} {metres(highest)} {why} {@plan.time(told)}"
     if minute >= end { suitable.push((highest, -minute, position, line)) }
   }
 
@@ -178,19 +204,24 @@ pub fn Outing.expected_reply(self) -> Text {
   ramp = @chart.ramps.get(@plan.ramp.lower_ascii()) else return "ERR {tag} no such ramp"
   if ramp.trips.is_empty() { return "ERR {tag} no routes from that ramp" }
   if @now_minute >= end { return "ERR {tag} that period is over" }
-  issued = @plan.time(@forecast.issued.seconds() / 60)
-  if 60 * @now_minute - @forecast.issued.seconds() > 48 * 3600 {
-    return "NONE {tag} forecast too old, as of {issued}"
-  }
+  latest = @files[@files.size - 1]
+  issued = @plan.time(latest.issued.seconds() / 60)
+  if @is_too_old(latest) { return "NONE {tag} forecast too old, as of {issued}" }
 
   for minute in @plan.start..end {
-    if not @forecast.hours.has(minute / 60) {
+    if @file_for(minute / 60) is none {
       return "NONE {tag} no forecast for {@plan.time(minute - minute % 60)}"
     }
   }
 
   sites = @site_lines(ramp.trips, end)
   if sites.is_empty() { return "NONE {tag} too rough, as of {issued}" }
+  for minute in @plan.start..end {
+    if @has_expired(minute) {
+      return "NONE {tag} no forecast for {@plan.time(minute - minute % 60)}"
+    }
+  }
+
   var lines = ["OK {tag} {sites.size} calm, as of {issued}"] + sites
   while lines.join("\n").size > min(@plan.size else 160, 3 * @plan.message().size) {
     _ = lines.pop()

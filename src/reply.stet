@@ -10,9 +10,6 @@ import ./wording { Draft }
 // This is QUIC's limit for an address that hasn't been checked.
 const max_amplification = 3
 
-// If updates stop, divers mustn't go on being sent out on the last one.
-const max_forecast_age = 48h
-
 // The terms of the claims below.
 
 spec fn request_in(datagram: [u8]) -> (Tag, Request)? {
@@ -134,13 +131,19 @@ fn draft_sites(tag: Tag, asked: Request, chart: Chart, forecast: Forecast, now: 
   // A mistyped date could otherwise be answered with yesterday's calm.
   if Moment.from_seconds(60 * period.end) <= now { return wording.refusal(tag, :period_over) }
 
-  if has_expired(forecast, now) { return wording.too_old(tag, forecast.issued, offset) }
+  if forecast.has_expired(now) { return wording.too_old(tag, forecast.issued, offset) }
 
   if advice.first_gap(forecast, period) is some(hour) {
     return wording.no_forecast(tag, hour, offset)
   }
 
-  picks = advice.rank(trips, forecast, limits, period)
+  // An expired hour can count against a trip, but never for it.
+  expired = forecast.fresh_until(period.first_hour(), now)
+  if expired < period.end_hour() and advice.any_suits(trips, forecast, limits, period) {
+    return wording.no_forecast(tag, expired, offset)
+  }
+
+  picks = advice.rank(trips, forecast, limits, period).map(pick => pick.cut_at(expired))
   if picks.is_empty() { return wording.too_rough(tag, forecast.issued, offset) }
   wording.sites(tag, picks, forecast.issued, offset)
 }
@@ -178,8 +181,6 @@ fn draft_days(
   }
 
   offset = search.schedule.offset
-  if has_expired(forecast, now) { return wording.too_old(tag, forecast.issued, offset) }
+  if forecast.has_expired(now) { return wording.too_old(tag, forecast.issued, offset) }
   wording.days(tag, launches.plan(search, chart, forecast, now), forecast.issued, offset, room)
 }
-
-fn has_expired(forecast: Forecast, now: Moment) -> Bool { now - forecast.issued > max_forecast_age }

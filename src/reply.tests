@@ -2,7 +2,7 @@ import ./chart { Name, Trip }
 import ./exposure { Exposure }
 import ./forecast { Swell, Weather, Wind }
 import ./guessing
-import ./outing
+import ./outing { Outing }
 import ./units { Hour, Metres }
 
 type Tenths = Int where 0 <= it <= 10
@@ -77,21 +77,42 @@ test "the reply is what a diver would work out by hand" (
   expect lines == expected
 }
 
+fn after_loading(files: [Forecast]) -> Forecast {
+  var held = files[0]
+  for file in files[1..] { held = held.updated_by(file) }
+  held
+}
+
 // Returns the reply to a drawn outing, once it's known to be the slow version's.
-fn checked_reply(seed: u32) -> Text {
-  drawn = outing.draw(seed)
+fn checked_reply(drawn: Outing) -> Text {
   now = Moment.from_seconds(60 * drawn.now_minute)
-  reply = ask(drawn.plan.message(), drawn.chart, drawn.forecast, now)
+  reply = ask(drawn.plan.message(), drawn.chart, after_loading(drawn.files), now)
   expect reply == drawn.expected_reply()
   reply
 }
 
-test "any ramp, limits and weather get the reply that the slow version gives" (seed: u32) {
-  _ = checked_reply(seed)
+test "any ramp, limits, weather and updates get the reply that the slow version gives" (seed: u32) {
+  _ = checked_reply(outing.draw(seed))
+}
+
+test "as the first file expires, drawn outings are refused, cut short or left as they were" {
+  var refused = 0, cut_short = 0, unchanged = 0
+  for seed in 0..400 {
+    drawn = outing.draw(u32(seed))
+    last_good = drawn.files[0].issued.seconds() / 60 + 48 * 60
+    before = checked_reply(Outing { ..drawn, now_minute: last_good })
+    after = checked_reply(Outing { ..drawn, now_minute: last_good + 1 })
+    if not before.starts_with("OK") { continue }
+    if after.contains("no forecast") { refused += 1 }
+    if after.starts_with("OK") and after != before { cut_short += 1 }
+    if after == before { unchanged += 1 }
+  }
+
+  expect refused >= 5 and cut_short >= 5 and unchanged >= 5
 }
 
 test "the drawn outings meet every kind of reply, and ties and shortened lists" {
-  replies = List.filled_by(400, seed => checked_reply(u32(seed)))
+  replies = List.filled_by(400, seed => checked_reply(outing.draw(u32(seed))))
   for words in [
     "no such", "no routes", "is over", "too old", "no forecast", "too rough", "m rough", "nodata",
   ] {
@@ -159,6 +180,31 @@ test "a forecast is good for exactly 48 hours, and before it's issued" (seconds:
   expect ask(text, chart, forecast, issued + each(-100h, 0s, 48h)).starts_with("OK t 1 calm")
   expect ask(text, chart, forecast, issued + 48h + 1us)
     == "NONE t forecast too old, as of 1Jan 00:0{seconds / 60}"
+}
+
+// A file from the start of 1970 has 60 flat hours, but for a swell at 10:00 on the 3rd. One that's
+// issued a day later amends only 06:00 and 07:00 on the 3rd.
+fn amended() -> Forecast {
+  first = forecast_of(List.filled_by(60, hour => Tenths(if hour == 58 { 10 } else { 0 })))
+  var hours = copy first.hours
+  hours.retain((hour, _) => hour is 54 | 55)
+  first.updated_by(Forecast(Moment.epoch() + 24h, hours))
+}
+
+test "a kept hour is good for exactly 48 hours from the issue of its own file" {
+  (chart, forecast, last_good) = (chart_of([(10, 10)]), amended(), Moment.epoch() + 48h)
+  text = "CALM t town 1970-01-03T06:01Z 2h 5kn 0.5m"
+  expect ask(text, chart, forecast, last_good)
+    == "OK t 1 calm, as of 2Jan 00:00\nS0 0.00m rough 3Jan 10:00"
+  expect ask(text, chart, forecast, last_good + 1us) == "NONE t no forecast for 3Jan 08:00"
+}
+
+test "an expired hour ends the calm that's promised, and can still be too rough" {
+  (chart, forecast, now) = (chart_of([(10, 10)]), amended(), Moment.epoch() + 49h)
+  expect ask("CALM t town 1970-01-03T06:00Z 2h 5kn 0.5m", chart, forecast, now)
+    == "OK t 1 calm, as of 2Jan 00:00\nS0 0.00m nodata 3Jan 08:00"
+  expect ask("CALM t town 1970-01-03T06:00Z 5h 5kn 0.5m", chart, forecast, now)
+    == "NONE t too rough, as of 2Jan 00:00"
 }
 
 test "a ramp that has no routes isn't said to be too rough" {
