@@ -18,12 +18,13 @@ pub data Guessing {
 
 pub fn draw(seed: u32) -> Guessing {
   var rng = random.new(seed)
-  (chart, forecast) = (outing.draw_chart(edit rng), draw_forecast(edit rng))
+  (chart, forecast) = (outing.draw_chart(edit rng), draw_updated(edit rng))
   plan = Plan { ..outing.draw_plan(edit rng), hours: one_of(edit rng, [1, 2, 3, 5, 8]) }
   others = List.filled_by(rng.below(4), _ => one_of(edit rng, ramp_names).upper_ascii())
   spare_minutes = 60 * rng.below(12) + one_of(edit rng, [0, 0, -1, 1, 30])
   day_minutes = one_of(edit rng, [0, 0, 1, 1, 1, 1]) * (60 * plan.hours + spare_minutes)
   launch = 60 * (plan.start + 60 * rng.below(40))
+  issued = forecast.issued.seconds()
   Guessing {
     chart,
     forecast,
@@ -31,8 +32,26 @@ pub fn draw(seed: u32) -> Guessing {
     ramps: [plan.ramp] + others,
     back_by: clock(plan.start + plan.offset + day_minutes),
     days: one_of(edit rng, [1, 1, 2, 3, 4, 6, 10]),
-    now_second: one_of(edit rng, [0, 0, launch, launch + 1]),
+    now_second: one_of(edit rng, [
+      0,
+      0,
+      launch,
+      launch + 1,
+      issued,
+      issued + 1,
+      issued + 48 * 3600 + 1,
+    ]),
   }
+}
+
+// Half have an update from two days later, which leaves out a stretch of the hours.
+fn draw_updated(edit rng: random.Rng) -> Forecast {
+  first = draw_forecast(edit rng)
+  if rng.below(2) == 0 { return first }
+  var hours = draw_forecast(edit rng).hours
+  (from, count) = (first_hour + rng.below(72), rng.below(72))
+  hours.retain((hour, _) => not (from <= hour < from + count))
+  first.updated_by(Forecast(first.issued + 48h, hours))
 }
 
 // The weather holds for a while and then changes, so that calms last and launches and days tie.

@@ -203,7 +203,7 @@ pub fn plan(search: Search, chart: Chart, forecast: Forecast, now: Moment) -> Li
   List.filled_by(schedule.day_count, day => {
     its_periods = periods.filter(period => schedule.day_of(period.start) == day)
     its_offers = offers.filter(offer => schedule.day_of(offer.period.start) == day)
-    said = sum_up(its_periods, its_offers, forecast)
+    said = sum_up(its_periods, its_offers, forecast, now)
     proof sum_describes(said, its_periods, its_offers, day, search, chart, forecast, now)
     said
   })
@@ -224,11 +224,20 @@ fn offers_for(search: Search, chart: Chart, forecast: Forecast, periods: [Period
   offers
 }
 
-fn sum_up(periods: [Period], offers: [Offer], forecast: Forecast) -> Day {
+fn sum_up(periods: [Period], offers: [Offer], forecast: Forecast, now: Moment) -> Day {
   claim is_sum(result, periods, offers, forecast)
 
-  best = offers.min_by(offer => (offer.pick.waves, offer.period.start, offer.choice))
-  if best is some(offer) { return :suits(offer) }
+  fresh =
+    periods.filter(period => forecast.fresh_until(period.first_hour(), now) >= period.end_hour())
+  best = offers
+    .filter(offer => fresh.has(offer.period))
+    .min_by(offer => (offer.pick.waves, offer.period.start, offer.choice))
+  if best is some(offer) { return :suits(offer.cut_at_expiry(forecast, now)) }
+  if not offers.is_empty() { return :no_forecast }  // They all need an hour that has expired.
   if periods.any(period => advice.first_gap(forecast, period) is not none) { return :no_forecast }
   if periods.is_empty() { :over } else { :rough }
+}
+
+fn Offer.cut_at_expiry(self, forecast: Forecast, now: Moment) -> Offer {
+  Offer { ..self, pick: @pick.cut_at(forecast.fresh_until(@period.first_hour(), now)) }
 }

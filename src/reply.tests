@@ -207,6 +207,21 @@ test "an expired hour ends the calm that's promised, and can still be too rough"
     == "NONE t too rough, as of 2Jan 00:00"
 }
 
+test "WHEN offers no launch that needs an expired hour, and calls its day rough only if it is" {
+  (chart, forecast, last_good) = (chart_of([(10, 10)]), amended(), Moment.epoch() + 48h)
+  (early, late) =
+    ("WHEN t town 1970-01-03T04:00Z 09:00 1d", "WHEN t town 1970-01-03T08:00Z 12:00 1d")
+  expect ask("{early} 2h 5kn 0.5m", chart, forecast, last_good)
+    == "OK t Y, as of 2Jan 00:00\n3Jan 04:00 Town S0 0.00m rough 3Jan 10:00"
+
+  now = last_good + 1us
+  expect ask("{early} 2h 5kn 0.5m", chart, forecast, now)
+    == "OK t Y, as of 2Jan 00:00\n3Jan 06:00 Town S0 0.00m nodata 3Jan 08:00"
+  expect ask("{early} 3h 5kn 0.5m", chart, forecast, now) == "NONE t ?, as of 2Jan 00:00"
+  expect ask("{late} 2h 5kn 0.5m", chart, forecast, now) == "NONE t ?, as of 2Jan 00:00"
+  expect ask("{late} 3h 5kn 0.5m", chart, forecast, now) == "NONE t N, as of 2Jan 00:00"
+}
+
 test "a ramp that has no routes isn't said to be too rough" {
   expect ask("CALM t town 1970-01-01T00:00Z 1h 5kn 1m", chart_of([]), forecast_of([0]))
     == "ERR t no routes from that ramp"
