@@ -31,7 +31,7 @@ data Options is cli.Cli {
 
 data Datagram { sender: net.Peer, bytes: List<u8> }
 
-// A new forecast replaces the old one whole, so no reply mixes the two.
+// An update is swapped in whole, so no reply sees only some of its hours.
 shared port Latest = LatestForecast { get, set }
 type LatestForecast { forecast: Frozen<Forecast> }
 
@@ -52,15 +52,17 @@ fn load_forecast(path: Path) -> Forecast {
   forecast.parse(io.read(path)) catch json.Error(e) { fail settings.invalid("--forecast", "{e}") }
 }
 
-// A file that can't be read is logged, and the last good forecast stays in use.
+// A file that can't be read is logged, and changes nothing.
 fn follow_forecast(path: Path) {
   settings.on_reload(
     [path],
     forecast_check_interval,
     _ => load_forecast(path),
-    newer => Latest.set(Frozen.of(newer)),
+    newer => update(newer),
   )
 }
+
+fn update(newer: Forecast) { Latest.set(Frozen.of(Latest.get().updated_by(newer))) }
 
 fn next_datagram(socket: net.Socket) -> tasks.Next<Datagram> {
   var bytes = List<u8>()

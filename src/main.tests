@@ -130,11 +130,12 @@ test "a forecast that arrives while the server is starting is used from the firs
   })
 }
 
-test "hours that a new forecast leaves out aren't kept from the old one" {
+test "a new forecast that lists no hours changes only the time of issue" {
   with_server(() => {
     write_file("forecast", `{"issued": "2040-01-08T12:00:00Z", "hours": []}`)
     wait(15s)
-    expect ask("CALM a1 {morning} 20kn 0.7m") == "NONE a1 no forecast for 9Jan 07:00"
+    expect ask("CALM a1 {morning} 20kn 0.7m")
+      == "OK a1 1 calm, as of 8Jan 23:00\nKelp-Corner 0.26m rough 9Jan 14:00"
   })
 }
 
@@ -444,5 +445,66 @@ test "a diver is told what's wrong with a search" {
 
     expect ask_when("") == "ERR w1 want RAMPS START 18:00 3d 6h 20kn 0.5m"
     expect ask("WHEN".pad_end(100)) == ""
+  })
+}
+
+fn load(rows: [Text], issued: Str) {
+  write_file("forecast", forecast_of(rows, "2040-01-{issued}:00Z"))
+  wait(15s)
+}
+
+fn ask_calm(words: Str) -> Text { ask("CALM a1 R 2040-01-{words}".pad_end(100)) }
+
+fn still_hours(from: Int, count: Size) -> List<Text> {
+  List.filled_by(count, i => row(from + i, 0))
+}
+
+test "hours that updates leave out are kept, with their chop, until a restart" {
+  (dawn, midday) = ("09T06:00Z 1h 20kn", "09T10:00Z 5h 20kn 1m")
+  with_server(open_water(), spot(), forecast_of([row(0, knots: 25)] + still_hours(1, 23)), () => {
+    load(still_hours(6, 6), issued: "09T06:00")
+    expect ask_calm("{dawn} 0.5m") == "NONE a1 too rough, as of 9Jan 06:00"
+    expect ask_calm("{dawn} 3m") == "OK a1 1 calm, as of 9Jan 06:00\nS 2.06m nodata 10Jan 00:00"
+    expect ask_calm(midday) == "OK a1 1 calm, as of 9Jan 06:00\nS 0.69m nodata 10Jan 00:00"
+    expect ask_when("R 2040-01-09T06:00Z 18:00 2d 5h 20kn 1m")
+      == "OK w1 Y?, as of 9Jan 06:00\n9Jan 12:00 R S 0.00m nodata 10Jan 00:00"
+
+    load([row(15, knots: 0, swell_metres: 1.5), row(26, knots: 0)], issued: "09T07:00")
+    with_swell = "OK a1 1 calm, as of 9Jan 07:00\nS 0.69m rough 9Jan 15:00"
+    expect ask_calm(midday) == with_swell
+    expect ask_calm("09T23:00Z 4h 20kn 1m") == "NONE a1 no forecast for 10Jan 00:00"
+
+    since = checkpoint()
+    load([row(12, knots: 40), row(13, knots: 0), row(13, knots: 0)], issued: "09T08:00")
+    expect since.was_logged("is listed twice") and ask_calm(midday) == with_swell
+
+    load([row(0, knots: 0), row(15, knots: 0)], issued: "09T09:00")
+    expect ask_calm(midday) == "OK a1 1 calm, as of 9Jan 09:00\nS 0.00m nodata 10Jan 00:00"
+
+    kill()
+    write_file("forecast", forecast_of(still_hours(6, 6), issued: "2040-01-09T06:00:00Z"))
+    start([])
+    expect ask_calm("{dawn} 0.5m") == "OK a1 1 calm, as of 9Jan 06:00\nS 0.00m nodata 9Jan 12:00"
+  })
+}
+
+test "chop carries from a new hour into kept ones" {
+  with_server(open_water(), spot(), forecast_of(still_hours(0, 14)), () => {
+    load([row(0, knots: 25)], issued: "09T01:00")
+    expect [0, 1, 6, 11, 12].map(height_at) == ["4.11m", "3.77m", "2.06m", "0.35m", "0.00m"]
+  })
+}
+
+test "an amendment doesn't renew the hours that it leaves out, and their chop outlasts them" {
+  weather = forecast_of(one_windy_hour(), issued: "2040-01-07T00:00:00Z")
+  with_server(open_water(), spot(), weather, () => {
+    set_clock("2040-01-09T00:01:00Z")
+    load([row(6, knots: 0)], issued: "09T00:00")
+    expect ask_at(12) == "NONE a1 no forecast for 9Jan 12:00"
+    expect ask_at(6) == "OK a1 1 calm, as of 9Jan 00:00\nS 2.06m nodata 9Jan 07:00"
+    expect ask_back_by("14:00", "2h 20kn 3m") == "NONE w1 ?, as of 9Jan 00:00"
+
+    load(still_hours(7, 7), issued: "09T00:01")
+    expect ask_at(6) == "OK a1 1 calm, as of 9Jan 00:01\nS 2.06m nodata 9Jan 14:00"
   })
 }
