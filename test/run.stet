@@ -1,6 +1,6 @@
 // Runs the built server on real sockets and files, at a realistic size: a ragged island of 100,000
 // corners, 100 sites with 1,000 km of routes, 1,000 short routes from five more ramps, and 16 days
-// of forecast.
+// of forecast, with a year of older hours kept before them.
 import exec
 import io
 import net
@@ -13,6 +13,7 @@ const site_count = 100
 const slip_count = 5
 const routes_per_slip = 200
 const hour_count = 16 * 24
+const kept_hour_count = 365 * 24
 const client_count = 50
 
 // Returns the position that's `km` from the island's middle, at a bearing in radians.
@@ -53,15 +54,16 @@ fn places() -> Text {
   "\{\"sites\": [{(sites + reefs).join(",")}], \"ramps\": [{ramps.join(",")}]}"
 }
 
-fn forecast(knots: Int) -> Text {
+// The hours are counted from the start of 2099.
+fn forecast(issued: Str, from: Int, count: Size, knots: Int) -> Text {
   first = time.parse("2099-01-01T00:00:00Z") else panic("that's a time")
   swells = List.filled_by(10, i => "\{\"from\": {160 + 4 * i}, \"metres\": 1}").join(",")
-  hours = List.filled_by(hour_count, i => {
+  hours = List.filled_by(count, i => {
     wind = "\{\"from\": 180, \"knots\": {knots}}"
-    "\{\"time\": \"{first + 1h * i}\", \"wind\": {wind}, \"swells\": [{swells}]}"
+    "\{\"time\": \"{first + 1h * (from + i)}\", \"wind\": {wind}, \"swells\": [{swells}]}"
   })
 
-  "\{\"issued\": \"{first}\", \"hours\": [{hours.join(",")}]}"
+  "\{\"issued\": \"{issued}:00Z\", \"hours\": [{hours.join(",")}]}"
 }
 
 // Sends the largest CALM, which is for every hour and the longest reply.
@@ -120,12 +122,32 @@ fn check_searches(port: net.Port) {
   }
 }
 
+// The year is all kept, or there'd be a gap. It has expired, so it can still be too rough, but
+// can't be calm.
+fn check_kept_year(port: net.Port) {
+  period = "Slip-0 2098-01-01T00:00Z {kept_hour_count + hour_count}h"
+  began = Clock.monotonic()
+  replies = [send(port, "CALM y {period} 9kn 3m"), send(port, "CALM y {period} 20kn 3m")]
+  Log.line("judged a year in {Clock.monotonic() - began}")
+  if replies != ["NONE y too rough, as of 1Jan 00:00", "NONE y no forecast for 1Jan 00:00"] {
+    panic("wrong replies: {replies}")
+  }
+}
+
+fn wait_for_reply(port: net.Port, heading: Str) {
+  deadline = Clock.monotonic() + 60s
+  while not ask(port, 0).starts_with(heading) {
+    if Clock.monotonic() > deadline { panic("the new forecast wasn't picked up") }
+    _ = tasks.sleep(200ms)
+  }
+}
+
 fn main() {
   program = Env.get("PROGRAM") else panic("PROGRAM isn't set")
   port = settings.port("PORT") else panic("PORT isn't set")
   io.save("coast", coast())
   io.save("places", places())
-  io.save("forecast", forecast(knots: 10))
+  io.save("forecast", forecast("2000-01-01T00:00", -kept_hour_count, kept_hour_count, knots: 10))
 
   began = Clock.monotonic()
   command = exec.any_program(program, [
@@ -137,21 +159,22 @@ fn main() {
   :started(server) = exec.start(command, exec.Start { output: :pipe, error: :inherit })
     else panic("the server didn't start")
   if Exec.stream(server, :output)?.next() is none { panic("the server didn't start") }
-  ready = Clock.monotonic()
+  Log.line("started in {Clock.monotonic() - began}")
 
+  io.save("forecast", forecast("2099-01-01T00:00", 0, hour_count, knots: 10))
+  wait_for_reply(port, "OK 0 {site_count} calm, as of 1Jan 00:00")
+  ready = Clock.monotonic()
   for tag, reply in tasks.map_index(client_count, tag => ask(port, tag)) {
     check_ranking(reply, tag)
   }
 
-  Log.line("started in {ready - began}, and answered {client_count} in {Clock.monotonic() - ready}")
+  Log.line("answered {client_count} in {Clock.monotonic() - ready}")
   check_searches(port)
+  check_kept_year(port)
 
-  io.save("forecast", forecast(knots: 30))
-  deadline = Clock.monotonic() + 60s
-  while ask(port, 0) != "NONE 0 too rough, as of 1Jan 00:00" {
-    if Clock.monotonic() > deadline { panic("the new forecast wasn't picked up") }
-    _ = tasks.sleep(200ms)
-  }
+  // This amends only the last hour.
+  io.save("forecast", forecast("2099-01-01T06:00", hour_count - 1, 1, knots: 30))
+  wait_for_reply(port, "NONE 0 too rough, as of 1Jan 06:00")
 
   if exec.stop(server, :term, 10s) is not :exited(0) { panic("the server didn't stop cleanly") }
 }
