@@ -139,8 +139,12 @@ fn draft_sites(tag: Tag, asked: Request, chart: Chart, forecast: Forecast, now: 
 
   // An expired hour can count against a trip, but never for it.
   expired = forecast.fresh_until(period.first_hour(), now)
-  if expired < period.end_hour() and advice.any_suits(trips, forecast, limits, period) {
-    return wording.no_forecast(tag, expired, offset)
+  if expired < period.end_hour() {
+    if advice.any_suits(trips, forecast, limits, period) {
+      return wording.no_forecast(tag, expired, offset)
+    }
+
+    return wording.too_rough(tag, forecast.issued, offset)
   }
 
   picks = advice.rank(trips, forecast, limits, period).map(pick => pick.cut_at(expired))
