@@ -19,6 +19,10 @@ pub data Pick {
 
 // Returns the pick with no calm promised from that hour on.
 pub fn Pick.cut_at(self, hour: Int) -> Pick {
+  claim result.site == @site and result.waves == @waves
+  claim result.calm_until == min(hour, @calm_until)
+  claim result.ending == if result.calm_until == @calm_until { @ending } else { :no_forecast }
+
   if hour < @calm_until { Pick { ..self, calm_until: hour, ending: :no_forecast } } else { self }
 }
 
@@ -53,6 +57,32 @@ pub proof fn calm_counts_earlier_chop(trip: Trip, forecast: Forecast, limits: Li
 
 pub spec fn suits(trip: Trip, forecast: Forecast, limits: Limits, period: Period) -> Bool {
   every minute in period.start..period.end { is_calm(trip, forecast, limits, minute / 60) }
+}
+
+pub spec fn is_fresh(period: Period, forecast: Forecast, now: Moment) -> Bool {
+  every hour in period.start / 60..(period.end + 59) / 60 { forecast.is_fresh(hour, now) }
+}
+
+// A pick as the diver is told it, with its calm ending at the first hour that has expired.
+pub spec fn as_told(pick: Pick, forecast: Forecast, period: Period, now: Moment) -> Pick {
+  pick.cut_at(forecast.fresh_until(period.start / 60, now))
+}
+
+// The harm: up to the time that a diver is given, every hour is calm by a file that's at most 48
+// hours old, and that time isn't before they're back.
+pub proof fn told_calm_is_fresh(
+  pick: Pick,
+  trip: Trip,
+  forecast: Forecast,
+  limits: Limits,
+  period: Period,
+  now: Moment,
+) {
+  require describes(pick, trip, forecast, limits, period), is_fresh(period, forecast, now)
+  claim as_told(pick, forecast, period, now).calm_until * 60 >= period.end
+  claim every hour in period.start / 60..as_told(pick, forecast, period, now).calm_until {
+    is_calm(trip, forecast, limits, hour) and forecast.is_fresh(hour, now)
+  }
 }
 
 pub spec fn describes(
@@ -219,6 +249,8 @@ fn standing(pick: Pick) -> (Metres, Int) { (pick.waves, -pick.calm_until) }
 
 // This stops at the first site that suits, so it's usually much quicker than `rank`.
 pub fn any_suits(trips: [Trip], forecast: Forecast, limits: Limits, period: Period) -> Bool {
+  claim result == any trip in trips { suits(trip, forecast, limits, period) }
+
   trips.any(trip => assess(trip, forecast, limits, period) is not none)
 }
 

@@ -38,12 +38,24 @@ pub type Forecast { pub readonly issued: Moment, pub readonly hours: Map<Hour, W
 pub Wind is Json
 pub Swell is Json
 
+// Both have the same wind and swells from the same issue, or neither has a forecast.
+spec fn is_same(a: Weather?, b: Weather?) -> Bool {
+  a?.wind == b?.wind and a?.swells == b?.swells and a?.issued == b?.issued
+}
+
+// The hour has a forecast, from a file that was issued at most 48 hours ago.
+pub spec fn Forecast.is_fresh(self, hour: Int, now: Moment) -> Bool {
+  @hours.get(hour) is some(weather) and now - weather.issued <= 48h
+}
+
 pub fn Forecast.new(issued: Moment, listed: Map<Hour, Weather>) -> Forecast {
   claim result.issued == issued
   claim every hour: Hour {
     result.hours.get(hour)?.wind == listed.get(hour)?.wind
       and result.hours.get(hour)?.swells == listed.get(hour)?.swells
   }
+
+  claim every _, weather in result.hours { weather.issued == issued }
 
   var dated = Map<Hour, Weather>()
   for hour, weather in listed { dated[hour] = Weather { ..weather, issued } }
@@ -52,17 +64,34 @@ pub fn Forecast.new(issued: Moment, listed: Map<Hour, Weather>) -> Forecast {
 
 // Each hour that the newer forecast lists replaces that hour whole, and the others are kept.
 pub fn Forecast.updated_by(self, newer: Forecast) -> Forecast {
+  claim result.issued == newer.issued
+  claim every hour: Hour {
+    if newer.hours.has(hour) {
+      is_same(result.hours.get(hour), newer.hours.get(hour))
+    } else {
+      is_same(result.hours.get(hour), @hours.get(hour))
+    }
+  }
+
   var listed = copy @hours
   for hour, weather in newer.hours { listed[hour] = weather }
   with_earlier_winds(newer.issued, listed)
 }
 
 fn with_earlier_winds(issued: Moment, listed: Map<Hour, Weather>) -> Forecast {
+  claim result.issued == issued
+  claim every hour: Hour { is_same(result.hours.get(hour), listed.get(hour)) }
+
   var hours = Map<Hour, Weather>()
   for hour, weather in listed {
+    invariant every done, filled in hours {
+      every n in 1..=lingering_hours { filled.earlier_winds[n - 1] == listed.get(done - n)?.wind }
+    }
+
     hours[hour] = Weather { ..weather, earlier_winds: winds_before(hour, listed) }
   }
 
+  prove every hour: Int { hours.get(hour)?.wind == listed.get(hour)?.wind }
   Forecast { issued, hours }
 }
 
@@ -78,9 +107,12 @@ pub fn Forecast.has_expired(self, now: Moment) -> Bool { now - @issued > max_age
 
 // Returns the first hour, from `from` on, that has expired or has no forecast.
 pub fn Forecast.fresh_until(self, from: Int, now: Moment) -> Int {
-  var hour = from
-  while @hours.get(hour) is some(weather) and now - weather.issued <= max_age { hour += 1 }
-  hour
+  claim result >= from and not @is_fresh(result, now)
+  claim every hour in from..result { @is_fresh(hour, now) }
+
+  var end = from
+  while @hours.get(end) is some(weather) and now - weather.issued <= max_age { end += 1 }
+  end
 }
 
 // Reads a forecast file. Every value is required, since a missing one would pass for a calm.

@@ -71,6 +71,7 @@ pub spec fn day_suits(
 ) -> Bool {
   any period: Period, choice: Int {
     is_launch(period, search.schedule, day, now)
+      and advice.is_fresh(period, forecast, now)
       and has_site(choice, period, search, chart, forecast)
   }
 }
@@ -79,6 +80,11 @@ spec fn is_as_good_as(a: Offer, b: Offer) -> Bool {
   if a.pick.waves != b.pick.waves { return a.pick.waves < b.pick.waves }
   if a.period.start != b.period.start { return a.period.start < b.period.start }
   a.choice <= b.choice
+}
+
+// The same offer, with its calm ending at the first hour that has expired.
+spec fn is_told_as(offer: Offer, told: Offer, forecast: Forecast, now: Moment) -> Bool {
+  told == Offer { ..offer, pick: advice.as_told(offer.pick, forecast, offer.period, now) }
 }
 
 // What's said of the day is so.
@@ -95,19 +101,30 @@ spec fn describes(
   schedule = search.schedule
   (said is :suits(_)) == day_suits(day, search, chart, forecast, now) and match said {
     :suits(offer) => is_launch(offer.period, schedule, day, now)
-      and is_offer(offer, search, chart, forecast)
+      and advice.is_fresh(offer.period, forecast, now)
+      and (any whole: Offer {
+        is_offer(whole, search, chart, forecast) and is_told_as(whole, offer, forecast, now)
+      })
       and every other: Offer {
         if is_launch(other.period, schedule, day, now)
+            and advice.is_fresh(other.period, forecast, now)
             and is_offer(other, search, chart, forecast) {
           is_as_good_as(offer, other)
         }
       }
+
+    // A launch that has a site, on a day that doesn't suit, needs an hour that has expired.
     :no_forecast => any period: Period {
-      is_launch(period, schedule, day, now) and not has_forecast(period, forecast)
+      is_launch(period, schedule, day, now)
+        and (not has_forecast(period, forecast)
+          or any choice: Int { has_site(choice, period, search, chart, forecast) })
     }
     :rough => (any period: Period { is_launch(period, schedule, day, now) })
       and every period: Period {
-        if is_launch(period, schedule, day, now) { has_forecast(period, forecast) }
+        if is_launch(period, schedule, day, now) {
+          has_forecast(period, forecast)
+            and every choice: Int { not has_site(choice, period, search, chart, forecast) }
+        }
       }
     :over => every period: Period { not is_launch(period, schedule, day, now) }
   }
@@ -128,7 +145,9 @@ pub proof fn offer_is_safe(
   claim search.ramps.get(offer.choice) is some(key)
     and chart.ramps.get(key) is some(ramp)
     and ramp.name == offer.ramp
-    and advice.rank(ramp.trips, forecast, search.limits, offer.period).get(0) == offer.pick
+    and advice.rank(ramp.trips, forecast, search.limits, offer.period).get(0) is some(first)
+    and advice.as_told(first, forecast, offer.period, now) == offer.pick
+  claim every minute in offer.period.start..offer.period.end { forecast.is_fresh(minute / 60, now) }
   claim offer.period.end - offer.period.start == search.schedule.trip_minutes
   claim 60_000_000 * offer.period.start >= now.micros()
   claim every minute in offer.period.start + 1..offer.period.end {
@@ -136,7 +155,13 @@ pub proof fn offer_is_safe(
   }
 
   trips = chart.ramps[search.ramps[offer.choice]].trips
-  advice.best_is_ranked_first(offer.pick, trips, forecast, search.limits, offer.period)
+  prove every whole: Offer {
+    if is_offer(whole, search, chart, forecast) and is_told_as(whole, offer, forecast, now) {
+      advice.rank(trips, forecast, search.limits, offer.period).get(0) == whole.pick
+    }
+  } by {
+    advice.best_is_ranked_first(whole.pick, trips, forecast, search.limits, offer.period)
+  }
 }
 
 // Returns the period of each launch that isn't in the past, in order.
@@ -225,7 +250,8 @@ fn offers_for(search: Search, chart: Chart, forecast: Forecast, periods: [Period
 }
 
 fn sum_up(periods: [Period], offers: [Offer], forecast: Forecast, now: Moment) -> Day {
-  claim is_sum(result, periods, offers, forecast)
+  proved require every offer in offers { periods.has(offer.period) }
+  claim is_sum(result, periods, offers, forecast, now)
 
   fresh =
     periods.filter(period => forecast.fresh_until(period.first_hour(), now) >= period.end_hour())

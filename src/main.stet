@@ -62,7 +62,18 @@ fn follow_forecast(path: Path) {
   )
 }
 
-fn update(newer: Forecast) { Latest.set(Frozen.of(Latest.get().updated_by(newer))) }
+fn update(newer: Forecast) {
+  // What's held from now on is what was held before, updated by this file.
+  claim before Latest.set(held) {
+    last Latest.get returned latest
+      and last Forecast.updated_by(used_latest, used_newer) returned made
+      and identical(used_latest, latest)
+      and identical(used_newer, newer)
+      and identical(held, made)
+  }
+
+  Latest.set(Frozen.of(Latest.get().updated_by(newer)))
+}
 
 fn next_datagram(socket: net.Socket) -> tasks.Next<Datagram> {
   var bytes = List<u8>()

@@ -37,9 +37,11 @@ spec fn trips_for(asked: Request, chart: Chart, now: Moment) -> [Trip] {
 }
 
 spec fn has_a_site_for(asked: Request, chart: Chart, forecast: Forecast, now: Moment) -> Bool {
-  now - forecast.issued <= 48h and any trip in trips_for(asked, chart, now) {
-    advice.suits(trip, forecast, asked.limits, asked.period)
-  }
+  now - forecast.issued <= 48h
+    and advice.is_fresh(asked.period, forecast, now)
+    and any trip in trips_for(asked, chart, now) {
+      advice.suits(trip, forecast, asked.limits, asked.period)
+    }
 }
 
 // Every ramp has a route, a launch is left and the forecast hasn't expired.
@@ -76,12 +78,18 @@ pub fn reply_to(datagram: [u8], chart: Chart, forecast: Forecast, now: Moment) -
 
   // The harm: nobody is sent out on a forecast that's more than 48 hours old.
   claim if result is some(bytes) and bytes.starts_with("OK") { now - forecast.issued <= 48h }
+  claim if result is some(bytes)
+      and bytes.starts_with("OK")
+      and request_in(datagram) is some((_, asked)) {
+    every minute in asked.period.start..asked.period.end { forecast.is_fresh(minute / 60, now) }
+  }
 
   // An OK to CALM is the ranking for this diver, less only the worst sites that there's no room
   // for.
   claim if request_in(datagram) is some((tag, asked))
       and has_a_site_for(asked, chart, forecast, now) {
     picks = advice.rank(trips_for(asked, chart, now), forecast, asked.limits, asked.period)
+      .map(pick => advice.as_told(pick, forecast, asked.period, now))
     whole = wording.sites(tag, picks, forecast.issued, asked.offset)
     result is some(bytes) and whole.shortens_to(bytes, min(asked.reply_size, 3 * datagram.size))
   }
@@ -118,6 +126,7 @@ pub fn reply_to(datagram: [u8], chart: Chart, forecast: Forecast, now: Moment) -
 fn draft_sites(tag: Tag, asked: Request, chart: Chart, forecast: Forecast, now: Moment) -> Draft {
   claim if has_a_site_for(asked, chart, forecast, now) {
     picks = advice.rank(trips_for(asked, chart, now), forecast, asked.limits, asked.period)
+      .map(pick => advice.as_told(pick, forecast, asked.period, now))
     result == wording.sites(tag, picks, forecast.issued, asked.offset)
       and result.heading.starts_with("OK")
   } else {

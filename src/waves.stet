@@ -104,6 +104,31 @@ pub proof fn height_counts_earlier_chop(
   }
 }
 
+// The harm: after an update, no hour is put under a limit while the chop from one that it left out
+// is still over it.
+pub proof fn update_keeps_chop(
+  limit: Height,
+  place: Exposure,
+  before: Forecast,
+  newer: Forecast,
+  hour: Hour,
+) {
+  claim if before.updated_by(newer).hours.get(hour) is some(weather)
+      and height(place, weather) <= limit {
+    every n in 0..12 {
+      if before.hours.get(hour - n) is some(kept) and not newer.hours.has(hour - n) {
+        raised = chop_energy(kept.wind.knots, place.fetch(kept.wind.from))
+        raised * (12 - n) * (12 - n) <= limit.units * limit.units * 12 * 12
+      }
+    }
+  }
+
+  updated = before.updated_by(newer)
+  if updated.hours.get(hour) is some(weather) and height(place, weather) <= limit {
+    height_counts_earlier_chop(limit, place, updated, hour)
+  }
+}
+
 // The harm: counting earlier hours never makes one seem calmer than it does by itself.
 pub proof fn earlier_winds_never_lower_waves(place: Exposure, weather: Weather) {
   claim height(place, Weather { wind: weather.wind, swells: weather.swells })

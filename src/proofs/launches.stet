@@ -55,12 +55,13 @@ proof fn sum_describes(
   }
 
   require are_offers(offers, periods, search, chart, forecast)
-  require is_sum(said, periods, offers, forecast)
+  require is_sum(said, periods, offers, forecast, now)
   claim describes(said, day, search, chart, forecast, now)
 
   if said is :suits(offer) {
     prove every other: Offer {
       if is_launch(other.period, search.schedule, day, now)
+          and advice.is_fresh(other.period, forecast, now)
           and is_offer(other, search, chart, forecast) {
         is_as_good_as(offer, other)
       }
@@ -75,11 +76,21 @@ proof fn sum_describes(
   }
 }
 
-spec fn is_sum(said: Day, periods: [Period], offers: [Offer], forecast: Forecast) -> Bool {
+spec fn is_sum(
+  said: Day,
+  periods: [Period],
+  offers: [Offer],
+  forecast: Forecast,
+  now: Moment,
+) -> Bool {
   match said {
-    :suits(best) => offers.has(best) and every offer in offers { is_as_good_as(best, offer) }
-    :no_forecast => offers.is_empty()
-      and any period in periods { not has_forecast(period, forecast) }
+    :suits(best) => advice.is_fresh(best.period, forecast, now)
+      and (any whole in offers { is_told_as(whole, best, forecast, now) })
+      and every offer in offers {
+        if advice.is_fresh(offer.period, forecast, now) { is_as_good_as(best, offer) }
+      }
+    :no_forecast => (every offer in offers { not advice.is_fresh(offer.period, forecast, now) })
+      and (not offers.is_empty() or any period in periods { not has_forecast(period, forecast) })
     :rough => offers.is_empty()
       and not periods.is_empty()
       and every period in periods { has_forecast(period, forecast) }
