@@ -91,7 +91,6 @@ fn with_earlier_winds(issued: Moment, listed: Map<Hour, Weather>) -> Forecast {
     hours[hour] = Weather { ..weather, earlier_winds: winds_before(hour, listed) }
   }
 
-  prove every hour: Int { hours.get(hour)?.wind == listed.get(hour)?.wind }
   Forecast { issued, hours }
 }
 

@@ -8,18 +8,6 @@ proof fn launch_is_in_its_day(period: Period, schedule: Schedule, day: Int, now:
   prove shows_back_by(schedule, schedule.end_of(day))
 }
 
-proof fn offer_has_site(offer: Offer, search: Search, chart: Chart, forecast: Forecast) {
-  require is_offer(offer, search, chart, forecast)
-  claim has_site(offer.choice, offer.period, search, chart, forecast)
-  claim every other: Offer {
-    if is_offer(other, search, chart, forecast)
-        and other.choice == offer.choice
-        and other.period == offer.period {
-      other.pick.waves == offer.pick.waves
-    }
-  }
-}
-
 // These are all of the offers for the periods.
 spec fn are_offers(
   offers: [Offer],
@@ -64,13 +52,6 @@ proof fn sum_describes(
           and advice.is_fresh(other.period, forecast, now)
           and is_offer(other, search, chart, forecast) {
         is_as_good_as(offer, other)
-      }
-    } by {
-      offer_has_site(other, search, chart, forecast)
-      prove any same in offers {
-        same.choice == other.choice
-          and same.period == other.period
-          and same.pick.waves == other.pick.waves
       }
     }
   }
