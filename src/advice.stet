@@ -247,11 +247,25 @@ pub fn rank(trips: [Trip], forecast: Forecast, limits: Limits, period: Period) -
 
 fn standing(pick: Pick) -> (Metres, Int) { (pick.waves, -pick.calm_until) }
 
-// This stops at the first site that suits, so it's usually much quicker than `rank`.
+// A period can reach back through all of the kept hours, which is too many to work out for every
+// trip. So this stops at the first that suits, and begins each with the hour that ruled out the
+// last.
 pub fn any_suits(trips: [Trip], forecast: Forecast, limits: Limits, period: Period) -> Bool {
   claim result == any trip in trips { suits(trip, forecast, limits, period) }
 
-  trips.any(trip => assess(trip, forecast, limits, period) is not none)
+  var bad_hour = period.first_hour()
+  for trip in trips {
+    invariant period.first_hour() <= bad_hour < period.end_hour()
+
+    if calm_waves(trip, forecast, limits, bad_hour) is not none {
+      bad_hour = calm_spell(trip, forecast, limits, period.first_hour()).end()
+      if bad_hour >= period.end_hour() { return true }
+    }
+
+    prove not is_calm(trip, forecast, limits, max(period.start, 60 * bad_hour) / 60)
+  }
+
+  false
 }
 
 // Returns the site that `rank` would put first for each period. If the periods are in order, no

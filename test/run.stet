@@ -124,14 +124,11 @@ fn check_searches(port: net.Port) {
 
 // The year is all kept, or there'd be a gap. It has expired, so it can still be too rough, but
 // can't be calm.
-fn check_kept_year(port: net.Port) {
-  period = "Slip-0 2098-01-01T00:00Z {kept_hour_count + hour_count}h"
+fn check_kept_year(port: net.Port, expected: Str) {
   began = Clock.monotonic()
-  replies = [send(port, "CALM y {period} 9kn 3m"), send(port, "CALM y {period} 20kn 3m")]
+  reply = send(port, "CALM y Slip-0 2098-01-01T00:00Z {kept_hour_count + hour_count}h 20kn 3m")
   Log.line("judged a year in {Clock.monotonic() - began}")
-  if replies != ["NONE y too rough, as of 1Jan 00:00", "NONE y no forecast for 1Jan 00:00"] {
-    panic("wrong replies: {replies}")
-  }
+  if reply != expected { panic("a wrong reply: {reply}") }
 }
 
 fn wait_for_reply(port: net.Port, heading: Str) {
@@ -170,11 +167,12 @@ fn main() {
 
   Log.line("answered {client_count} in {Clock.monotonic() - ready}")
   check_searches(port)
-  check_kept_year(port)
+  check_kept_year(port, "NONE y no forecast for 1Jan 00:00")
 
   // This amends only the last hour.
   io.save("forecast", forecast("2099-01-01T06:00", hour_count - 1, 1, knots: 30))
   wait_for_reply(port, "NONE 0 too rough, as of 1Jan 06:00")
+  check_kept_year(port, "NONE y too rough, as of 1Jan 06:00")
 
   if exec.stop(server, :term, 10s) is not :exited(0) { panic("the server didn't stop cleanly") }
 }
