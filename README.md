@@ -63,14 +63,14 @@ again.
 A reply is also never more than three times as long as its request, so pad a request with spaces to
 get a long one.
 
-- `OK a1 2 calm, as of 8Jan 17:00` counts the sites that suit, and says when the forecast was
+- `OK a1 2 calm, as of 8Jan 17:00` counts the sites that suit, and says when the latest file was
   issued. A line follows for each one that fits, calmest first, with its highest waves during the
   period. `rough 9Jan 15:00` is when the site or its route first goes over your limits, and
   `nodata 9Jan 19:00` means that the forecast runs out before that happens.
 - `NONE a1 too rough, as of 8Jan 17:00` or `NONE a1 no forecast for 9Jan 19:00` says why none suits.
-- `NONE a1 forecast too old, as of 8Jan 17:00` takes the place of all of those once the forecast was
-  issued more than 48 hours ago, by the server's clock. Exactly 48 hours is still good, and so is a
-  time of issue in the future. An old file still loads.
+- `NONE a1 forecast too old, as of 8Jan 17:00` takes the place of all of those once the latest file
+  was issued more than 48 hours ago, by the server's clock. Exactly 48 hours is still good, and so
+  is a time of issue in the future. An old file still loads.
 - `ERR a1 no such ramp` says what's wrong with the request, and comes before any `NONE`.
 
 ### WHEN: the best launch on each day
@@ -96,8 +96,8 @@ there's a `Y`, and else `NONE`.
 | Mark | Meaning |
 |-|-|
 | `Y` | A site suits for some launch from one of your ramps, by the rules of `CALM` |
-| `?` | None does, and some launch's period touches an hour that has no forecast |
-| `N` | None does, and every launch's period has a forecast |
+| `?` | None does, and `CALM` would say `no forecast` for some launch |
+| `N` | None does, and `CALM` would say `too rough` for every launch |
 | `-` | The day has no launch left |
 
 - Each `Y` day has a line, in order of date: a launch, a ramp, and the first site line that `CALM`
@@ -122,12 +122,7 @@ breaks a rule below, stops the server from starting, and it says where.
   touch land. A name is up to 20 letters, digits and hyphens.
 - **The forecast** is for the open water offshore. Each row is the worst expected in the hour that
   begins at its `time`: the wind in whole knots, and up to ten swells in metres, to two decimal
-  places. `from` is in whole degrees true. To update it, rename a new file over the old one, and the
-  server reads that within five seconds.
-
-**Keep the past 11 hours in every new forecast.** Chop takes 12 hours to die down, and a new file
-replaces the old one entirely. If it leaves out last night's gale, the sea that the gale left is
-called calm.
+  places. `from` is in whole degrees true.
 
 The coast and the places are measured once, at the start. That took 2 seconds for a coast of 100,000
 corners with 1,000 km of routes, and 30 seconds and 220 MB for ten times as much of each. Those
@@ -135,33 +130,59 @@ routes were offshore. One that keeps 100 m from the shore takes four times as lo
 at 20 m it takes thirty times. With 1,000 routes and 16 days of forecast, the largest `CALM` and the
 largest `WHEN` each took 50 to 100 ms.
 
+### Updating the forecast
+Rename a new file over the old one, and the server reads it within five seconds. Wait for
+`reload: done` in the log before you rename another, or the first may never be read.
+
+- The file need only list the hours that are new or changed. Each replaces that hour whole, both its
+  wind and its swells, and `as of` gives the file's time of issue. The log warns of a file that's
+  much shorter than the last, but it's loaded all the same.
+- The other hours are kept, through any number of updates, and chop carries between kept hours and
+  new ones. Each year of kept hours takes about 12 MB.
+- A file that's refused is logged, and changes nothing.
+- **An update doesn't renew the hours that it leaves out.** Each expires 48 hours after the issue of
+  the file that last listed it, so list the coming days again before then. An expired hour's chop
+  still counts, and it can still be too rough, but it's never calm. Where it would have been, divers
+  get `no forecast`, `nodata` or `?`.
+
+**A restart loses every hour that isn't in the file it starts with,** since the server saves
+nothing. If that file is an amendment, the coming days have no forecast, and the sea that last
+night's gale left is called calm. Chop takes 12 hours to die down, so start the server on a file
+that has the past 11 hours as well as the days ahead.
+
 ## What's proved, and what's tested
 The proofs about replies start from the request as it was read, and take the model's wave heights as
 given.
 
+These are proved of an update, from the file as it was read.
+- Each hour that the file lists gets that file's wind, swells and time of issue. Every other hour
+  keeps its own, or still has no forecast.
+- No hour is put within a limit while what's left of the chop from a kept hour is over it.
+
 These are proved of a reply to `CALM`.
-- It's `OK` exactly when the period isn't over, the forecast is at most 48 hours old and a site from
-  the diver's ramp suits. A site suits if every minute of the period has a forecast in which the
-  wind, the site's waves and the route's waves are within that diver's limits.
+- It's `OK` exactly when the period isn't over, the latest file is at most 48 hours old and a site
+  from the diver's ramp suits. A site suits if every minute of the period has a forecast that hasn't
+  expired, in which the wind, the site's waves and the route's waves are within that diver's limits.
 - No hour counts as calm while what's left of the chop from a listed earlier hour is over the limit,
   at the site or on the route. Counting earlier hours never lowers a height. How much chop an hour
   raises in the first place is only tested.
 - An `OK` counts the sites that suit, and ranks each of them once. The order is by their highest
-  waves in the period, then by the longer calm, and then by the ramp's order of routes.
-- Each site is ranked with the first hour that's over a limit or has no forecast, and which it is.
-  Its line begins with its name. Writing the height, the word and the time after that is only
-  tested.
+  waves in the period, then by the longer calm, counting expired hours, and then by the ramp's order
+  of routes.
+- Each site is given the first hour that's over a limit, has expired or has no forecast, and whether
+  it's over a limit. Its line begins with its name. Writing the height, the word and the time after
+  that is only tested.
 - An `OK` has as many whole lines from the top of that ranking as there's room for.
 
 These are proved of a reply to `WHEN`.
-- It's `OK` exactly when every ramp is known and has a route, the forecast is at most 48 hours old,
-  and a site suits for one of the launches.
-- Each day is judged as the table of marks says. So none is called rough if a launch suits, or if
-  one lacks a forecast. Writing the marks is only tested.
+- It's `OK` exactly when every ramp is known and has a route, the latest file is at most 48 hours
+  old, and a site suits for one of the launches.
+- A day is `Y` exactly when a launch suits. None is called rough if a launch lacks a forecast, or
+  would suit but for an expired hour, and only such a day is `?`. Writing the marks is only tested.
 - A day's offer is one of that day's launches, from one of the diver's ramps. It isn't in the past,
   and has the diver back in time. Its site, height and time are those that `CALM` ranks first.
-- No other launch or ramp on that day has lower waves, and a tie goes to the earlier launch and then
-  to the ramp that was named first.
+- No other launch or ramp that suits on that day has lower waves, and a tie goes to the earlier
+  launch and then to the ramp that was named first.
 - A shortened reply loses whole lines, the roughest first and the later of two that are equal, and
   stops as soon as the rest fit. Writing each line, and their order, are only tested.
 
@@ -194,8 +215,9 @@ These are only tested:
 - The wave formulas. The one for chop is compared with the published ones. How land shelters a
   place from chop and swell, and how fast chop dies down, are this program's own estimates.
 - Reading a request and wording its reply, including the reason in a `NONE` or an `ERR`. Whole
-  replies are compared with a slow version, for drawn ramps, limits, clocks, winds and swells. For
-  `WHEN`, the slow version sends `CALM` for every launch from every ramp.
+  replies are compared with a slow version, for drawn ramps, limits, clocks, winds, swells and
+  updates. For `WHEN`, the slow version sends `CALM` for every launch from every ramp.
 - That the largest `WHEN` on 1,000 routes and 16 days of forecast takes under half a second.
-- That the smallest reply to `CALM` has room for the best site, reading the files, reloading the
-  forecast, and the rest of the server, including passing on the chart that it loaded.
+- That the smallest reply to `CALM` has room for the best site, reading the files, noticing a new
+  forecast file, ignoring one that's refused, and the rest of the server, including passing on the
+  chart that it loaded.
