@@ -147,16 +147,16 @@ fn draft_sites(tag: Tag, asked: Request, chart: Chart, forecast: Forecast, now: 
   }
 
   // An expired hour can count against a trip, but never for it.
-  expired = forecast.fresh_until(period.first_hour(), now)
-  if expired < period.end_hour() {
+  fresh_end = forecast.fresh_until(period.first_hour(), now)
+  if fresh_end < period.end_hour() {
     if advice.any_suits(trips, forecast, limits, period) {
-      return wording.no_forecast(tag, expired, offset)
+      return wording.no_forecast(tag, fresh_end, offset)
     }
 
     return wording.too_rough(tag, forecast.issued, offset)
   }
 
-  picks = advice.rank(trips, forecast, limits, period).map(pick => pick.cut_at(expired))
+  picks = advice.rank(trips, forecast, limits, period).map(pick => pick.cut_at(fresh_end))
   if picks.is_empty() { return wording.too_rough(tag, forecast.issued, offset) }
   wording.sites(tag, picks, forecast.issued, offset)
 }
