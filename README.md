@@ -151,67 +151,75 @@ night's gale left is called calm. Chop takes 12 hours to die down, so start the 
 that has the past 11 hours as well as the days ahead.
 
 ## What's proved, and what's tested
-The proofs about replies start from the request as it was read, and take the model's wave heights as
-given.
+The proofs cover the decisions between reading and writing. They share these gaps:
+- **Reading is only tested.** The proofs start from a request or a file as it was read. They say
+  nothing of a forecast file that's replaced before the server reads it, as it can be during
+  startup. A forecast's age is taken from the time of issue that its file gives.
+- **The wave heights are only tested,** and so is the geometry behind them. The proofs take them as
+  given, so a site can be rougher than it's said to be. REVIEWS.md has known cases.
+- **Most of a reply's wording is only tested.** The proofs cover its `OK`, and for `CALM` the count
+  and the name that begins each line. Writing the rest is tested: the heights, times, marks and
+  reasons, the words `rough` and `nodata`, and `WHEN`'s lines and their order.
+- **The proofs don't rule out a panic,** which would leave a request unanswered. That a reply's
+  heading fits is checked on every call.
 
-These are proved of an update, from the file as it was read.
+Below, a site *suits* if every minute of the period has a forecast that hasn't expired, and the
+wind, the site's waves and the route's waves are within the diver's limits throughout.
+
+Proved of an update:
 - Each hour that the file lists gets that file's wind, swells and time of issue. Every other hour
-  keeps its own, or still has no forecast.
-- No hour is put within a limit while what's left of the chop from a kept hour is over it.
+  stays as it was.
+- The chop from a kept hour still counts in the hours after it.
 
-These are proved of a reply to `CALM`.
+Proved of a reply to `CALM`:
 - It's `OK` exactly when the period isn't over, the latest file is at most 48 hours old and a site
-  from the diver's ramp suits. A site suits if every minute of the period has a forecast that hasn't
-  expired, in which the wind, the site's waves and the route's waves are within that diver's limits.
-- No hour counts as calm while what's left of the chop from a listed earlier hour is over the limit,
-  at the site or on the route. Counting earlier hours never lowers a height. How much chop an hour
-  raises in the first place is only tested.
-- An `OK` counts the sites that suit, and ranks each of them once. The order is by their highest
-  waves in the period, then by the longer calm, counting expired hours, and then by the ramp's order
-  of routes.
-- Each site is given the first hour that's over a limit, has expired or has no forecast, and whether
-  it's over a limit. Its line begins with its name. Writing the height, the word and the time after
-  that is only tested.
-- An `OK` has as many whole lines from the top of that ranking as there's room for.
+  from the diver's ramp suits.
+- No hour counts as calm while the chop left from an earlier hour's forecast is over the limit, at
+  the site or on the route. Counting earlier hours never lowers a height.
+- An `OK` counts the sites that suit and ranks each once, by its highest waves in the period, lowest
+  first. A tie goes to the longer calm, counting expired hours, and then to the ramp's order of
+  routes.
+- A site's time is the first hour that's over a limit, has expired or has no forecast. It's `rough`
+  exactly when that hour is over a limit.
+- An `OK` has as many whole lines from the top of the ranking as there's room for.
 
-These are proved of a reply to `WHEN`.
+Proved of a reply to `WHEN`:
 - It's `OK` exactly when every ramp is known and has a route, the latest file is at most 48 hours
   old, and a site suits for one of the launches.
-- A day is `Y` exactly when a launch suits. None is called rough if a launch lacks a forecast, or
-  would suit but for an expired hour, and only such a day is `?`. Writing the marks is only tested.
-- A day's offer is one of that day's launches, from one of the diver's ramps. It isn't in the past,
-  and has the diver back in time. Its site, height and time are those that `CALM` ranks first.
-- No other launch or ramp that suits on that day has lower waves, and a tie goes to the earlier
-  launch and then to the ramp that was named first.
+- A day is `Y` exactly when a site suits for one of its launches. Otherwise it's `?` exactly when a
+  launch lacks a forecast, or would suit but for an expired hour.
+- The launch that's offered for a day is one of that day's, from one of the diver's ramps. It isn't
+  in the past, and has the diver back in time. Its site, height and time are those that `CALM` ranks
+  first.
+- No other launch or ramp that suits on that day has lower waves. A tie goes to the earlier launch,
+  and then to the ramp that was named first.
 - A shortened reply loses whole lines, the roughest first and the later of two that are equal, and
-  stops as soon as the rest fit. Writing each line, and their order, are only tested.
+  stops as soon as the rest fit.
 
-These are proved of both.
-- No reply is longer than the size that was asked for, or than 90 bytes if the request couldn't be
-  read, or than three times its request.
-- The server sends no other datagram. A reply goes at most once, to whoever asked, and is worked out
-  from the server's clock and the forecast that it holds at the time. That it's sent at all is only
-  tested.
+Proved of every reply:
+- It's no longer than the size that was asked for, or 90 bytes if the request couldn't be read. Nor
+  is it more than three times as long as its request.
+- It goes at most once, to whoever asked, and the server sends no other datagram. That it's sent at
+  all is only tested.
+- It's worked out from the server's clock and the forecast that the server holds at the time.
 
-These are proved of any places file that's accepted. They start from the names and positions as they
-were read, and take the geometry's answers as given.
-- A site has the exposure that was measured at its own position, and no ramp has a site twice. A
-  ramp keeps its name as the file spells it.
-- In no weather are a route's waves put lower than those at its ramp, its site, a waypoint or any
-  point that was measured on any leg. That those points are close enough together is only tested.
-- No site or ramp was found to be on land or on the shoreline, and no leg was found to meet a shore.
-  Finding that out is only tested.
-
-That a reply's heading fits is checked on every call. The proofs don't rule out a panic.
+Proved of any places file that's accepted:
+- A site's shelter is measured at its own position. No ramp has a site twice, and a ramp keeps its
+  name as the file spells it.
+- In any weather, a route's waves are at least those at its ramp, its site, its waypoints and every
+  other point where it was measured. A spot between those points can be rougher.
+- Every site and ramp has passed the check for being in the water, and every route the check for
+  meeting a shore. The checks themselves are only tested.
 
 These are only tested:
 - Telling land from water, and accepting places and routes that are in the water. On drawn coasts
   with bays, lagoons, rocks and overlapping islands, they're compared with exact arithmetic.
 - Refusing a polygon's ring that strays outside its first, which is compared in the same way.
-- Measuring exposure, which is compared with a plain version on such coasts. That includes taking
-  the longer of the two lengths of open water that chop grows with.
+- Measuring a place's shelter, which is compared with a plain version on such coasts. That includes
+  the length of open water that chop grows with.
 - That a route is measured often enough, and isn't put rougher than it should be. Routes past drawn
-  gaps are compared with the spots on them.
+  gaps are compared with the spots on them for swell, but not for chop, which can be put over 10%
+  too low.
 - The wave formulas. The one for chop is compared with the published ones. How land shelters a
   place from chop and swell, and how fast chop dies down, are this program's own estimates.
 - Reading a request and wording its reply, including the reason in a `NONE` or an `ERR`. Whole
