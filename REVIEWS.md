@@ -88,3 +88,70 @@ Load:
   memory stayed level over 150 updates.
 - Polygons that were repeated or nested, a tile's border at longitude -0.0, the poles, the 180th
   meridian and a coast with no land.
+
+## 8 January 2027, second review, of commit 95e5f62
+The code is the same as in the review above, whose conventions I use. I ran the built server where
+that one hadn't: on whole coasts, on routes past more than one shore, and on updates under load. I
+found one bug. It's akin to bug 3 above, but far from modest, and it affects swell too.
+
+### Bug
+
+**A route can miss nearly all of a sea that comes through two gaps in line, or down a channel.**
+- Input: the land is four boxes. -1, 0, -0.0002, 0.001 and 0.0002, 0, 1, 0.001 leave a pass 44 m
+  wide. -1, 0.03, -0.002, 0.032 and 0.002, 0.03, 1, 0.032 leave a strait 445 m wide, 3 km beyond
+  it. R is at [-0.00314, -0.0037] and S at [0.00314, -0.0037]. From the middle of the route, the
+  open sea fills nearly 5 degrees of the view. At 00:00 the wind is 20 knots from 0. Send
+  `CALM a1 R 2040-01-09T00:00Z 1h 20kn 0.8m`.
+- Right answer: `NONE a1 too rough, as of 9Jan 00:00`, since the server's own height for the middle
+  of the route is 1.52 m. It gives that reply for the very same line with a waypoint added at
+  [0, -0.0037]. Rule 1 covers the whole route, and README.md excepts only gaps under about 3
+  degrees.
+- What it did: `OK a1 1 calm, as of 9Jan 00:00` / `S 0.12m nodata 9Jan 01:00`, with the route put at
+  **0.16 m in place of 1.52 m**. README.md's "over 10% too low" gives no idea of that.
+- Swell: with no wind and a 4 m swell from 0, the same request gets `OK`, with the route at 0.58 m
+  in place of 1.06 m. README.md warns only of chop, and src/chart.tests holds a swell to 5%.
+- One channel is enough. With only the boxes -1, 0, -0.00025, 0.0045 and 0.00025, 0, 1, 0.0045, the
+  same request gets `OK` in either weather. The route is put at 0.68 m for 1.18 m of chop, and
+  0.69 m for 0.90 m of swell. That gap fills 3.5 degrees.
+- It also happens by chance. On 196 drawn groups of islands, I compared a straight route with the
+  same line given a waypoint every 5 m. It was over 10% low in 35 of 4,704 weathers, and at worst
+  0.24 m for 0.59 m. I didn't measure those gaps, so some may be under 3 degrees.
+
+### For the owner to decide
+README.md or NOTES.md names each of these gaps, and the review above doesn't list them.
+
+- **An outline that crosses itself is accepted, and can close a bay.** I put a site at
+  [0.02, -0.018], in the bay of `[[0,0], [0.01,0], [0.01,-0.02], [0.03,-0.02], [0.03,0], [0.04,0],
+  [0.04,-0.04], [0,-0.04], [0,0]]`. With the second and fifth corners swapped, a 3 m swell from 0 is
+  put at 0.11 m there, in place of 2.24 m.
+- **On the day that the clocks go back, `WHEN`'s times are an hour late.** Asked from
+  `2027-04-03T06:00+11:00` for two days, it said `rough 4Apr 14:00`. That's 13:00 on a Tasmanian
+  diver's watch that day, so they could stay an hour into a 30 knot wind. The reply shows no offset.
+- **A site, too, can miss a narrow gap.** In 25 knots, 2 km behind a gap of 27 m, a site got 0.90 m,
+  and one 6 m from it got 0.32 m. README.md's limits speak only of routes.
+- **One short request can hold up every diver,** so a limit on each caller's rate would do little.
+  I used a year of kept hours, and 1,000 routes to sites on either side of an island by turns. Each
+  side had one 6 m swell in the last week. `CALM x R 2039-01-09T00:00Z 8761h 20kn 5m 99m` took 1.9
+  seconds, and after one burst of 60, another diver waited 112 seconds. With five years it took
+  about 10 seconds, and in one of two runs was stopped with no reply. Only a stranger would send it.
+- **Loading an old file stops all advice.** After a fresh file, I loaded one that was issued 50
+  hours before and listed only a past hour, as one might to restore hours after a restart. `CALM`
+  then said `forecast too old` of hours that were still fresh.
+- **A refused file that's left in place stops the next start,** though the running server goes on.
+- **Land that's drawn in pieces under 200 m gives no shelter.** A bank 1.1 km long gave 0.58 m in a
+  3 m swell, and 3.00 m as ten touching squares. That errs toward rough, so it costs only a day.
+
+### Tried, and found right
+- 4,704 heights at sites on those drawn coasts, from 55 degrees south to 70 north, were within about
+  1 cm of a separate model of the rays, the means and the wave formulas.
+- A good file was read within five seconds of its rename, even after a refused one had been retried
+  for 80 seconds. After the file had been removed, or when it was mended in place, it took eight.
+- A gale warning took effect in time during a flood of requests, and requests that were already
+  waiting were judged by it.
+- Heights with three decimals, fractions of a knot, leap seconds and times with no offset are
+  refused in a forecast. None is rounded or guessed at.
+- The first and last hours that are allowed, offsets of 23:59, the longest names in 90 bytes, and a
+  second server on the same port, which is refused.
+- A coast of about 2 million corners, with 5,000 lakes and 50,000 rocks, started in 10 seconds and
+  450 MB. A waypoint whose latitude had lost its minus sign was accepted, and took the demo's start
+  from 0.1 seconds to 21, and 1.1 GB.
