@@ -508,3 +508,51 @@ test "an amendment doesn't renew the hours that it leaves out, and their chop ou
     expect ask_at(6) == "OK a1 1 calm, as of 9Jan 00:01\nS 2.06m nodata 9Jan 14:00"
   })
 }
+
+// The clock is at 05:00 on the day that the rows are for.
+fn with_open_sea(rows: [Text], issued: Str, scenario: fn()) {
+  with_server(open_water(), spot(), forecast_of(rows, issued), () => {
+    set_clock("2040-01-09T05:00:00Z")
+    scenario()
+  })
+}
+
+fn midday_gale() -> List<Text> { [row(10, knots: 40), row(11, knots: 40), row(12, knots: 40)] }
+
+test "a late file doesn't erase a warning, but one with the same time of issue corrects it" {
+  with_open_sea(still_hours(0, 24), "2040-01-08T22:00:00Z", () => {
+    load(midday_gale(), issued: "09T04:00")
+    load(still_hours(0, 24), issued: "08T22:00")
+    expect ask_calm("09T10:00Z 3h 20kn 1m") == "NONE a1 too rough, as of 9Jan 04:00"
+
+    load(still_hours(10, 3), issued: "09T04:00")
+    expect ask_calm("09T10:00Z 3h 20kn 1m")
+      == "OK a1 1 calm, as of 9Jan 04:00\nS 0.00m nodata 10Jan 00:00"
+  })
+}
+
+test "the log says how many of a file's hours were passed over, if any were" {
+  with_open_sea(still_hours(0, 24), "2040-01-08T22:00:00Z", () => {
+    since = checkpoint()
+    load(midday_gale(), issued: "09T04:00")
+    expect not since.was_logged("passed over")
+
+    load(still_hours(0, 24), issued: "08T22:00")
+    expect since.was_logged("3 hours were passed over")
+  })
+}
+
+test "an old file adds the hours that aren't held, and leaves the fresh ones fresh" {
+  with_open_sea(still_hours(6, 6), "2040-01-09T04:00:00Z", () => {
+    load([row(0, knots: 25), row(7, knots: 40)], issued: "07T02:00")
+    expect ask_calm("09T06:00Z 2h 20kn 3m")
+      == "OK a1 1 calm, as of 9Jan 04:00\nS 2.06m nodata 9Jan 12:00"
+  })
+}
+
+test "a mistyped year doesn't lock out real forecasts" {
+  with_open_sea(still_hours(0, 24), "2072-01-09T00:00:00Z", () => {
+    load(midday_gale(), issued: "09T04:00")
+    expect ask_calm("09T10:00Z 3h 20kn 1m") == "NONE a1 too rough, as of 9Jan 04:00"
+  })
+}
