@@ -23,8 +23,10 @@ pub data Plan {
   padding: Int,
 }
 
-// The files are in the order that they're loaded.
-pub data Outing { chart: Chart, files: List<Forecast>, plan: Plan, now_minute: Int }
+// A file, and what the server's clock said when it was loaded.
+pub data Load { file: Forecast, at: Moment }
+
+pub data Outing { chart: Chart, loads: List<Load>, plan: Plan, now_minute: Int }
 
 pub fn draw(seed: u32) -> Outing {
   var rng = random.new(seed)
@@ -32,7 +34,11 @@ pub fn draw(seed: u32) -> Outing {
   end = plan.start + 60 * plan.hours
   last_good = one_of(edit rng, files).issued.seconds() / 60 + 48 * 60
   now_minute = one_of(edit rng, [0, 0, 0, 0, 0, 0, end - 1, end, last_good, last_good + 1])
-  Outing { chart, files, plan, now_minute }
+  loads = files.map(file => {
+    Load { file, at: one_of(edit rng, files).issued + one_of(edit rng, [-1us, 0s, 100h]) }
+  })
+
+  Outing { chart, loads, plan, now_minute }
 }
 
 pub fn one_of<T: Copy>(edit rng: random.Rng, choices: [T]) -> T { choices[rng.below(choices.size)] }
@@ -72,15 +78,17 @@ pub fn draw_chart(edit rng: random.Rng) -> Chart {
 }
 
 // A file for nearly the whole day, and then up to three updates, which may have been issued
-// earlier.
+// earlier or at the same time.
 fn draw_files(edit rng: random.Rng) -> List<Forecast> {
-  List.filled_by(
-    1 + rng.below(4),
-    i => draw_forecast(edit rng, rng.below(if i == 0 { 3 } else { 25 })),
-  )
+  issues = List.filled_by(6, _ => Moment.from_seconds(60 * (60 * first_hour - rng.below(4000))))
+  List.filled_by(1 + rng.below(4), i => {
+    left_out = rng.below(if i == 0 { 3 } else { 25 })
+    issued = one_of(edit rng, issues)
+    draw_forecast(edit rng, issued, left_out)
+  })
 }
 
-fn draw_forecast(edit rng: random.Rng, left_out: Int) -> Forecast {
+fn draw_forecast(edit rng: random.Rng, issued: Moment, left_out: Int) -> Forecast {
   var hours = Map<Hour, Weather>(), order = List.filled_by(24, i => first_hour + i)
   rng.shuffle(edit order)
   for hour in order[left_out..] {
@@ -91,7 +99,7 @@ fn draw_forecast(edit rng: random.Rng, left_out: Int) -> Forecast {
     hours[hour] = Weather { wind: Wind { from: rng.below(361), knots: rng.below(25) }, swells }
   }
 
-  Forecast(Moment.from_seconds(60 * (60 * first_hour - rng.below(4000))), hours)
+  Forecast(issued, hours)
 }
 
 pub fn draw_plan(edit rng: random.Rng) -> Plan {
@@ -133,9 +141,21 @@ pub fn Plan.last_words(self) -> Text {
 
 pub fn Plan.message(self) -> Text { "CALM {@tag} {@ramp} {@start_word()} {@last_words()}" }
 
-// Returns the last file that lists the hour.
+// Of the files that have a say, returns the one that stands once they've all been loaded.
+fn Outing.deciding_file(self, has_a_say: fn(Forecast) -> Bool) -> read Forecast? {
+  var held = try @loads.find_where(load => has_a_say(load.file))
+  for i, load in @loads {
+    issued = @loads[held].file.issued
+    if i > held and has_a_say(load.file) and (load.file.issued >= issued or issued > load.at) {
+      held = i
+    }
+  }
+
+  @loads[held].file
+}
+
 fn Outing.file_for(self, hour: Int) -> read Forecast? {
-  @files.last_where(file => file.hours.has(hour))
+  @deciding_file(file => file.hours.has(hour))
 }
 
 fn Outing.weather_in(self, hour: Int) -> read Weather? { (try @file_for(hour)).hours.get(hour) }
@@ -204,7 +224,7 @@ pub fn Outing.expected_reply(self) -> Text {
   ramp = @chart.ramps.get(@plan.ramp.lower_ascii()) else return "ERR {tag} no such ramp"
   if ramp.trips.is_empty() { return "ERR {tag} no routes from that ramp" }
   if @now_minute >= end { return "ERR {tag} that period is over" }
-  latest = @files[@files.size - 1]
+  latest = @deciding_file(_ => true) else panic("there's a file")
   issued = @plan.time(latest.issued.seconds() / 60)
   if @is_too_old(latest) { return "NONE {tag} forecast too old, as of {issued}" }
 

@@ -2,7 +2,7 @@ import ./chart { Name, Trip }
 import ./exposure { Exposure }
 import ./forecast { Swell, Weather, Wind }
 import ./guessing
-import ./outing { Outing }
+import ./outing { Load, Outing }
 import ./units { Hour, Metres }
 
 type Tenths = Int where 0 <= it <= 10
@@ -77,16 +77,16 @@ test "the reply is what a diver would work out by hand" (
   expect lines == expected
 }
 
-fn after_loading(files: [Forecast]) -> Forecast {
-  var held = files[0]
-  for file in files[1..] { held = held.updated_by(file) }
+fn after_loading(loads: [Load]) -> Forecast {
+  var held = loads[0].file
+  for load in loads[1..] { held = held.updated_by(load.file) }
   held
 }
 
 // Returns the reply to a drawn outing, once it's known to be the slow version's.
 fn checked_reply(drawn: Outing) -> Text {
   now = Moment.from_seconds(60 * drawn.now_minute)
-  reply = ask(drawn.plan.message(), drawn.chart, after_loading(drawn.files), now)
+  reply = ask(drawn.plan.message(), drawn.chart, after_loading(drawn.loads), now)
   expect reply == drawn.expected_reply()
   reply
 }
@@ -99,7 +99,7 @@ test "as the first file expires, drawn outings are refused, cut short or left as
   var refused = 0, cut_short = 0, unchanged = 0
   for seed in 0..400 {
     drawn = outing.draw(u32(seed))
-    last_good = drawn.files[0].issued.seconds() / 60 + 48 * 60
+    last_good = drawn.loads[0].file.issued.seconds() / 60 + 48 * 60
     before = checked_reply(Outing { ..drawn, now_minute: last_good })
     after = checked_reply(Outing { ..drawn, now_minute: last_good + 1 })
     if not before.starts_with("OK") { continue }
