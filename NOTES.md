@@ -1,9 +1,7 @@
 # Notes
 
 ## Open questions
-- Should an update renew the hours that it leaves out? They're to be kept "through any number of
-  updates", but then a one-hour amendment would let a week-old forecast give `OK`, against rule 7.
-  For now it doesn't: each hour expires 48 hours after the issue of the file that last listed it.
+None.
 
 ## Rules that must always hold
 1. I'm never sent to a site unless both it and the boat route stay within my limits for my whole
@@ -16,14 +14,15 @@
 6. Only land that's really in the way gives shelter. A site or a route that was drawn on land is
    never taken for a sheltered one.
 7. I never get `OK` from a forecast that's more than 48 hours old. A kept hour is as old as the file
-   that last listed it.
+   that it came from.
 8. No height is lower than the one that comes from its hour's own weather and the narrow mean of the
    open water. Earlier hours and the wide mean can only raise it.
 9. Every launch that `WHEN` offers me is one for which `CALM` would send me to that site, with that
    height and time. It isn't in the past, and has me back in time.
 10. A day is never `N` if a launch suits me, or if one that was tried lacks a forecast.
-11. An hour that the latest good file lists is always judged by that file's wind and swells.
-12. An update that leaves out an hour never makes the server forget that hour's chop.
+11. An older forecast never replaces a newer one, unless that one is dated in the future. Otherwise
+    an hour that the latest good file lists is always judged by that file's wind and swells.
+12. An update never makes the server forget an hour that it leaves out, or that hour's chop.
 
 ## Other rules
 - A period runs from launch to return, and the whole route has to be calm for all of it.
@@ -70,7 +69,7 @@
 - Heights are significant wave heights, rounded up to the centimetre. Single waves will be higher.
 - A forecast is refused whole if a value is missing, an hour is listed twice or a time isn't on the
   hour in UTC. A three-hourly forecast has to be written out for every hour.
-- A new file replaces the hours that it lists and gives the time of issue, even if it was issued
-  before the last one. If it's refused, that's logged and nothing changes.
+- A file that's dated in the future replaces every hour that it lists. Once the clock reaches that
+  date, those hours stand against older files like any others.
 - An expired hour can count against a trip, but never for it. Its chop still carries, and it can
   still be too rough. Where it would have been calm, it's reported as having no forecast.

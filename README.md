@@ -63,12 +63,12 @@ again.
 A reply is also never more than three times as long as its request, so pad a request with spaces to
 get a long one.
 
-- `OK a1 2 calm, as of 8Jan 17:00` counts the sites that suit, and says when the latest file was
+- `OK a1 2 calm, as of 8Jan 17:00` counts the sites that suit, and says when the newest file was
   issued. A line follows for each one that fits, calmest first, with its highest waves during the
   period. `rough 9Jan 15:00` is when the site or its route first goes over your limits, and
   `nodata 9Jan 19:00` means that the forecast runs out before that happens.
 - `NONE a1 too rough, as of 8Jan 17:00` or `NONE a1 no forecast for 9Jan 19:00` says why none suits.
-- `NONE a1 forecast too old, as of 8Jan 17:00` takes the place of all of those once the latest file
+- `NONE a1 forecast too old, as of 8Jan 17:00` takes the place of all of those once the newest file
   was issued more than 48 hours ago, by the server's clock. Exactly 48 hours is still good, and so
   is a time of issue in the future. An old file still loads.
 - `ERR a1 no such ramp` says what's wrong with the request, and comes before any `NONE`.
@@ -135,13 +135,17 @@ Rename a new file over the old one, and the server reads it within five seconds.
 `reload: done` in the log before you rename another, or the first may never be read.
 
 - The file need only list the hours that are new or changed. Each replaces that hour whole, both its
-  wind and its swells, and `as of` gives the file's time of issue. The log warns of a file that's
-  much shorter than the last, but it's loaded all the same.
+  wind and its swells. The log warns of a file that's much shorter than the last, but it's loaded
+  all the same.
+- **An older file doesn't overrule a newer one.** An hour is passed over if the one that's held has
+  a later time of issue, and the log says how many were. On a tie the new file wins, so correct a
+  mistake under the same time of issue. A held time that's still in the future, by the server's
+  clock, protects nothing. The time in `as of` is replaced by the same rules.
 - The other hours are kept, through any number of updates, and chop carries between kept hours and
   new ones. Each year of kept hours takes about 12 MB.
 - A file that's refused is logged, and changes nothing.
 - **An update doesn't renew the hours that it leaves out.** Each expires 48 hours after the issue of
-  the file that last listed it, so list the coming days again before then. An expired hour's chop
+  the file that it came from, so list the coming days again before then. An expired hour's chop
   still counts, and it can still be too rough, but it's never calm. Where it would have been, divers
   get `no forecast`, `nodata` or `?`.
 
@@ -167,12 +171,14 @@ Below, a site *suits* if every minute of the period has a forecast that hasn't e
 wind, the site's waves and the route's waves are within the diver's limits throughout.
 
 Proved of an update:
-- Each hour that the file lists gets that file's wind, swells and time of issue. Every other hour
-  stays as it was.
+- Each hour that the file lists gets that file's wind, swells and time of issue, unless it's held
+  from a later issue that isn't in the future. Every other hour stays as it was.
+- No hour is forgotten. Neither an hour nor the time for `as of` gets older, unless it was dated in
+  the future.
 - The chop from a kept hour still counts in the hours after it.
 
 Proved of a reply to `CALM`:
-- It's `OK` exactly when the period isn't over, the latest file is at most 48 hours old and a site
+- It's `OK` exactly when the period isn't over, the newest file is at most 48 hours old and a site
   from the diver's ramp suits.
 - No hour counts as calm while the chop left from an earlier hour's forecast is over the limit, at
   the site or on the route. Counting earlier hours never lowers a height.
@@ -184,7 +190,7 @@ Proved of a reply to `CALM`:
 - An `OK` has as many whole lines from the top of the ranking as there's room for.
 
 Proved of a reply to `WHEN`:
-- It's `OK` exactly when every ramp is known and has a route, the latest file is at most 48 hours
+- It's `OK` exactly when every ramp is known and has a route, the newest file is at most 48 hours
   old, and a site suits for one of the launches.
 - A day is `Y` exactly when a site suits for one of its launches. Otherwise it's `?` exactly when a
   launch lacks a forecast, or would suit but for an expired hour.
@@ -227,5 +233,5 @@ These are only tested:
   updates. For `WHEN`, the slow version sends `CALM` for every launch from every ramp.
 - That the largest `WHEN` on 1,000 routes and 16 days of forecast takes under half a second.
 - That the smallest reply to `CALM` has room for the best site, reading the files, noticing a new
-  forecast file, ignoring one that's refused, and the rest of the server, including passing on the
-  chart that it loaded.
+  forecast file, ignoring one that's refused, the count of hours in the log, and the rest of the
+  server, including passing on the chart that it loaded.

@@ -29,7 +29,7 @@ pub type Swells = List<Swell> where it.size <= 10
 pub type EarlierWinds = [Wind?; lingering_hours]
 
 // An hour that isn't in the map has no forecast. Gaps are never filled from the hours around them.
-// The time of issue is the latest file's, and an hour that was kept from before has its own.
+// The time of issue is the newest file's, and each hour has that of the file that it came from.
 pub type Forecast { pub readonly issued: Moment, pub readonly hours: Map<Hour, Weather> }
   claim every hour, weather in @hours {
     every n in 1..=lingering_hours { weather.earlier_winds[n - 1] == @hours.get(hour - n)?.wind }
@@ -48,6 +48,13 @@ pub spec fn Forecast.is_fresh(self, hour: Int, now: Moment) -> Bool {
   @hours.get(hour) is some(weather) and now - weather.issued <= 48h
 }
 
+// The hour is held from an issue that's later than the file's, and isn't dated in the future.
+pub spec fn Forecast.has_newer(self, hour: Int, file: Forecast, now: Moment) -> Bool {
+  @hours.get(hour) is some(held)
+    and file.hours.get(hour) is some(listed)
+    and listed.issued < held.issued <= now
+}
+
 pub fn Forecast.new(issued: Moment, listed: Map<Hour, Weather>) -> Forecast {
   claim result.issued == issued
   claim every hour: Hour {
@@ -62,21 +69,43 @@ pub fn Forecast.new(issued: Moment, listed: Map<Hour, Weather>) -> Forecast {
   with_earlier_winds(issued, dated)
 }
 
-// Each hour that the newer forecast lists replaces that hour whole, and the others are kept.
-pub fn Forecast.updated_by(self, newer: Forecast) -> Forecast {
-  claim result.issued == newer.issued
+// Each hour that the file lists replaces that hour whole, unless a newer one is held. The others
+// are kept.
+pub fn Forecast.updated_by(self, file: Forecast, now: Moment) -> Forecast {
+  claim result.issued == if @issued > now { file.issued } else { max(@issued, file.issued) }
   claim every hour: Hour {
-    if newer.hours.has(hour) {
-      is_same(result.hours.get(hour), newer.hours.get(hour))
+    if file.hours.has(hour) and not @has_newer(hour, file, now) {
+      is_same(result.hours.get(hour), file.hours.get(hour))
     } else {
       is_same(result.hours.get(hour), @hours.get(hour))
     }
   }
 
+  // The harm: no hour is forgotten, and none gets older unless it was dated in the future.
+  claim every hour, held in @hours {
+    result.hours.get(hour) is some(after) and (after.issued >= held.issued or held.issued > now)
+  }
+
   var listed = copy @hours
-  for hour, weather in newer.hours { listed[hour] = weather }
-  with_earlier_winds(newer.issued, listed)
+  for hour, weather in file.hours {
+    if not @passes_over(hour, weather, now) { listed[hour] = weather }
+  }
+
+  with_earlier_winds(if stands(@issued, file.issued, now) { @issued } else { file.issued }, listed)
 }
+
+// Returns how many of the file's hours `updated_by` leaves unused.
+pub fn Forecast.count_passed_over(self, file: Forecast, now: Moment) -> Int {
+  file.hours.count((hour, weather) => @passes_over(hour, weather, now))
+}
+
+fn Forecast.passes_over(self, hour: Hour, offered: Weather, now: Moment) -> Bool {
+  @hours.get(hour) is some(held) and stands(held.issued, offered.issued, now)
+}
+
+// A tie goes to the new file, so that a mistake can be corrected. A time of issue in the future is
+// probably mistyped, and mustn't lock out real forecasts.
+fn stands(held: Moment, offered: Moment, now: Moment) -> Bool { held > offered and held <= now }
 
 fn with_earlier_winds(issued: Moment, listed: Map<Hour, Weather>) -> Forecast {
   claim result.issued == issued

@@ -46,6 +46,8 @@ test "an hour is listed once, and begins on the hour" {
   }
 }
 
+const noon = Moment.epoch() + 12h
+
 fn issue(at: Duration, rows: [(Hour, Knots, Swells)]) -> Forecast {
   hours = Map.of(rows, ((hour, knots, swells)) => {
     (hour, Weather { wind: Wind { from: 0, knots }, swells })
@@ -57,7 +59,7 @@ fn issue(at: Duration, rows: [(Hour, Knots, Swells)]) -> Forecast {
 test "an update replaces the hours that it lists whole, and the others keep their own issue" {
   swell = Swell { from: 90, metres: 2 }
   first = issue(1h, [(1, 11, [swell]), (2, 12, [swell]), (3, 13, []), (5, 15, [])])
-  updated = first.updated_by(issue(2h, [(2, 2, []), (4, 4, [swell]), (7, 7, [])]))
+  updated = first.updated_by(issue(2h, [(2, 2, []), (4, 4, [swell]), (7, 7, [])]), noon)
   expect updated.issued == Moment.epoch() + 2h
 
   held = updated.hours.map((hour, weather) => {
@@ -70,8 +72,20 @@ test "an update replaces the hours that it lists whole, and the others keep thei
 
 test "winds carry between kept and new hours as if the files had been spliced into one" {
   updated = issue(0h, [(1, 30, []), (2, 40, []), (9, 9, [])])
-    .updated_by(issue(0h, [(2, 2, []), (6, 50, [])]))
-    .updated_by(issue(0h, []))
-    .updated_by(issue(0h, [(0, 20, [])]))
+    .updated_by(issue(0h, [(2, 2, []), (6, 50, [])]), noon)
+    .updated_by(issue(0h, []), noon)
+    .updated_by(issue(0h, [(0, 20, [])]), noon)
   expect updated == issue(0h, [(0, 20, []), (1, 30, []), (2, 2, []), (6, 50, []), (9, 9, [])])
+}
+
+test "just the hours that are held from a later issue, and not a future one, are passed over" {
+  held = issue(1h, [(1, 11, [])])
+    .updated_by(issue(2h, [(2, 12, [])]), noon)
+    .updated_by(issue(3h, [(3, 13, []), (9, 19, [])]), noon)
+    .updated_by(issue(12h, [(4, 14, [])]), noon)
+    .updated_by(issue(12h + 1us, [(5, 15, [])]), noon)
+  file = issue(2h, List.filled_by(6, i => (Hour(i + 1), Knots(0), Swells([]))))
+  updated = held.updated_by(file, noon)
+  expect [1, 2, 3, 4, 5, 6].map(hour => updated.hours[hour].wind.knots) == [0, 0, 13, 14, 0, 0]
+  expect held.count_passed_over(file, noon) == 2
 }

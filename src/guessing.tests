@@ -51,7 +51,7 @@ fn draw_updated(edit rng: random.Rng) -> Forecast {
   var hours = draw_forecast(edit rng).hours
   (from, count) = (first_hour + rng.below(72), rng.below(72))
   hours.retain((hour, _) => not (from <= hour < from + count))
-  first.updated_by(Forecast(first.issued + 48h, hours))
+  first.updated_by(Forecast(first.issued + 48h, hours), first.issued + 48h)
 }
 
 // The weather holds for a while and then changes, so that calms last and launches and days tie.

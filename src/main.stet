@@ -58,21 +58,33 @@ fn follow_forecast(path: Path) {
     [path],
     forecast_check_interval,
     _ => load_forecast(path),
-    newer => update(newer),
+    file => update(file),
   )
 }
 
-fn update(newer: Forecast) {
-  // What's held from now on is what was held before, updated by this file.
+fn update(file: Forecast) {
+  // What's held from now on is what was held before, updated by this file at the server's clock.
   claim before Latest.set(held) {
     last Latest.get returned latest
-      and last Forecast.updated_by(used_latest, used_newer) returned made
+      and last Clock.now returned now
+      and last Forecast.updated_by(used_latest, used_file, used_now) returned made
       and identical(used_latest, latest)
-      and identical(used_newer, newer)
+      and identical(used_file, file)
+      and used_now == now
       and identical(held, made)
   }
 
-  Latest.set(Frozen.of(Latest.get().updated_by(newer)))
+  (latest, now) = (Latest.get(), Clock.now())
+  Latest.set(Frozen.of(latest.updated_by(file, now)))
+
+  count = latest.count_passed_over(file, now)
+  if count == 1 {
+    Log.line("--forecast: 1 hour was passed over, for a newer one")
+  }
+
+  if count > 1 {
+    Log.line("--forecast: {count} hours were passed over, for newer ones")
+  }
 }
 
 fn next_datagram(socket: net.Socket) -> tasks.Next<Datagram> {

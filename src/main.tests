@@ -539,6 +539,9 @@ test "the log says how many of a file's hours were passed over, if any were" {
 
     load(still_hours(0, 24), issued: "08T22:00")
     expect since.was_logged("3 hours were passed over")
+
+    load(still_hours(12, 2), issued: "08T22:00")
+    expect since.was_logged("1 hour was passed over")
   })
 }
 

@@ -79,7 +79,7 @@ test "the reply is what a diver would work out by hand" (
 
 fn after_loading(loads: [Load]) -> Forecast {
   var held = loads[0].file
-  for load in loads[1..] { held = held.updated_by(load.file) }
+  for load in loads[1..] { held = held.updated_by(load.file, load.at) }
   held
 }
 
@@ -188,7 +188,7 @@ fn amended() -> Forecast {
   first = forecast_of(List.filled_by(60, hour => Tenths(if hour == 58 { 10 } else { 0 })))
   var hours = copy first.hours
   hours.retain((hour, _) => hour is 54 | 55)
-  first.updated_by(Forecast(Moment.epoch() + 24h, hours))
+  first.updated_by(Forecast(Moment.epoch() + 24h, hours), Moment.epoch() + 24h)
 }
 
 test "a kept hour is good for exactly 48 hours from the issue of its own file" {

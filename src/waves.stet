@@ -104,26 +104,28 @@ pub proof fn height_counts_earlier_chop(
   }
 }
 
-// The harm: after an update, no hour is put under a limit while the chop from one that it left out
-// is still over it.
+// The harm: after an update, no hour is put under a limit while the chop from one that it left out,
+// or was too old to replace, is still over it.
 pub proof fn update_keeps_chop(
   limit: Height,
   place: Exposure,
   before: Forecast,
-  newer: Forecast,
+  file: Forecast,
+  now: Moment,
   hour: Hour,
 ) {
-  claim if before.updated_by(newer).hours.get(hour) is some(weather)
+  claim if before.updated_by(file, now).hours.get(hour) is some(weather)
       and height(place, weather) <= limit {
     every n in 0..12 {
-      if before.hours.get(hour - n) is some(kept) and not newer.hours.has(hour - n) {
+      if before.hours.get(hour - n) is some(kept)
+          and (not file.hours.has(hour - n) or before.has_newer(hour - n, file, now)) {
         raised = chop_energy(kept.wind.knots, place.fetch(kept.wind.from))
         raised * (12 - n) * (12 - n) <= limit.units * limit.units * 12 * 12
       }
     }
   }
 
-  updated = before.updated_by(newer)
+  updated = before.updated_by(file, now)
   if updated.hours.get(hour) is some(weather) and height(place, weather) <= limit {
     height_counts_earlier_chop(limit, place, updated, hour)
   }
