@@ -559,3 +559,31 @@ test "a mistyped year doesn't lock out real forecasts" {
     expect ask_calm("09T10:00Z 3h 20kn 1m") == "NONE a1 too rough, as of 9Jan 04:00"
   })
 }
+
+// Restarts the server on that file, and holds up its start until `meanwhile` ends. Work takes no
+// time here, so a slow disk stands in for a long coast.
+fn start_slowly(first: Str, meanwhile: concurrent fn()) {
+  kill()
+  write_file("forecast", first)
+  set_disk_fault(:stalled("places"))
+  _ = tasks.all(
+    () => start([]),
+    () => {
+      meanwhile()
+      set_disk_fault(:ok)
+    },
+  )
+}
+
+test "an amendment that arrives during the start leaves the other hours as they were" {
+  with_server(open_water(), spot(), forecast_of([]), () => {
+    start_slowly(forecast_of([row(0, knots: 25)] + still_hours(1, 23)), () => {
+      wait(1s)
+      write_file("forecast", forecast_of(still_hours(6, 6), issued: "2040-01-09T06:00:00Z"))
+    })
+
+    expect ask_calm("09T06:00Z 1h 20kn 0.5m") == "NONE a1 too rough, as of 9Jan 06:00"
+    expect ask_calm("09T14:00Z 1h 20kn 1m")
+      == "OK a1 1 calm, as of 9Jan 06:00\nS 0.00m nodata 10Jan 00:00"
+  })
+}

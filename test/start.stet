@@ -1,0 +1,82 @@
+// Amends the forecast twice while the built server is measuring its routes. That takes no time in a
+// scene, so only this shows that the server goes on reading files as it works.
+import exec
+import io
+import net
+import settings
+import system
+import tasks
+
+const coast = `{"features": []}`
+
+// Each ramp has a route of 111 km.
+fn places(ramp_count: Size) -> Text {
+  rest = `"at": [0, 0], "routes": [{"to": "S", "via": []}]`
+  ramps = List.filled_by(ramp_count, i => "\{\"name\": \"R{i}\", {rest}}")
+  "\{\"sites\": [\{\"name\": \"S\", \"at\": [0, 1]}], \"ramps\": [{ramps.join(",")}]}"
+}
+
+fn time_of(hour: Int) -> Text { "2099-01-01T{hour.zero_pad(2)}:00:00Z" }
+
+// The file is issued at the only hour that it lists.
+fn save_forecast(hour: Int) {
+  row = "\"time\": \"{time_of(hour)}\", \"wind\": \{\"from\": 0, \"knots\": 0}, \"swells\": []"
+  io.save("forecast", "\{\"issued\": \"{time_of(hour)}\", \"hours\": [\{{row}}]}")
+}
+
+fn ask(port: net.Port, request: Str) -> Text {
+  :ok(socket) = Udp.connect("127.0.0.1", port) else panic("no socket")
+  if Udp.write(socket, request) is not :sent { panic("the request wasn't sent") }
+  var reply = List<u8>()
+  if tasks.limit_waits(30s, () => Udp.receive(socket, edit reply, 2000)) is not :ok(_, _) {
+    panic("no reply")
+  }
+
+  reply.utf8_lossy()
+}
+
+// Returns the first reply, or none if the server was listening before the last file was sent.
+fn first_reply(program: system.Setting, port: net.Port, ramp_count: Size) -> Text? {
+  io.save("places", places(ramp_count))
+  save_forecast(0)
+  command = exec.any_program(program, [
+    "--listen=127.0.0.1:{port}",
+    "--coast=coast",
+    "--places=places",
+    "--forecast=forecast",
+  ])
+  :started(server) = exec.start(command, exec.Start { output: :pipe, error: :inherit })
+    else panic("the server didn't start")
+  (listening_at, amended_at) = tasks.all(
+    () => {
+      if Exec.stream(server, :output)?.next() is none { panic("the server didn't start") }
+      Clock.monotonic()
+    },
+    () => {
+      _ = tasks.sleep(1s)
+      save_forecast(1)
+      _ = tasks.sleep(10s)
+      save_forecast(2)
+      Clock.monotonic()
+    },
+  )
+
+  reply = ask(port, "CALM a R0 2099-01-01T00:00Z 3h 20kn 1m")
+  if exec.stop(server, :term, 10s) is not :exited(0) { panic("the server didn't stop cleanly") }
+  if listening_at > amended_at + 500ms { reply } else { none }
+}
+
+fn main() {
+  program = Env.get("PROGRAM") else panic("PROGRAM isn't set")
+  port = settings.port("PORT") else panic("PORT isn't set")
+  io.save("coast", coast)
+
+  // A faster machine needs more routes to keep it busy.
+  for ramp_count in [180, 540, 1620] {
+    reply = first_reply(program, port, ramp_count) else continue
+    if reply == "OK a 1 calm, as of 1Jan 02:00\nS 0.00m nodata 1Jan 03:00" { return }
+    panic("a wrong reply: {reply}")
+  }
+
+  panic("the server always started too soon")
+}
