@@ -132,7 +132,10 @@ fn serve(socket: net.Socket, places: Chart) -> Bool {
 
 // The exit code is 2 for a bad option or a file with a mistake in it, and 1 for any other failure.
 fn main() -> u8 {
-  // Measuring a coast can take minutes, and the first divers mustn't get a forecast from before it.
+  // Measuring a coast can take minutes, and an amendment may take the first file's place meanwhile.
+  claim before load_chart(_) { load_forecast returned _ }
+
+  // The first divers mustn't get a forecast from before it, either.
   claim before net.listen_udp(_, _) {
     load_chart returned _ and after load_chart(_) returned _ { load_forecast returned _ }
   }

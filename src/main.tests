@@ -2,8 +2,8 @@
 import tasks
 import time
 import server/scenarios {
-  checkpoint, kill, move_clock, send_sigterm, set_disk_fault, start, udp_connect_to, wait,
-  write_bytes, write_file,
+  becomes_true, checkpoint, kill, move_clock, send_sigterm, set_disk_fault, start, start_command,
+  udp_connect_to, wait, write_bytes, write_file,
 }
 import ./drawing { collection, feature }
 import ./units { Metres }
@@ -16,6 +16,10 @@ const demo_forecast: [u8] = embed "../demo/forecast.json"
 
 const morning = "Southport 2040-01-09T07:00+11:00 5h"
 
+const options: [Str] = [
+  "--listen=127.0.0.1:8090", "--coast=coast", "--places=places", "--forecast=forecast",
+]
+
 fn with_server(
   land: [u8] = demo_coast,
   places: [u8] = demo_places,
@@ -24,9 +28,7 @@ fn with_server(
 ) {
   scenarios.run(
     main,
-    settings: [
-      "--listen=127.0.0.1:8090", "--coast=coast", "--places=places", "--forecast=forecast",
-    ],
+    settings: options,
     files: [("coast", land), ("places", places), ("forecast", weather)],
     scenario,
   )
@@ -562,17 +564,15 @@ test "a mistyped year doesn't lock out real forecasts" {
 
 // Restarts the server on that file, and holds up its start until `meanwhile` ends. Work takes no
 // time here, so a slow disk stands in for a long coast.
-fn start_slowly(first: Str, meanwhile: concurrent fn()) {
+fn start_slowly(first: Str, meanwhile: fn()) {
   kill()
   write_file("forecast", first)
   set_disk_fault(:stalled("places"))
-  _ = tasks.all(
-    () => start([]),
-    () => {
-      meanwhile()
-      set_disk_fault(:ok)
-    },
-  )
+  since = checkpoint()
+  _ = start_command(options.join(" "))
+  meanwhile()
+  set_disk_fault(:ok)
+  expect becomes_true(1s, () => since.output().contains("listening"))
 }
 
 test "an amendment that arrives during the start leaves the other hours as they were" {
@@ -585,5 +585,45 @@ test "an amendment that arrives during the start leaves the other hours as they 
     expect ask_calm("09T06:00Z 1h 20kn 0.5m") == "NONE a1 too rough, as of 9Jan 06:00"
     expect ask_calm("09T14:00Z 1h 20kn 1m")
       == "OK a1 1 calm, as of 9Jan 06:00\nS 0.00m nodata 10Jan 00:00"
+  })
+}
+
+// A file that lists some of the first six hours, and is then left in place for a while. The disk
+// can't stall for much longer in all, since a read gives up after 30 seconds.
+data Arrival { is_listed: [Bool; 6], is_damaged: Bool, tenths_of_a_second: Pause }
+type Pause = Int where 0 <= it < 30
+
+// A file's number is both its hour of issue and its swell, so a reply shows where each came from.
+fn numbered_file(number: Int, is_listed: [Bool]) -> Text {
+  hours = List.filled_by(6, hour => hour).filter(hour => is_listed[hour])
+  rows = hours.map(hour => row(hour, knots: 0, swell_metres: Metres.units(100 * number)))
+  forecast_of(rows, issued: "2040-01-09T0{number}:00:00Z")
+}
+
+test "the first reply takes in every file from before and during the start" (
+  at_first: [Bool; 6],
+  arrivals: [Arrival; 3],
+) {
+  with_server(open_water(), spot(), forecast_of([]), () => {
+    start_slowly(numbered_file(1, at_first), () => {
+      for i, arrival in arrivals {
+        wait(if i == 0 { 100ms } else { 10s })
+        file = numbered_file(i + 2, arrival.is_listed)
+        write_file("forecast", if arrival.is_damaged { file[..20] } else { file[..] })
+        wait(100ms * arrival.tenths_of_a_second)
+      }
+    })
+
+    for hour in 0..6 {
+      sender = arrivals.find_last_where(file => file.is_listed[hour] and not file.is_damaged)
+      expect height_at(hour)
+        == if sender is some(i) {
+          "{i + 2}.00m"
+        } else if at_first[hour] {
+          "1.00m"
+        } else {
+          "NONE a1 no forecast for 9Jan 0{hour}:00"
+        }
+    }
   })
 }
