@@ -22,7 +22,8 @@ None.
 10. A day is never `N` if a launch suits me, or if one that was tried lacks a forecast.
 11. An older forecast never replaces a newer one, unless that one is dated in the future. Otherwise
     an hour that the latest good file lists is always judged by that file's wind and swells.
-12. An update never makes the server forget an hour that it leaves out, or that hour's chop.
+12. An update never makes the server forget an hour that it leaves out, or that hour's chop, even
+    during the start.
 
 ## Other rules
 - A period runs from launch to return, and the whole route has to be calm for all of it.
@@ -71,5 +72,6 @@ None.
   hour in UTC. A three-hourly forecast has to be written out for every hour.
 - A file that's dated in the future replaces every hour that it lists. Once the clock reaches that
   date, those hours stand against older files like any others.
+- A file that arrives during the start and is refused doesn't stop the start, unlike the first.
 - An expired hour can count against a trip, but never for it. Its chop still carries, and it can
   still be too rough. Where it would have been calm, it's reported as having no forecast.

@@ -132,7 +132,8 @@ largest `WHEN` each took 50 to 100 ms.
 
 ### Updating the forecast
 Rename a new file over the old one, and the server reads it within five seconds. Wait for
-`reload: done` in the log before you rename another, or the first may never be read.
+`reload: done` in the log before you rename another, or the first may never be read. That goes for
+the start too, when a new file is an update like any other, and even the first reply takes it in.
 
 - The file need only list the hours that are new or changed. Each replaces that hour whole, both its
   wind and its swells. The log warns of a file that's much shorter than the last, but it's loaded
@@ -157,8 +158,8 @@ that has the past 11 hours as well as the days ahead.
 ## What's proved, and what's tested
 The proofs cover the decisions between reading and writing. They share these gaps:
 - **Reading is only tested.** The proofs start from a request or a file as it was read. They say
-  nothing of a forecast file that's replaced before the server reads it, as it can be during
-  startup. A forecast's age is taken from the time of issue that its file gives.
+  nothing of a forecast file that's replaced before the server reads it. A forecast's age is taken
+  from the time of issue that its file gives.
 - **The wave heights are only tested,** and so is the geometry behind them. The proofs take them as
   given, so a site can be rougher than it's said to be. REVIEWS.md has known cases.
 - **Most of a reply's wording is only tested.** The proofs cover its `OK`, and for `CALM` the count
@@ -176,6 +177,8 @@ Proved of an update:
 - No hour is forgotten. Neither an hour nor the time for `as of` gets older, unless it was dated in
   the future.
 - The chop from a kept hour still counts in the hours after it.
+- The forecast is read before the coast is measured, and tried again before the server listens.
+  Noticing the files that arrive in between is only tested.
 
 Proved of a reply to `CALM`:
 - It's `OK` exactly when the period isn't over, the newest file is at most 48 hours old and a site

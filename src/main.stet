@@ -5,6 +5,7 @@
 // asks again.
 
 import cli
+import cores
 import io
 import json
 import net
@@ -38,14 +39,19 @@ type LatestForecast { forecast: Frozen<Forecast> }
 fn LatestForecast.get(self) -> Frozen<Forecast> { @forecast }
 fn LatestForecast.set(edit self, take newer: Frozen<Forecast>) { @forecast = newer }
 
-fn load_chart(options: Options) -> Chart {
-  land = coast.parse(io.read(options.coast.path())) catch json.Error(e) {
-    fail settings.invalid("--coast", "{e}")
-  }
+// This can take minutes, so it leaves the core free to follow the forecast.
+fn load_chart(options: Options) -> Frozen<Chart> {
+  (land, places) = cores.without_blocking(() => {
+    (io.read(options.coast.path()), io.read(options.places.path()))
+  })
 
-  chart.parse(io.read(options.places.path()), land) catch json.Error(e) {
-    fail settings.invalid("--places", "{e}")
-  }
+  cores.compute(() => Frozen.of(measure_chart(land, places)))
+    else panic("nothing cancels the start")
+}
+
+fn measure_chart(coast_file: [u8], places_file: [u8]) -> Chart {
+  land = coast.parse(coast_file) catch json.Error(e) { fail settings.invalid("--coast", "{e}") }
+  chart.parse(places_file, land) catch json.Error(e) { fail settings.invalid("--places", "{e}") }
 }
 
 fn load_forecast(path: Path) -> Forecast {
@@ -60,6 +66,14 @@ fn follow_forecast(path: Path) {
     _ => load_forecast(path),
     file => update(file),
   )
+}
+
+// Takes in a file that has arrived since `follow_forecast` last looked. Loading one twice changes
+// nothing.
+fn catch_up(path: Path) {
+  claim after load_forecast(_) returned file { update(file) called }
+
+  update(load_forecast(path)) catch e { Log.line("{e}") }
 }
 
 fn update(file: Forecast) {
@@ -130,29 +144,31 @@ fn serve(socket: net.Socket, places: Chart) -> Bool {
   tasks.is_canceled()
 }
 
+fn start_and_serve(options: Options) -> u8 {
+  // The first divers mustn't get a forecast from before the coast was measured.
+  claim before net.listen_udp(_, _) {
+    load_chart returned _ and after load_chart(_) returned _ { load_forecast called }
+  }
+
+  places = load_chart(options)
+  _serving = serving.begin()
+  catch_up(options.forecast.path())
+
+  socket = net.listen_udp(options.listen.host, options.listen.port)
+  Console.line("listening on {options.listen}")
+  was_told_to_stop =
+    tasks.cancel_when(() => serve(socket, places), () => { _ = Signal.wait_for_term() })
+  if was_told_to_stop { 0 } else { io.report(1, "shelter: the socket failed") }
+}
+
 // The exit code is 2 for a bad option or a file with a mistake in it, and 1 for any other failure.
 fn main() -> u8 {
   // Measuring a coast can take minutes, and an amendment may take the first file's place meanwhile.
   claim before load_chart(_) { load_forecast returned _ }
 
-  // The first divers mustn't get a forecast from before it, either.
-  claim before net.listen_udp(_, _) {
-    load_chart returned _ and after load_chart(_) returned _ { load_forecast returned _ }
-  }
-
   options = cli.read<Options>("shelter")
-  places = load_chart(options)
   forecast_path = options.forecast.path()
-  first_forecast = load_forecast(forecast_path)
-
-  _serving = serving.begin()
-  socket = net.listen_udp(options.listen.host, options.listen.port)
-  Console.line("listening on {options.listen}")
-  with Latest = LatestForecast { forecast: Frozen.of(first_forecast) } {
-    was_told_to_stop = tasks.cancel_when(
-      () => tasks.cancel_when(() => serve(socket, places), () => follow_forecast(forecast_path)),
-      () => { _ = Signal.wait_for_term() },
-    )
-    if was_told_to_stop { 0 } else { io.report(1, "shelter: the socket failed") }
+  with Latest = LatestForecast { forecast: Frozen.of(load_forecast(forecast_path)) } {
+    tasks.cancel_when(() => start_and_serve(options), () => follow_forecast(forecast_path))
   }
 }

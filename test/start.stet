@@ -35,45 +35,55 @@ fn ask(port: net.Port, request: Str) -> Text {
   reply.utf8_lossy()
 }
 
-// Returns the first reply, or none if the server was listening before the last file was sent.
-fn first_reply(program: system.Setting, port: net.Port, ramp_count: Size) -> Text? {
+type Server { program: system.Setting, port: net.Port }
+
+// Returns how long it took to listen, and its first reply.
+fn Server.run(self, ramp_count: Size, meanwhile: concurrent fn()) -> (Duration, Text) {
   io.save("places", places(ramp_count))
   save_forecast(0)
-  command = exec.any_program(program, [
-    "--listen=127.0.0.1:{port}",
+  command = exec.any_program(@program, [
+    "--listen=127.0.0.1:{@port}",
     "--coast=coast",
     "--places=places",
     "--forecast=forecast",
   ])
-  :started(server) = exec.start(command, exec.Start { output: :pipe, error: :inherit })
-    else panic("the server didn't start")
-  (listening_at, amended_at) = tasks.all(
-    () => {
-      if Exec.stream(server, :output)?.next() is none { panic("the server didn't start") }
-      Clock.monotonic()
-    },
-    () => {
-      _ = tasks.sleep(1s)
-      save_forecast(1)
-      _ = tasks.sleep(10s)
-      save_forecast(2)
-      Clock.monotonic()
-    },
-  )
 
-  reply = ask(port, "CALM a R0 2099-01-01T00:00Z 3h 20kn 1m")
-  if exec.stop(server, :term, 10s) is not :exited(0) { panic("the server didn't stop cleanly") }
-  if listening_at > amended_at + 500ms { reply } else { none }
+  began = Clock.monotonic()
+  :started(child) = exec.start(command, exec.Start { output: :pipe, error: :inherit })
+    else panic("the server didn't start")
+  (took, _) = tasks.all(() => {
+    if Exec.stream(child, :output)?.next() is none { panic("the server didn't start") }
+    Clock.monotonic() - began
+  }, meanwhile)
+
+  reply = ask(@port, "CALM a R0 2099-01-01T00:00Z 3h 20kn 1m")
+  if exec.stop(child, :term, 10s) is not :exited(0) { panic("the server didn't stop cleanly") }
+  (took, reply)
+}
+
+fn amend_twice() {
+  _ = tasks.sleep(1s)
+  save_forecast(1) catch e { panic("{e}") }
+  _ = tasks.sleep(10s)
+  save_forecast(2) catch e { panic("{e}") }
 }
 
 fn main() {
-  program = Env.get("PROGRAM") else panic("PROGRAM isn't set")
-  port = settings.port("PORT") else panic("PORT isn't set")
+  server = Server {
+    program: Env.get("PROGRAM") else panic("PROGRAM isn't set"),
+    port: settings.port("PORT") else panic("PORT isn't set"),
+  }
+
   io.save("coast", coast)
 
-  // A faster machine needs more routes to keep it busy.
-  for ramp_count in [180, 540, 1620] {
-    reply = first_reply(program, port, ramp_count) else continue
+  // The start has to outlast the amendments, so each run says how many ramps the next one needs.
+  var ramp_count = 20
+  var took = server.run(ramp_count, () => {}).0
+  for _ in 0..3 {
+    ramp_count = ramp_count * 16_000 / took.ms()
+    (this_time, reply) = server.run(ramp_count, amend_twice)
+    took = this_time
+    if took < 12s { continue }
     if reply == "OK a 1 calm, as of 1Jan 02:00\nS 0.00m nodata 1Jan 03:00" { return }
     panic("a wrong reply: {reply}")
   }
