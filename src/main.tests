@@ -627,3 +627,17 @@ test "the first reply takes in every file from before and during the start" (
     }
   })
 }
+
+const joined_headlands = """
+  [[0,0], [0.01,-0.01], [0.02,0], [0.01,0.01], [0.03,0.03], [0.04,0.02], [0.05,0.03], [0.04,0.04],
+   [0,0]]
+  """
+
+test "a slanted line between two headlands isn't a sea wall" {
+  weather =
+    forecast_of([row(0, knots: 20, from: 135, swell_metres: 3)]).replace(`"from": 0`, `"from": 135`)
+  with_server(collection([polygon([joined_headlands])]), spot("[0.02, 0.0201]"), weather, () => {
+    expect ask_calm("09T00:00Z 1h 20kn 4m")
+      == "OK a1 1 calm, as of 9Jan 00:00\nS 3.73m nodata 9Jan 01:00"
+  })
+}
