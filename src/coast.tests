@@ -182,15 +182,24 @@ fn tile(drawn: Survey, inside: fn(Spot) -> F64) -> List<Text> {
   })
 }
 
-test "cutting a drawn coast into tiles changes nobody's open water" (seed: u32, by_row: Bool) {
+test "cutting a drawn coast into tiles changes nobody's open water" (seed: u32, is_slanted: Bool) {
   var rng = random.new(seed)
 
   // The squares are large, so that no piece is too small to give shelter.
   drawn = Survey { ..survey.draw(edit rng), origin: km(0.0, 0.0), square_metres: 1000.0 }
   corner = drawn.draw_corner(edit rng)
-  border = F64(if by_row { corner.y } else { corner.x }) + 0.5 * F64(rng.below(5) - 2)
+  (east, north) = if is_slanted {
+    (1 + rng.below(5), rng.below(11) - 5)
+  } else {
+    [(1, 0), (0, 1)][rng.below(2)]
+  }
+
+  shift = 0.5 * F64(rng.below(5) - 2)
   tiles = [1.0, -1.0].flat_map(side => {
-    tile(drawn, spot => side * (F64(if by_row { spot.y } else { spot.x }) - border))
+    tile(
+      drawn,
+      spot => side * (F64(east * (spot.x - corner.x) + north * (spot.y - corner.y)) - shift),
+    )
   })
 
   (whole, cut) = (drawn.coast(), parse(collection(tiles)))
@@ -201,5 +210,83 @@ test "cutting a drawn coast into tiles changes nobody's open water" (seed: u32, 
     for degrees in 0..360 {
       expect (cut.open_water(point, degrees) - whole.open_water(point, degrees)).abs() < 0.01
     }
+  }
+}
+
+// Metres along a line that leaves `origin` at any slant, and metres to its right.
+data Frame { origin: Point, degrees: F64 }
+
+fn draw_frame(edit rng: random.Rng) -> Frame {
+  origin = Point { longitude: 340.0 * rng.float() - 170.0, latitude: 140.0 * rng.float() - 70.0 }
+  Frame {
+    origin,
+    degrees: if rng.below(4) == 0 { 90.0 * F64(rng.below(4)) } else { 360.0 * rng.float() },
+  }
+}
+
+fn Frame.point(self, along: F64, right: F64) -> Point {
+  @origin.moved(@degrees + right.atan2(along).to_degrees(), along.hypot(right))
+}
+
+fn Frame.ring(self, corners: Outline) -> Text {
+  points = (corners + [corners[0]]).map(((along, right)) => @point(along, right))
+  "[{points.map(point => "[{point.longitude}, {point.latitude}]").join(", ")}]"
+}
+
+// Returns corners between two distances along the line, each up to `wobble` to either side of
+// `right`. There may be none, or one every few millimetres.
+fn draw_way(edit rng: random.Rng, from: F64, to: F64, right: F64, wobble: F64) -> Outline {
+  stretch = [1.0, 1.0, 0.001, 0.0001][rng.below(4)]
+  fractions = List.filled_by([0, 1, 5, 60][rng.below(4)], _ => 0.5 + stretch * (rng.float() - 0.5))
+  fractions.sorted().map(fraction => {
+    (from + fraction * (to - from), right + wobble * (2.0 * rng.float() - 1.0))
+  })
+}
+
+const first_headland: Outline = [(-1000.0, 0.0), (-500.0, 700.0), (0.0, 0.0)]
+const second_headland: Outline = [(3000.0, 0.0), (3500.0, 700.0), (4000.0, 0.0)]
+
+test "a line between two headlands blocks a route, and changes nobody's open water" (seed: u32) {
+  var rng = random.new(seed)
+  frame = draw_frame(edit rng)
+  wobble = [0.0, 0.001, 0.0045][rng.below(3)]
+  out = draw_way(edit rng, 0.0, 3000.0, 0.0, wobble)
+  back = draw_way(edit rng, 3000.0, 0.0, 0.0, wobble)
+  joined = coast_of([frame.ring(first_headland + out + second_headland + back)])
+  apart = coast_of([frame.ring(first_headland), frame.ring(second_headland)])
+
+  along = 1500.0 + [0.0, 2900.0][rng.below(2)] * (rng.float() - 0.5)
+  point = frame.point(along, [-30.0, -0.1, 0.1, 30.0][rng.below(4)])
+  expect joined.has_shore_between(frame.point(along, -5.0), frame.point(along, 5.0))
+  for degrees in 0..360 {
+    (found, right) = (joined.open_water(point, degrees), apart.open_water(point, degrees))
+    expect (found - right).abs() < 0.01 * right
+  }
+}
+
+test "a spit shelters where it's 3 cm thick, and not where it's under 8 mm" (seed: u32) {
+  var rng = random.new(seed)
+  frame = draw_frame(edit rng)
+
+  // It tapers to a point, 3 km from its root.
+  root = 0.035 * F64(30).pow(rng.float())
+  spit = draw_way(edit rng, 0.0, 3000.0, 0.0, 0.0) + [(3000.0, 0.0), (0.0, -root)]
+  land = coast_of([frame.ring(first_headland + spit)])
+
+  across = (frame.degrees + 90.0).round().to_int() else panic("it's finite")
+  (thin, thick) = (0.008 * rng.float(), 0.03 + (root - 0.031) * rng.float())
+  expect land.open_water(frame.point(3000.0 * (1.0 - thin / root), -5.0), across) == 500_000.0
+  expect land.open_water(frame.point(3000.0 * (1.0 - thick / root), -5.0), across) < 5.1
+}
+
+test "so does a strip between two headlands, with corners of any spacing" (seed: u32) {
+  var rng = random.new(seed)
+  frame = draw_frame(edit rng)
+  out = draw_way(edit rng, 0.0, 3000.0, 0.0, 0.0)
+  back = [(3000.0, -0.03)] + draw_way(edit rng, 3000.0, 0.0, -0.03, 0.0) + [(0.0, -0.03)]
+  land = coast_of([frame.ring(first_headland + out + second_headland + back)])
+  across = (frame.degrees + 90.0).round().to_int() else panic("it's finite")
+  for along in [1500.0, 10.0 + 2980.0 * rng.float()] {
+    expect land.open_water(frame.point(along, -5.0), across) < 5.1
   }
 }
