@@ -16,7 +16,10 @@ pub data Bounds { south_west: Point, north_east: Point }
 
 pub fn Point.coordinates(self) -> (F64, F64) { (@longitude, @latitude) }
 
-fn Point.metres_per_degree_east(self) -> F64 { metres_per_degree * @latitude.to_radians().cos() }
+// It stops shrinking just short of a pole, or an outline's corners there would all seem to touch.
+fn Point.metres_per_degree_east(self) -> F64 {
+  metres_per_degree * max(@latitude.to_radians().cos(), 0.0001)
+}
 
 // Returns how many metres east and north `other` is.
 fn Point.offset_to(self, other: Point) -> (F64, F64) {
@@ -82,18 +85,43 @@ pub fn Point.moved(self, degrees: F64, metres: F64) -> Point {
   }
 }
 
+// Returns the box that reaches this far to each side.
+pub fn Point.surroundings(self, metres: F64) -> Bounds {
+  (east, north) = (metres / @metres_per_degree_east(), metres / metres_per_degree)
+  Bounds {
+    south_west: Point { longitude: @longitude - east, latitude: @latitude - north },
+    north_east: Point { longitude: @longitude + east, latitude: @latitude + north },
+  }
+}
+
+pub fn Bounds.at(point: Point) -> Bounds { Bounds { south_west: point, north_east: point } }
+
 pub fn Bounds.around(points: [Point]) -> Bounds {
   require not points.is_empty()
 
-  var low = points[0], high = points[0]
-  for point in points {
-    low.longitude = min(low.longitude, point.longitude)
-    low.latitude = min(low.latitude, point.latitude)
-    high.longitude = max(high.longitude, point.longitude)
-    high.latitude = max(high.latitude, point.latitude)
-  }
+  var bounds = Bounds.at(points[0])
+  for point in points { bounds = bounds.joined_to(Bounds.at(point)) }
+  bounds
+}
 
-  Bounds { south_west: low, north_east: high }
+pub fn Bounds.joined_to(self, other: Bounds) -> Bounds {
+  Bounds {
+    south_west: Point {
+      longitude: min(@south_west.longitude, other.south_west.longitude),
+      latitude: min(@south_west.latitude, other.south_west.latitude),
+    },
+    north_east: Point {
+      longitude: max(@north_east.longitude, other.north_east.longitude),
+      latitude: max(@north_east.latitude, other.north_east.latitude),
+    },
+  }
+}
+
+pub fn Bounds.overlaps(self, other: Bounds) -> Bool {
+  @south_west.longitude <= other.north_east.longitude
+    and @north_east.longitude >= other.south_west.longitude
+    and @south_west.latitude <= other.north_east.latitude
+    and @north_east.latitude >= other.south_west.latitude
 }
 
 // Returns the width and the height in metres.
@@ -101,8 +129,17 @@ pub fn Bounds.extent(self) -> (F64, F64) { @south_west.offset_to(@north_east) }
 
 // `degrees` is clockwise from north.
 pub fn Ray.new(origin: Point, degrees: F64) -> Ray {
-  east = degrees.to_radians().sin()
-  north = degrees.to_radians().cos()
+  Ray.heading(origin, degrees.to_radians().sin(), degrees.to_radians().cos())
+}
+
+// If the points are the same, it heads north.
+pub fn Ray.through(origin: Point, other: Point) -> Ray {
+  (east, north) = origin.offset_to(other)
+  metres = (east * east + north * north).sqrt()
+  if metres == 0.0 { Ray(origin, 0.0) } else { Ray.heading(origin, east / metres, north / metres) }
+}
+
+fn Ray.heading(origin: Point, east: F64, north: F64) -> Ray {
   scale = origin.metres_per_degree_east()
   Ray {
     origin,
@@ -110,6 +147,13 @@ pub fn Ray.new(origin: Point, degrees: F64) -> Ray {
     across: Slope { eastward: north * scale, northward: -east * metres_per_degree },
   }
 }
+
+pub fn Ray.metres_along(self, point: Point) -> F64 { @along.at(@origin, point) }
+
+pub fn Ray.metres_right(self, point: Point) -> F64 { @across.at(@origin, point) }
+
+// Returns the least and the greatest value of `metres_right` within the bounds.
+pub fn Ray.range_right(self, bounds: Bounds) -> (F64, F64) { @across.range(@origin, bounds) }
 
 fn Slope.at(self, origin: Point, point: Point) -> F64 {
   @eastward * (point.longitude - origin.longitude) + @northward * (point.latitude - origin.latitude)

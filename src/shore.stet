@@ -5,27 +5,67 @@ const edges_per_leaf = 8
 
 pub data Edge { from: Point, to: Point }
 
-pub type Shore { root: Node? }
+pub type Shore { pub readonly edges: List<Edge>, root: Node? }
 
-type Node { bounds: Bounds, contents: Contents }
-type Contents = edges(List<Edge>) | halves(Node, Node)
+// Long edges that slant have large boxes, however close together they are. So a node also has a
+// strip around its edges, which follows the longest.
+type Node { bounds: Bounds, strip: Strip, contents: Contents }
+type Contents = edges(List<Int>) | halves(Node, Node)  // An edge is given by its index.
+
+// What lies between two lines that are parallel to the ray, each this many metres to its right.
+type Strip { ray: Ray, least: F64, most: F64 }
+
+// An edge, with a margin around it.
+type Probe { ends: [Bounds; 2], bounds: Bounds, strip: Strip }
 
 pub fn Shore.new(take edges: List<Edge>) -> Shore {
-  Shore { root: if edges.is_empty() { none } else { Node(edit edges) } }
+  root = if edges.is_empty() { none } else { Node(edges, List.filled_by(edges.size, i => i)) }
+  Shore { edges, root }
 }
 
 // Returns how many metres of open water lie along the ray, up to `reach`.
 pub fn Shore.open_water(self, ray: Ray, reach: F64) -> F64 {
-  if @root is some(root) { root.open_water(ray, reach) } else { reach }
+  if @root is some(root) { root.open_water(@edges, ray, reach) } else { reach }
 }
 
 pub fn Shore.is_within(self, metres: F64, point: Point) -> Bool {
-  @root is some(root) and root.is_within(metres, point)
+  @root is some(root) and root.is_within(@edges, metres, point)
 }
 
 // A ray that starts inside a closed shore crosses it an odd number of times.
 pub fn Shore.surrounds(self, point: Point) -> Bool {
-  @root is some(root) and root.crossings(Ray(point, 0.0)) % 2 == 1
+  @root is some(root) and root.crossings(@edges, Ray(point, 0.0)) % 2 == 1
+}
+
+// Returns the index of each edge that comes within that distance of `edge`, and perhaps of others.
+pub fn Shore.edges_near(self, metres: F64, edge: Edge) -> List<Int> {
+  ends = [edge.from.surroundings(metres), edge.to.surroundings(metres)]
+  strip = Strip.along(edge).widened_to(ends[0]).widened_to(ends[1])
+  probe = Probe { ends, bounds: ends[0].joined_to(ends[1]), strip }
+  var found = List<Int>()
+  if @root is some(root) { root.add_near(@edges, probe, edit found) }
+  found
+}
+
+pub fn Edge.metres(self) -> F64 { @from.metres_to(@to) }
+
+fn Edge.ends(self) -> [Bounds; 2] { [Bounds.at(@from), Bounds.at(@to)] }
+
+fn Edge.bounds(self) -> Bounds { Bounds.at(@from).joined_to(Bounds.at(@to)) }
+
+fn Strip.along(edge: Edge) -> Strip {
+  Strip { ray: Ray.through(edge.from, edge.to), least: 0.0, most: 0.0 }
+}
+
+fn Strip.widened_to(self, bounds: Bounds) -> Strip {
+  (least, most) = @ray.range_right(bounds)
+  Strip { ..self, least: min(@least, least), most: max(@most, most) }
+}
+
+// The strip misses both boxes, and doesn't pass between them.
+fn Strip.is_clear_of(self, ends: [Bounds; 2]) -> Bool {
+  (a, b) = (@ray.range_right(ends[0]), @ray.range_right(ends[1]))
+  max(a.1, b.1) < @least or min(a.0, b.0) > @most
 }
 
 // Returns the edges less any stretch that's drawn there and back, which has no land behind it.
@@ -53,23 +93,58 @@ fn Edge.line(self) -> ((F64, F64), (F64, F64)) {
   if a < b { (a, b) } else { (b, a) }
 }
 
-fn Node.new(edit edges: [Edge]) -> Node {
-  decreases edges.size
+// allow(may-not-terminate): each half has fewer edges than the whole.
+fn Node.new(edges: [Edge], take indexes: List<Int>) -> Node {
+  var starts = Bounds.at(edges[indexes[0]].from), bounds = starts, longest = edges[indexes[0]]
+  for i in indexes {
+    starts = starts.joined_to(Bounds.at(edges[i].from))
+    bounds = bounds.joined_to(edges[i].bounds())
+    if degrees_long(edges[i]) > degrees_long(longest) { longest = edges[i] }
+  }
 
-  bounds = Bounds.around(edges.flat_map(edge => [edge.from, edge.to]))
-  if edges.size <= edges_per_leaf { return Node { bounds, contents: :edges(copy edges) } }
+  var strip = Strip.along(longest)
+  for i in indexes {
+    for end in edges[i].ends() { strip = strip.widened_to(end) }
+  }
 
-  (width, height) = bounds.extent()
-  edges.sort_by(edge => if width > height { edge.from.longitude } else { edge.from.latitude })
-  middle = edges.size / 2
-  Node { bounds, contents: :halves(Node(edit edges[..middle]), Node(edit edges[middle..])) }
+  if indexes.size > edges_per_leaf {
+    (first, second) = halves(edges, indexes, starts)
+    if not first.is_empty() and not second.is_empty() {
+      return Node { bounds, strip, contents: :halves(Node(edges, first), Node(edges, second)) }
+    }
+  }
+
+  Node { bounds, strip, contents: :edges(indexes) }
 }
 
-fn Node.open_water(self, ray: Ray, reach: F64) -> F64 {
+fn degrees_long(edge: Edge) -> F64 {
+  (edge.to.longitude - edge.from.longitude).abs() + (edge.to.latitude - edge.from.latitude).abs()
+}
+
+// Divides the edges by which half of `starts` they begin in.
+fn halves(edges: [Edge], indexes: [Int], starts: Bounds) -> (List<Int>, List<Int>) {
+  (width, height) = starts.extent()
+  middle = starts.south_west.toward(starts.north_east, 0.5)
+  var first = List<Int>(), second = List<Int>()
+  for i in indexes {
+    from = edges[i].from
+    is_first = if width > height {
+      from.longitude < middle.longitude
+    } else {
+      from.latitude < middle.latitude
+    }
+
+    if is_first { first.push(i) } else { second.push(i) }
+  }
+
+  (first, second)
+}
+
+fn Node.open_water(self, edges: [Edge], ray: Ray, reach: F64) -> F64 {
   var nearest = reach
   match @contents {
-    :edges(edges) => for edge in edges {
-      if ray.crossing(edge.from, edge.to) is some(metres) { nearest = min(nearest, metres) }
+    :edges(indexes) => for i in indexes {
+      if ray.crossing(edges[i].from, edges[i].to) is some(metres) { nearest = min(nearest, metres) }
     }
     :halves(a, b) => {
       // The nearer half goes first, since land there usually hides all of the other.
@@ -77,26 +152,46 @@ fn Node.open_water(self, ray: Ray, reach: F64) -> F64 {
       to_b = ray.earliest_crossing(b.bounds)
       near = if to_a <= to_b { a } else { b }
       far = if to_a <= to_b { b } else { a }
-      if min(to_a, to_b) < nearest { nearest = near.open_water(ray, nearest) }
-      if max(to_a, to_b) < nearest { nearest = far.open_water(ray, nearest) }
+      if min(to_a, to_b) < nearest { nearest = near.open_water(edges, ray, nearest) }
+      if max(to_a, to_b) < nearest { nearest = far.open_water(edges, ray, nearest) }
     }
   }
 
   nearest
 }
 
-fn Node.crossings(self, ray: Ray) -> Int {
+fn Node.crossings(self, edges: [Edge], ray: Ray) -> Int {
   if ray.earliest_crossing(@bounds) == F64.infinity() { return 0 }
   match @contents {
-    :edges(edges) => edges.count(edge => ray.crossing(edge.from, edge.to) is not none)
-    :halves(a, b) => a.crossings(ray) + b.crossings(ray)
+    :edges(indexes) => indexes.count(i => ray.crossing(edges[i].from, edges[i].to) is not none)
+    :halves(a, b) => a.crossings(edges, ray) + b.crossings(edges, ray)
   }
 }
 
-fn Node.is_within(self, metres: F64, point: Point) -> Bool {
+fn Node.is_within(self, edges: [Edge], metres: F64, point: Point) -> Bool {
   if point.metres_to_bounds(@bounds) > metres { return false }
   match @contents {
-    :edges(edges) => edges.any(edge => point.metres_to_edge(edge.from, edge.to) <= metres)
-    :halves(a, b) => a.is_within(metres, point) or b.is_within(metres, point)
+    :edges(indexes) => indexes.any(i => point.metres_to_edge(edges[i].from, edges[i].to) <= metres)
+    :halves(a, b) => a.is_within(edges, metres, point) or b.is_within(edges, metres, point)
+  }
+}
+
+fn Node.add_near(self, edges: [Edge], probe: Probe, edit found: List<Int>) {
+  if not @bounds.overlaps(probe.bounds)
+      or @strip.is_clear_of(probe.ends)
+      or probe.strip.is_clear_of([@bounds, @bounds]) {
+    return
+  }
+
+  match @contents {
+    :edges(indexes) => for i in indexes {
+      if edges[i].bounds().overlaps(probe.bounds) and not probe.strip.is_clear_of(edges[i].ends()) {
+        found.push(i)
+      }
+    }
+    :halves(a, b) => {
+      a.add_near(edges, probe, edit found)
+      b.add_near(edges, probe, edit found)
+    }
   }
 }

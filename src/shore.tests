@@ -65,6 +65,25 @@ test "the tree finds the nearest land, to within one of those steps" (seed: u32)
   expect shore.is_within(metres + 0.001, origin) and not shore.is_within(metres - 15.0, origin)
 }
 
+test "the tree finds every edge that comes near another" (seed: u32, edge_count: u8) {
+  var rng = random.new(seed)
+  from = somewhere(edit rng)
+  probe = Edge { from, to: from.toward(somewhere(edit rng), F64(rng.below(2))) }
+
+  // Every other edge passes within a metre of it, and may start or end there.
+  edges = List.filled_by(Int(edge_count), i => {
+    beside = probe.from.toward(probe.to, F64(rng.below(5)) / 4.0).moved(360.0 * rng.float(), 0.99)
+    (near, far) = (if i % 2 == 0 { beside } else { somewhere(edit rng) }, somewhere(edit rng))
+    Edge {
+      from: near.toward(far, -0.1 * F64(rng.below(2))),
+      to: near.toward(far, 0.1 * F64(rng.below(2))),
+    }
+  })
+
+  found = Shore(edges).edges_near(1.0, probe)
+  for i in 0..edges.size by 2 { expect found.has(i) }
+}
+
 test "no ray escapes from a closed shore, even through a corner" {
   corners = List.filled_by(361, degrees => {
     radians = F64(degrees % 360).to_radians()
