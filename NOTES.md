@@ -48,8 +48,9 @@ None.
   nor can a shore that's north of 80 degrees south.
 - Land under 200 m across blocks a route, but gives no shelter. That's a whole polygon's width or
   its height, whichever is greater.
-- So does a line that an outline draws there and back, as cutting a coast into tiles can leave
-  across a bay. Any land with some thickness counts in full, however thin or low it is.
+- So does any stretch where a polygon's rings run along themselves or each other, to within about
+  1 cm, as cutting a coast into tiles can leave across a bay. That includes the thin end of a long
+  spit. Thicker land counts in full, however low it is.
 - A ramp, a site or a route is refused within about 1 m of a sheltering shore.
 - A ramp, a site or any part of a route is refused within about 1 cm of any shore, even a rock's.
 - A route is measured every 100 m, and near shelter in steps of at most a quarter of the distance to

@@ -1,14 +1,12 @@
 // The land, as a GeoJSON file of polygons gives it. Everything else is taken to be open sea.
 import json
 import ./geo { Bounds, Point, Ray }
+import ./outline { Outline, touching_metres }
 import ./shore { Edge, Shore }
 
 // Swell closes up behind anything that's shorter than its own wavelength. So a smaller rock is in a
 // boat's way, but gives no shelter, however much of the horizon it hides.
 const min_sheltering_metres = 200.0
-
-// This is far more than any rounding error, and far less than a chart can show.
-const touching_metres = 0.01
 
 // Even a gale's waves have nearly stopped growing by this distance.
 pub const horizon_metres = 500_000
@@ -20,22 +18,26 @@ pub type Coast { islands: List<Island>, all_land: Shore, sheltering_land: Shore 
 // One polygon. Its edges include those of its holes, such as a lagoon.
 type Island { edges: List<Edge>, bounds: Bounds }
 
+type Polygon { island: Island, sheltering_edges: List<Edge> }
+
 pub fn parse(bytes: [u8]) -> Coast fails json.Error {
   document = json.parse(bytes)
-  var islands = List<Island>()
+  var polygons = List<Polygon>()
   for feature in document.at("features").items() {
     geometry = feature.at("geometry")
     coordinates = geometry.at("coordinates")
     match geometry.at("type").text() {
-      "Polygon" => islands.push(read_island(coordinates))
-      "MultiPolygon" => islands.append(coordinates.list(read_island))
+      "Polygon" => polygons.push(read_polygon(coordinates))
+      "MultiPolygon" => polygons.append(coordinates.list(read_polygon))
       else => fail geometry.at("type").error("must be Polygon or MultiPolygon, drawn around land")
     }
   }
 
-  all_land = Shore(islands.flat_map(island => island.edges))
-  sheltering_land = Shore(islands.flat_map(Island.sheltering_edges))
-  Coast { islands, all_land, sheltering_land }
+  Coast {
+    all_land: Shore(polygons.flat_map(polygon => polygon.island.edges)),
+    sheltering_land: Shore(polygons.flat_map(polygon => polygon.sheltering_edges)),
+    islands: polygons.map(polygon => polygon.island),
+  }
 }
 
 // Reads a GeoJSON position, which has its longitude first, and may end with a height.
@@ -48,26 +50,29 @@ pub fn read_point(node: json.Node) -> Point fails json.Error {
   Point { longitude: numbers[0], latitude: numbers[1] }
 }
 
-fn read_island(polygon: json.Node) -> Island fails json.Error {
+fn read_polygon(polygon: json.Node) -> Polygon fails json.Error {
   rings = polygon.list(min_items: 1, read_ring)
   if rings.size > 1 { check_holes(polygon, rings) }
   edges = rings.flat_map(ring => ring)
-  Island { bounds: Bounds.around(edges.map(edge => edge.from)), edges }
+  Polygon {
+    island: Island { bounds: Bounds.around(edges.map(edge => edge.from)), edges },
+    sheltering_edges: sheltering_edges(Outline(rings)),
+  }
 }
 
 // A ring outside the first would add to the polygon's size, so two rocks could shelter as an
 // island.
 fn check_holes(polygon: json.Node, rings: [List<Edge>]) fails json.Error {
-  outline = Shore(rings[0])
+  first_ring = Shore(rings[0])
   for i, node in polygon.items() {
-    if i > 0 and rings[i].find_where(edge => is_outside(edge.from, outline)) is some(corner) {
+    if i > 0 and rings[i].find_where(edge => is_outside(edge.from, first_ring)) is some(corner) {
       fail node.error("has corner {corner} outside the polygon's first ring, so it isn't a hole")
     }
   }
 }
 
-fn is_outside(point: Point, outline: Shore) -> Bool {
-  not outline.surrounds(point) and not outline.is_within(touching_metres, point)
+fn is_outside(point: Point, ring: Shore) -> Bool {
+  not ring.surrounds(point) and not ring.is_within(touching_metres, point)
 }
 
 fn read_ring(ring: json.Node) -> List<Edge> fails json.Error {
@@ -88,8 +93,8 @@ fn makes_false_land(edge: Edge) -> Bool {
     and max(edge.from.latitude, edge.to.latitude) > southernmost_sea_latitude
 }
 
-fn Island.sheltering_edges(self) -> List<Edge> {
-  edges = shore.without_doubled(@edges)
+fn sheltering_edges(welded: Outline) -> List<Edge> {
+  edges = welded.edges_with_land()
   if edges.is_empty() { return [] }
   (width, height) = Bounds.around(edges.flat_map(edge => [edge.from, edge.to])).extent()
   if max(width, height) >= min_sheltering_metres { edges } else { [] }

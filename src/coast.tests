@@ -54,13 +54,13 @@ test "a lagoon is water, and where two polygons overlap is land" {
 test "a drawn polygon is refused just if a later ring has a corner outside its first" (seed: u32) {
   var rng = random.new(seed)
   drawn = survey.draw(edit rng)
-  outline = drawn.islands[0].rings[0]
-  alone = Survey { ..drawn, islands: [survey.Island { rings: [outline] }] }
+  outer = drawn.islands[0].rings[0]
+  alone = Survey { ..drawn, islands: [survey.Island { rings: [outer] }] }
 
   // Most corners are on the land or its shore, so that one stray corner often decides.
   spots = List.filled_by(100, _ => survey.draw_spot(edit rng))
-  ashore = outline + spots.filter(spot => not alone.is_water(spot))
-  rings = [outline] + List.filled_by(1 + rng.below(3), _ => {
+  ashore = outer + spots.filter(spot => not alone.is_water(spot))
+  rings = [outer] + List.filled_by(1 + rng.below(3), _ => {
     corners = List.filled_by(3, _ => {
       if rng.below(8) == 0 { survey.draw_spot(edit rng) } else { ashore[rng.below(ashore.size)] }
     })
@@ -151,11 +151,11 @@ test "a line that has no land behind it gives no shelter" {
 }
 
 // Positions in a survey's squares, which a cut can put between the grid's lines.
-type Outline = List<(F64, F64)>
+type Corners = List<(F64, F64)>
 
 // Returns the part of a ring where `inside` isn't negative, by Sutherland and Hodgman's method.
-fn clipped(ring: [Spot], inside: fn(Spot) -> F64) -> Outline {
-  var kept = Outline()
+fn clipped(ring: [Spot], inside: fn(Spot) -> F64) -> Corners {
+  var kept = Corners()
   for i in 1..ring.size {
     (a, b) = (ring[i - 1], ring[i])
     if inside(a) >= 0.0 { kept.push((F64(a.x), F64(a.y))) }
@@ -172,9 +172,9 @@ fn clipped(ring: [Spot], inside: fn(Spot) -> F64) -> Outline {
 
 fn tile(drawn: Survey, inside: fn(Spot) -> F64) -> List<Text> {
   drawn.islands.filter_map(island => {
-    outlines = island.rings.map(ring => clipped(ring, inside)).filter(outline => outline.size >= 3)
-    rings = outlines.map(outline => {
-      points = (outline + [outline[0]]).map(((x, y)) => drawn.point(x, y))
+    pieces = island.rings.map(ring => clipped(ring, inside)).filter(piece => piece.size >= 3)
+    rings = pieces.map(piece => {
+      points = (piece + [piece[0]]).map(((x, y)) => drawn.point(x, y))
       "[{points.map(point => "[{point.longitude}, {point.latitude}]").join(", ")}]"
     })
 
@@ -185,8 +185,10 @@ fn tile(drawn: Survey, inside: fn(Spot) -> F64) -> List<Text> {
 test "cutting a drawn coast into tiles changes nobody's open water" (seed: u32, is_slanted: Bool) {
   var rng = random.new(seed)
 
-  // The squares are large, so that no piece is too small to give shelter.
-  drawn = Survey { ..survey.draw(edit rng), origin: km(0.0, 0.0), square_metres: 1000.0 }
+  // The squares are large, so that no piece is too small to give shelter. A slanted border can
+  // cut off as little as a twentieth of one.
+  square_metres = if is_slanted { 5000.0 } else { 1000.0 }
+  drawn = Survey { ..survey.draw(edit rng), origin: km(0.0, 0.0), square_metres }
   corner = drawn.draw_corner(edit rng)
   (east, north) = if is_slanted {
     (1 + rng.below(5), rng.below(11) - 5)
@@ -228,14 +230,14 @@ fn Frame.point(self, along: F64, right: F64) -> Point {
   @origin.moved(@degrees + right.atan2(along).to_degrees(), along.hypot(right))
 }
 
-fn Frame.ring(self, corners: Outline) -> Text {
+fn Frame.ring(self, corners: Corners) -> Text {
   points = (corners + [corners[0]]).map(((along, right)) => @point(along, right))
   "[{points.map(point => "[{point.longitude}, {point.latitude}]").join(", ")}]"
 }
 
 // Returns corners between two distances along the line, each up to `wobble` to either side of
 // `right`. There may be none, or one every few millimetres.
-fn draw_way(edit rng: random.Rng, from: F64, to: F64, right: F64, wobble: F64) -> Outline {
+fn draw_way(edit rng: random.Rng, from: F64, to: F64, right: F64, wobble: F64) -> Corners {
   stretch = [1.0, 1.0, 0.001, 0.0001][rng.below(4)]
   fractions = List.filled_by([0, 1, 5, 60][rng.below(4)], _ => 0.5 + stretch * (rng.float() - 0.5))
   fractions.sorted().map(fraction => {
@@ -243,8 +245,8 @@ fn draw_way(edit rng: random.Rng, from: F64, to: F64, right: F64, wobble: F64) -
   })
 }
 
-const first_headland: Outline = [(-1000.0, 0.0), (-500.0, 700.0), (0.0, 0.0)]
-const second_headland: Outline = [(3000.0, 0.0), (3500.0, 700.0), (4000.0, 0.0)]
+const first_headland: Corners = [(-1000.0, 0.0), (-500.0, 700.0), (0.0, 0.0)]
+const second_headland: Corners = [(3000.0, 0.0), (3500.0, 700.0), (4000.0, 0.0)]
 
 test "a line between two headlands blocks a route, and changes nobody's open water" (seed: u32) {
   var rng = random.new(seed)

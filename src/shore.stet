@@ -68,31 +68,6 @@ fn Strip.is_clear_of(self, ends: [Bounds; 2]) -> Bool {
   max(a.1, b.1) < @least or min(a.0, b.0) > @most
 }
 
-// Returns the edges less any stretch that's drawn there and back, which has no land behind it.
-// Cutting a polygon into tiles leaves one wherever a tile's border passes through a bay.
-pub fn without_doubled(take edges: List<Edge>) -> List<Edge> {
-  edges.sort_by(Edge.line)
-  var kept = List<Edge>()
-  for on_one_line in edges.chunks_by(Edge.line) {
-    // Going along the line, each end either starts or finishes a stretch that's drawn just once.
-    ends = on_one_line.flat_map(edge => [edge.from, edge.to]).sorted_by(Point.coordinates)
-    for i in 0..ends.size by 2 {
-      if ends[i] != ends[i + 1] { kept.push(Edge { from: ends[i], to: ends[i + 1] }) }
-    }
-  }
-
-  kept
-}
-
-// Returns two positions that name the edge's line. Rounding bends a slanted line at each corner, so
-// slanted edges share one only if they have the same ends.
-fn Edge.line(self) -> ((F64, F64), (F64, F64)) {
-  if @from.latitude == @to.latitude { return ((0.0, @to.latitude), (1.0, @to.latitude)) }
-  if @from.longitude == @to.longitude { return ((@to.longitude, 0.0), (@to.longitude, 1.0)) }
-  (a, b) = (@from.coordinates(), @to.coordinates())
-  if a < b { (a, b) } else { (b, a) }
-}
-
 // allow(may-not-terminate): each half has fewer edges than the whole.
 fn Node.new(edges: [Edge], take indexes: List<Int>) -> Node {
   var starts = Bounds.at(edges[indexes[0]].from), bounds = starts, longest = edges[indexes[0]]
