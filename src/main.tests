@@ -641,3 +641,43 @@ test "a slanted line between two headlands isn't a sea wall" {
       == "OK a1 1 calm, as of 9Jan 00:00\nS 3.73m nodata 9Jan 01:00"
   })
 }
+
+const bay = """
+  [[0,0], [0.01,0], [0.01,-0.02], [0.03,-0.02], [0.03,0], [0.04,0], [0.04,-0.04], [0,-0.04], [0,0]]
+  """
+
+// Starts the server in the bay, and returns what it logs as it refuses these rings in its place.
+fn refusal_of(rings: [Text]) -> Text {
+  var log = ""
+  weather = forecast_of([row(0, knots: 0, swell_metres: 3)])
+  with_server(collection([polygon([bay])]), spot("[0.02, -0.018]"), weather, () => {
+    expect height_at(0) == "2.24m"
+
+    kill()
+    write_file("coast", collection([polygon([box(1.0, 1.0, 2.0, 2.0)]), polygon(rings)]))
+    since = checkpoint()
+    start([])
+    expect since.exit_codes() == [2]
+    log = since.log_lines().join("\n")
+  })
+
+  log
+}
+
+test "an outline that crosses itself stops the server from starting, and it says where" {
+  swapped = bay.replace("[0.01,0]", "X").replace("[0.03,0]", "[0.01,0]").replace("X", "[0.03,0]")
+  log = refusal_of([swapped])
+  expect log.contains("features[1].geometry.coordinates[0]")
+  expect log.contains("crosses itself at [0.0200000, -0.0100000]")
+}
+
+test "so does a hole that crosses its outline" {
+  log = refusal_of([bay, box(0.005, -0.003, 0.035, -0.002)])
+  expect log.contains("features[1].geometry.coordinates[1]")
+  expect log.contains("crosses ring 0 at [0.0100000, -0.00")
+    or log.contains("crosses ring 0 at [0.0300000, -0.00")
+}
+
+test "so does a hole that spans the bay from shore to shore" {
+  expect refusal_of([bay, box(0.01, -0.003, 0.03, -0.002)]).contains("isn't a hole")
+}
