@@ -51,7 +51,9 @@ test "a lagoon is water, and where two polygons overlap is land" {
   expect not land.is_land(each(km(2.0, 2.0), km(4.0, -1.0), km(4.0, 10.0), km(13.0, 4.0)))
 }
 
-test "a drawn polygon is refused just if a later ring has a corner outside its first" (seed: u32) {
+test "a drawn polygon is refused just if a later ring strays outside its first, or crosses one" (
+  seed: u32,
+) {
   var rng = random.new(seed)
   drawn = survey.draw(edit rng)
   outer = drawn.islands[0].rings[0]
@@ -68,11 +70,14 @@ test "a drawn polygon is refused just if a later ring has a corner outside its f
     corners + [corners[0]]
   })
 
-  whole = Survey { ..drawn, islands: [survey.Island { rings }] }
+  island = survey.Island { rings }
+  whole = Survey { ..drawn, islands: [island] }
   if rings.find_where(ring => ring.any(corner => alone.is_water(corner))) is some(stray) {
     expect whole.coast() fails json.Error(e)
-      and e.path == "features[0].geometry.coordinates[{stray}]"
-  } else {
+      and (e.path == "features[0].geometry.coordinates[{stray}]" or "{e}".contains("crosses"))
+  } else if island.is_tangled() == true {
+    expect whole.coast() fails json.Error { .. }
+  } else if island.is_tangled() == false {
     expect whole.coast() succeeds
   }
 }
@@ -290,5 +295,56 @@ test "so does a strip between two headlands, with corners of any spacing" (seed:
   across = (frame.degrees + 90.0).round().to_int() else panic("it's finite")
   for along in [1500.0, 10.0 + 2980.0 * rng.float()] {
     expect land.open_water(frame.point(along, -5.0), across) < 5.1
+  }
+}
+
+// The grid is so small that rings often share corners and stretches, and cross at them.
+fn draw_scrawl(edit rng: random.Rng) -> survey.Island {
+  var rings = List.filled_by(1 + rng.below(2), _ => {
+    corners = List.filled_by(3 + rng.below(5), _ => Spot { x: rng.below(3), y: rng.below(4) })
+    corners + [corners[0]]
+  })
+
+  // Half are holes in a box, which they may touch.
+  box = [(0, 0), (3, 0), (3, 3), (0, 3), (0, 0)].map(((x, y)) => Spot { x, y })
+  if rng.below(2) == 0 { rings.insert(0, box) }
+  survey.Island { rings }
+}
+
+// The squares are 100 m across. Edges may get more corners, and every corner may be 3 mm out.
+fn drawn_roughly(edit rng: random.Rng, frame: Frame, ring: [Spot]) -> Text {
+  (most_extra, error) = ([0, 3, 40][rng.below(3)], [0.0, 0.003][rng.below(2)])
+  var corners = Corners()
+  for i in 1..ring.size {
+    (a, b) = (ring[i - 1], ring[i])
+    extra = List.filled_by(rng.below(most_extra + 1), _ => rng.float())
+    for fraction in [0.0] + extra.sorted() {
+      (off, angle) = (error * rng.float(), 7.0 * rng.float())
+      corners.push(
+        (
+          100.0 * (F64(a.x) + fraction * F64(b.x - a.x)) + off * angle.sin(),
+          100.0 * (F64(a.y) + fraction * F64(b.y - a.y)) + off * angle.cos(),
+        )
+      )
+    }
+  }
+
+  frame.ring(corners)
+}
+
+test "rings are refused just if they cross, however they touch and whatever their slant" (
+  seed: u32,
+) {
+  var rng = random.new(seed)
+  for _ in 0..20 {
+    (scrawl, frame) = (draw_scrawl(edit rng), draw_frame(edit rng))
+    is_tangled = scrawl.is_tangled() else continue
+    rings = scrawl.rings.map(ring => drawn_roughly(edit rng, frame, ring))
+    file = collection([feature("Polygon", "[{rings.join(", ")}]")])
+    if is_tangled {
+      expect parse(file) fails json.Error { .. }
+    } else {
+      expect parse(file) succeeds
+    }
   }
 }

@@ -92,27 +92,75 @@ fn lies_on(a: Spot, b: Spot, spot: Spot) -> Bool {
   side(a, b, spot) == 0 and (spot.x - a.x) * (spot.x - b.x) + (spot.y - a.y) * (spot.y - b.y) <= 0
 }
 
+fn crosses(a: Spot, b: Spot, from: Spot, to: Spot) -> Bool {
+  side(a, b, from) * side(a, b, to) < 0 and side(from, to, a) * side(from, to, b) < 0
+}
+
 pub fn Survey.meets_shore(self, from: Spot, to: Spot) -> Bool {
   @islands.flat_map(Island.edges).any(((a, b)) => {
-    crosses = side(a, b, from) * side(a, b, to) < 0 and side(from, to, a) * side(from, to, b) < 0
-    crosses or lies_on(a, b, from) or lies_on(a, b, to) or lies_on(from, to, a)
+    crosses(a, b, from, to) or lies_on(a, b, from) or lies_on(a, b, to) or lies_on(from, to, a)
   })
 }
 
 // This counts windings along a row, where the real code counts crossings up a column.
-fn encloses(ring: [Spot], spot: Spot) -> Bool {
-  var windings = 0
+fn windings(ring: [Spot], spot: Spot) -> Int {
+  var count = 0
   for i in 1..ring.size {
     (a, b) = (ring[i - 1], ring[i])
-    if a.y <= spot.y < b.y and side(a, b, spot) > 0 { windings += 1 }
-    if b.y <= spot.y < a.y and side(a, b, spot) < 0 { windings -= 1 }
+    if a.y <= spot.y < b.y and side(a, b, spot) > 0 { count += 1 }
+    if b.y <= spot.y < a.y and side(a, b, spot) < 0 { count -= 1 }
   }
 
-  windings != 0
+  count
 }
+
+fn encloses(ring: [Spot], spot: Spot) -> Bool { windings(ring, spot) != 0 }
 
 pub fn Survey.is_water(self, spot: Spot) -> Bool {
   not @meets_shore(spot, spot) and @islands.all(island => {
     not encloses(island.rings[0], spot) or island.rings[1..].any(ring => encloses(ring, spot))
   })
+}
+
+// Returns whether rings cross or a hole lies outside, going by the areas that the rings wind
+// around. A line that a ring draws twice has no area, so that may not be enough to tell.
+pub fn Island.is_tangled(self) -> Bool? {
+  edges = @edges()
+  if edges.any(((a, b)) => edges.any(((c, d)) => crosses(a, b, c, d))) { return true }
+
+  // On a grid that's this much finer, there's a probe just to each side of every part of an edge.
+  fine = 10_000
+  rings = @rings.map(ring => ring.map(spot => Spot { x: fine * spot.x, y: fine * spot.y }))
+  probes = edges.flat_map(((a, b)) => steps(a, b)).flat_map(((a, b)) => {
+    [1, -1].map(way => Spot {
+      x: fine * (a.x + b.x) / 2 + way * (b.y - a.y),
+      y: fine * (a.y + b.y) / 2 - way * (b.x - a.x),
+    })
+  })
+
+  for i, ring in rings {
+    counts = Set.of(probes.map(probe => windings(ring, probe)).filter(count => count != 0))
+    if counts.size > 1 { return true }
+    if probes.any(probe => encloses(ring, probe) and not encloses(rings[0], probe)) { return true }
+    for other in rings[..i] {
+      areas = probes.map(probe => (encloses(ring, probe), encloses(other, probe)))
+      if [(true, true), (true, false), (false, true)].all(area => areas.has(area)) { return true }
+    }
+  }
+
+  if @rings.any(draws_a_line_twice) { none } else { false }
+}
+
+// Cuts an edge at each spot that lies on it.
+fn steps(a: Spot, b: Spot) -> List<(Spot, Spot)> {
+  count = (b.x - a.x).abs().gcd((b.y - a.y).abs())
+  List.filled_by(count, i => {
+    (x, y) = ((b.x - a.x) / count, (b.y - a.y) / count)
+    (Spot { x: a.x + i * x, y: a.y + i * y }, Spot { x: a.x + (i + 1) * x, y: a.y + (i + 1) * y })
+  })
+}
+
+fn draws_a_line_twice(ring: [Spot]) -> Bool {
+  parts = Island { rings: [copy ring] }.edges().flat_map(((a, b)) => steps(a, b))
+  parts.any(((a, b)) => parts.count(part => part == (a, b) or part == (b, a)) > 1)
 }
