@@ -51,6 +51,9 @@ None.
 - So does any stretch where a polygon's rings run along themselves or each other, to within about
   1 cm, as cutting a coast into tiles can leave across a bay. That includes the thin end of a long
   spit. Thicker land counts in full, however low it is.
+- A ring that runs along a shore, and leaves it on the other side, has crossed it. So has a line
+  that's drawn there and back through a shore.
+- A hole that lies outside its outline is refused, even if its corners only touch the shore.
 - A ramp, a site or a route is refused within about 1 m of a sheltering shore.
 - A ramp, a site or any part of a route is refused within about 1 cm of any shore, even a rock's.
 - A route is measured every 100 m, and near shelter in steps of at most a quarter of the distance to

@@ -115,8 +115,9 @@ breaks a rule below, stops the server from starting, and it says where.
 
 - **The coast** is a GeoJSON FeatureCollection of Polygons and MultiPolygons around the land. One
   that crosses the 180th meridian has to be cut in two there. A polygon's later rings are holes, so
-  none of their corners may be more than about 1 cm outside its first ring. Nothing checks that an
-  outline doesn't cross itself, or that a hole stays inside between its corners.
+  they may not stray more than about 1 cm outside its first ring. No ring may cross itself or
+  another of that polygon's, and the message gives the position of a crossing. Touching, or running
+  along a shore to within about 1 cm, isn't crossing. Separate polygons may overlap.
 - **The places** are the sites, and the ramps with one route to each site that they serve. `via`
   lists a route's waypoints. Every position, even a ramp's, has to be in the water, and no route may
   touch land. A name is up to 20 letters, digits and hyphens.
@@ -223,7 +224,9 @@ Proved of any places file that's accepted:
 These are only tested:
 - Telling land from water, and accepting places and routes that are in the water. On drawn coasts
   with bays, lagoons, rocks and overlapping islands, they're compared with exact arithmetic.
-- Refusing a polygon's ring that strays outside its first, which is compared in the same way.
+- Refusing a polygon's ring that crosses, or strays outside its first, which is compared in the same
+  way. That a coast of two million corners loads in under a minute.
+- That a line which an outline draws there and back gives no shelter, and that land 3 cm thick does.
 - Measuring a place's shelter, which is compared with a plain version on such coasts. That includes
   the length of open water that chop grows with.
 - That a route is measured often enough, and isn't put rougher than it should be. Routes past drawn

@@ -1,5 +1,6 @@
 // The land, as a GeoJSON file of polygons gives it. Everything else is taken to be open sea.
 import json
+import ./crossing { Crossing }
 import ./geo { Bounds, Point, Ray }
 import ./outline { Outline, touching_metres }
 import ./shore { Edge, Shore }
@@ -12,6 +13,8 @@ const min_sheltering_metres = 200.0
 pub const horizon_metres = 500_000
 
 const southernmost_sea_latitude = -80.0
+
+type ShownDegrees = Decimal(7)  // which is to about 1 cm
 
 pub type Coast { islands: List<Island>, all_land: Shore, sheltering_land: Shore }
 
@@ -52,21 +55,41 @@ pub fn read_point(node: json.Node) -> Point fails json.Error {
 
 fn read_polygon(polygon: json.Node) -> Polygon fails json.Error {
   rings = polygon.list(min_items: 1, read_ring)
-  if rings.size > 1 { check_holes(polygon, rings) }
+  welded = Outline(rings) catch found { fail crossing_error(polygon, found) }
+  if rings.size > 1 { check_holes(polygon, rings, welded) }
   edges = rings.flat_map(ring => ring)
   Polygon {
     island: Island { bounds: Bounds.around(edges.map(edge => edge.from)), edges },
-    sheltering_edges: sheltering_edges(Outline(rings)),
+    sheltering_edges: sheltering_edges(welded),
   }
 }
 
+// Nobody can tell which side of a crossing was meant to be land, and a guess could close a bay.
+fn crossing_error(polygon: json.Node, found: Crossing) -> json.Error fails json.Error {
+  ring = polygon.items().list()[found.ring]
+  (east, north) = (as_shown(found.at.longitude), as_shown(found.at.latitude))
+  if found.other_ring == found.ring { return ring.error("crosses itself at [{east}, {north}]") }
+  ring.error("crosses ring {found.other_ring} at [{east}, {north}]")
+}
+
+fn as_shown(degrees: F64) -> ShownDegrees {
+  ShownDegrees.units((degrees * 1e7).round().to_int() else panic("a position is finite"))
+}
+
 // A ring outside the first would add to the polygon's size, so two rocks could shelter as an
-// island.
-fn check_holes(polygon: json.Node, rings: [List<Edge>]) fails json.Error {
+// island. One with all its corners on the shore could still close a bay.
+fn check_holes(polygon: json.Node, rings: [List<Edge>], welded: Outline) fails json.Error {
   first_ring = Shore(rings[0])
   for i, node in polygon.items() {
     if i > 0 and rings[i].find_where(edge => is_outside(edge.from, first_ring)) is some(corner) {
       fail node.error("has corner {corner} outside the polygon's first ring, so it isn't a hole")
+    }
+  }
+
+  first_welded = Shore(welded.edges_of(0))
+  for i, node in polygon.items() {
+    if i > 0 and welded.edges_of(i).any(edge => is_outside(edge.middle(), first_welded)) {
+      fail node.error("has an edge outside the polygon's first ring, so it isn't a hole")
     }
   }
 }

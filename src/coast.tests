@@ -348,3 +348,31 @@ test "rings are refused just if they cross, however they touch and whatever thei
     }
   }
 }
+
+test "a shore that never meets itself loads, however finely ragged it is" (seed: u32) {
+  var rng = random.new(seed)
+  (spacing, depth) = (0.002 + 0.02 * rng.float(), 0.01 * F64(100).pow(rng.float()))
+  teeth = List.filled_by(200, i => (spacing * F64(i), depth * rng.float()))
+  inland: Corners = [(300.0, -300.0), (300.0, -300.0), (-300.0, -300.0)]
+  expect coast_of([draw_frame(edit rng).ring(teeth + inland)]) succeeds
+}
+
+test "a crossing is found among corners of any spacing, and at any angle" (seed: u32) {
+  var rng = random.new(seed)
+  frame = draw_frame(edit rng)
+
+  // The two sides of a bow tie each have 100 corners around its knot.
+  (spacing, slope) = (0.002 * F64(500).pow(rng.float()), 0.0001 * F64(10_000).pow(rng.float()))
+  sides = [1.0, -1.0].map(side => {
+    alongs = [-500.0] + List.filled_by(100, i => spacing * (F64(i - 50) + rng.float())) + [500.0]
+    alongs.map(along => (along, side * slope * along))
+  })
+
+  expect coast_of([frame.ring(sides[0] + sides[1].reversed())]) fails json.Error(e)
+    and frame.origin.metres_to(position_in("{e}")) < 0.05 + 0.02 / slope
+}
+
+fn position_in(message: Str) -> Point {
+  position = message.cut_text("crosses itself at ").1 else panic("{message}")
+  read_point(json.parse(position).root())
+}

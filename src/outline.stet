@@ -1,5 +1,6 @@
 // Finds where a polygon's rings run along each other or themselves. Rounding bends a line at every
 // corner, so the two ways are first welded together, and can then be compared exactly.
+import ./crossing { Crossing }
 import ./geo { Point, Ray }
 import ./shore { Edge, Shore }
 
@@ -15,36 +16,76 @@ const steepest_along = 0.01
 
 // A polygon in which rings that touch have the very same corners there. Each ring lists indexes of
 // corners, and goes on from its last to its first.
-pub type Outline { corners: List<Point>, rings: List<List<Int>> }
+pub data Outline { corners: List<Point>, rings: List<List<Int>> }
 
 // Each ring's edges are in order, and it ends where it starts.
-pub fn Outline.new(drawn: [List<Edge>]) -> Outline {
-  whole = Shore(drawn.flatten())
-  rings = drawn.map(ring => ring.flat_map(edge => cut_where_it_parts(edge, whole)))
+pub fn Outline.new(drawn: [List<Edge>]) -> Outline fails Crossing {
+  edges = drawn.map(ring => ring.filter(edge => edge.from != edge.to))
+  whole = Shore(edges.flatten())
+  (rings, do_any_meet) = compare_edges(whole, edges.map(ring => ring.size))
   is_cut = rings.sum(ring => ring.size) > whole.edges.size
-  weld(if is_cut { Shore(rings.flatten()) } else { whole }, rings.map(ring => ring.size))
+  welded = weld(if is_cut { Shore(rings.flatten()) } else { whole }, rings.map(ring => ring.size))
+
+  // Welding can knot a shore that never meets itself, if it's ragged at the scale of a centimetre.
+  if do_any_meet and crossing.at_corners(welded) is some(found) { fail found }
+  welded
 }
 
-// A sliver may be too thin to count for only part of its length. This gives the edge a corner
-// wherever it's about to stop touching another.
-fn cut_where_it_parts(edge: Edge, whole: Shore) -> List<Edge> {
-  var fractions = List<F64>()
-  for i in whole.edges_near(touching_metres, edge) {
-    other = whole.edges[i]
-    line = Ray.through(other.from, other.to)
-    (first, last) = (line.metres_right(edge.from), line.metres_right(edge.to))
-    if (last - first).abs() > steepest_along * edge.metres() { continue }
-    for right in [-0.9 * touching_metres, 0.9 * touching_metres] {
-      fraction = (right - first) / (last - first)
-      if 0.0 < fraction < 1.0 and touches(edge.from.toward(edge.to, fraction), other) {
-        fractions.push(fraction)
+// Returns the rings with a corner at each parting, and whether any edges meet that aren't
+// neighbours. It stops at the first clear crossing, since a scribble has too many to go through.
+// `whole` has the edges of one ring after another.
+fn compare_edges(whole: Shore, ring_sizes: [Size]) -> (List<List<Edge>>, Bool) fails Crossing {
+  ring_of = List.filled_by(ring_sizes.size, ring => List.filled(ring_sizes[ring], ring)).flatten()
+  var rings = List.filled(ring_sizes.size, List<Edge>()), do_any_meet = false
+  for i, edge in whole.edges {
+    var cuts = List<F64>()
+    for j in whole.edges_near(touching_metres, edge) {
+      if j >= i { continue }
+      (other, ring, other_ring) = (whole.edges[j], ring_of[i], ring_of[j])
+      if crossing.between_corners(edge, other) is some(at) {
+        fail Crossing { at, ring, other_ring }
       }
+
+      are_neighbours = ring == other_ring and (i - j == 1 or i - j == ring_sizes[ring] - 1)
+      do_any_meet = do_any_meet or (not are_neighbours and crossing.meet(edge, other))
+      cuts.append(partings(edge, other))
     }
+
+    rings[ring_of[i]].append(cut(edge, cuts))
   }
 
-  cuts =
-    fractions.sorted_by(fraction => fraction).map(fraction => edge.from.toward(edge.to, fraction))
-  ends = [edge.from] + cuts + [edge.to]
+  (rings, do_any_meet)
+}
+
+pub fn Outline.edges_of(self, ring: Int) -> List<Edge> {
+  links(@rings[ring]).map(link => @edge(link))
+}
+
+// Returns the corners at the ends of each of a ring's edges.
+fn links(ring: [Int]) -> List<(Int, Int)> {
+  List.filled_by(ring.size, i => (ring[i], ring[(i + 1) % ring.size]))
+}
+
+fn Outline.edge(self, link: (Int, Int)) -> Edge {
+  Edge { from: @corners[link.0], to: @corners[link.1] }
+}
+
+// Returns the fractions of the edge at which it's about to stop running along the other. It needs a
+// corner there, since a sliver may be too thin to count for only part of its length.
+fn partings(edge: Edge, other: Edge) -> List<F64> {
+  line = Ray.through(other.from, other.to)
+  (first, last) = (line.metres_right(edge.from), line.metres_right(edge.to))
+  if (last - first).abs() > steepest_along * edge.metres() { return [] }
+  [-0.9, 0.9]
+    .map(side => (side * touching_metres - first) / (last - first))
+    .filter(
+      fraction => 0.0 < fraction < 1.0 and touches(edge.from.toward(edge.to, fraction), other)
+    )
+}
+
+fn cut(edge: Edge, take fractions: List<F64>) -> List<Edge> {
+  fractions.sort_by(fraction => fraction)
+  ends = [edge.from] + fractions.map(fraction => edge.from.toward(edge.to, fraction)) + [edge.to]
   List.filled_by(ends.size - 1, i => Edge { from: ends[i], to: ends[i + 1] })
 }
 
@@ -53,7 +94,7 @@ fn touches(point: Point, edge: Edge) -> Bool {
 }
 
 // Leads each edge through every corner that touches it. The rings stay closed, so no ray can slip
-// into the land. `whole` has the edges of one ring after another.
+// into the land.
 fn weld(whole: Shore, ring_sizes: [Size]) -> Outline {
   corners = whole.edges.map(edge => edge.from)
   var merged_into = List<Int>(), touching = List.filled(corners.size, List<Int>())
@@ -102,15 +143,14 @@ fn between(from: Int, to: Int, stops: [Int], corners: [Point]) -> List<Int> {
 // Returns the edges in order, less any stretch that's drawn there and back, which has no land
 // behind it. Cutting a polygon into tiles leaves one wherever a tile's border passes through a bay.
 pub fn Outline.edges_with_land(self) -> List<Edge> {
-  links =
-    @rings.flat_map(ring => List.filled_by(ring.size, i => (ring[i], ring[(i + 1) % ring.size])))
-  var order = List.filled_by(links.size, i => i), kept = List<Int>()
-  order.sort_by(i => either_way(links[i]))
-  for copies in order.chunks_by(i => either_way(links[i])) {
+  all = @rings.flat_map(ring => links(ring))
+  var order = List.filled_by(all.size, i => i), kept = List<Int>()
+  order.sort_by(i => either_way(all[i]))
+  for copies in order.chunks_by(i => either_way(all[i])) {
     if copies.size % 2 == 1 { kept.push(copies[0]) }
   }
 
-  kept.sorted().map(i => Edge { from: @corners[links[i].0], to: @corners[links[i].1] })
+  kept.sorted().map(i => @edge(all[i]))
 }
 
 fn either_way(link: (Int, Int)) -> (Int, Int) { (min(link.0, link.1), max(link.0, link.1)) }

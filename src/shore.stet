@@ -49,6 +49,13 @@ pub fn Shore.edges_near(self, metres: F64, edge: Edge) -> List<Int> {
 
 pub fn Edge.metres(self) -> F64 { @from.metres_to(@to) }
 
+pub fn Edge.middle(self) -> Point { @from.toward(@to, 0.5) }
+
+// A rough length, which is quick to work out.
+fn Edge.degrees(self) -> F64 {
+  (@to.longitude - @from.longitude).abs() + (@to.latitude - @from.latitude).abs()
+}
+
 fn Edge.ends(self) -> [Bounds; 2] { [Bounds.at(@from), Bounds.at(@to)] }
 
 fn Edge.bounds(self) -> Bounds { Bounds.at(@from).joined_to(Bounds.at(@to)) }
@@ -70,11 +77,11 @@ fn Strip.is_clear_of(self, ends: [Bounds; 2]) -> Bool {
 
 // allow(may-not-terminate): each half has fewer edges than the whole.
 fn Node.new(edges: [Edge], take indexes: List<Int>) -> Node {
-  var starts = Bounds.at(edges[indexes[0]].from), bounds = starts, longest = edges[indexes[0]]
+  var longest = edges[indexes[0]], bounds = longest.bounds(), total_degrees = 0.0
   for i in indexes {
-    starts = starts.joined_to(Bounds.at(edges[i].from))
     bounds = bounds.joined_to(edges[i].bounds())
-    if degrees_long(edges[i]) > degrees_long(longest) { longest = edges[i] }
+    total_degrees += edges[i].degrees()
+    if edges[i].degrees() > longest.degrees() { longest = edges[i] }
   }
 
   var strip = Strip.along(longest)
@@ -83,7 +90,17 @@ fn Node.new(edges: [Edge], take indexes: List<Int>) -> Node {
   }
 
   if indexes.size > edges_per_leaf {
-    (first, second) = halves(edges, indexes, starts)
+    // Boxes can't part edges that are long and closely packed, so those are parted lengthwise.
+    span = Edge { from: bounds.south_west, to: bounds.north_east }.degrees()
+    are_packed = total_degrees > span * max(4.0, F64(indexes.size) / 40.0)
+    (width, height) = bounds.extent()
+    divider = if are_packed {
+      strip.ray
+    } else {
+      Ray(bounds.south_west, if width > height { 0.0 } else { 90.0 })
+    }
+
+    (first, second) = halves(edges, indexes, divider)
     if not first.is_empty() and not second.is_empty() {
       return Node { bounds, strip, contents: :halves(Node(edges, first), Node(edges, second)) }
     }
@@ -92,24 +109,15 @@ fn Node.new(edges: [Edge], take indexes: List<Int>) -> Node {
   Node { bounds, strip, contents: :edges(indexes) }
 }
 
-fn degrees_long(edge: Edge) -> F64 {
-  (edge.to.longitude - edge.from.longitude).abs() + (edge.to.latitude - edge.from.latitude).abs()
-}
+// Divides the edges by a line that's parallel to the ray, and halfway across their middles.
+fn halves(edges: [Edge], indexes: [Int], ray: Ray) -> (List<Int>, List<Int>) {
+  offsets = indexes.map(i => ray.metres_right(edges[i].middle()))
+  var least = offsets[0], most = offsets[0]
+  for offset in offsets { (least, most) = (min(least, offset), max(most, offset)) }
 
-// Divides the edges by which half of `starts` they begin in.
-fn halves(edges: [Edge], indexes: [Int], starts: Bounds) -> (List<Int>, List<Int>) {
-  (width, height) = starts.extent()
-  middle = starts.south_west.toward(starts.north_east, 0.5)
   var first = List<Int>(), second = List<Int>()
-  for i in indexes {
-    from = edges[i].from
-    is_first = if width > height {
-      from.longitude < middle.longitude
-    } else {
-      from.latitude < middle.latitude
-    }
-
-    if is_first { first.push(i) } else { second.push(i) }
+  for n, i in indexes {
+    if offsets[n] < (least + most) / 2.0 { first.push(i) } else { second.push(i) }
   }
 
   (first, second)

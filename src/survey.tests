@@ -127,6 +127,13 @@ pub fn Survey.is_water(self, spot: Spot) -> Bool {
 pub fn Island.is_tangled(self) -> Bool? {
   edges = @edges()
   if edges.any(((a, b)) => edges.any(((c, d)) => crosses(a, b, c, d))) { return true }
+  outer = Survey {
+    origin: drawing.km(0.0, 0.0),
+    square_metres: 1.0,
+    islands: [Island { rings: [@rings[0]] }],
+  }
+
+  if edges.any(((corner, _)) => outer.is_water(corner)) { return true }
 
   // On a grid that's this much finer, there's a probe just to each side of every part of an edge.
   fine = 10_000

@@ -1,13 +1,29 @@
-// Amends the forecast twice while the built server is measuring its routes. That takes no time in a
-// scene, so only this shows that the server goes on reading files as it works.
+// Starts the built server on charts that take a long time to measure, which no scene does.
 import exec
 import io
+import math { tau }
 import net
+import random
 import settings
 import system
 import tasks
 
-const coast = `{"features": []}`
+const corner_count = 2_000_000
+
+// An island with a line there and back from its first corner. A tenth of its shore has long, close
+// teeth, whose boxes all overlap.
+fn large_coast() -> Text {
+  var rng = random.new(1)
+  corners = List.filled_by(corner_count, i => {
+    bearing = tau * F64(i) / F64(corner_count)
+    reach = 0.3
+      + if i % 500_000 < 50_000 { 0.02 * rng.float() } else { 0.01 * (211.0 * bearing).sin() }
+    "[{5.0 + reach * bearing.sin()}, {reach * bearing.cos()}]"
+  })
+
+  ring = "[{corners.join(",")}, {corners[0]}, [5, 0.4], {corners[0]}]"
+  "\{\"features\": [\{\"geometry\": \{\"type\": \"Polygon\", \"coordinates\": [{ring}]}}]}"
+}
 
 // Each ramp has a route of 111 km.
 fn places(ramp_count: Size) -> Text {
@@ -68,13 +84,9 @@ fn amend_twice() {
   save_forecast(2) catch e { panic("{e}") }
 }
 
-fn main() {
-  server = Server {
-    program: Env.get("PROGRAM") else panic("PROGRAM isn't set"),
-    port: settings.port("PORT") else panic("PORT isn't set"),
-  }
-
-  io.save("coast", coast)
+// The server has to go on reading files while it measures.
+fn check_amendments(server: Server) {
+  io.save("coast", `{"features": []}`)
 
   // The start has to outlast the amendments, so each run says how many ramps the next one needs.
   var ramp_count = 20
@@ -89,4 +101,21 @@ fn main() {
   }
 
   panic("the server always started too soon")
+}
+
+fn check_large_coast(server: Server) {
+  io.save("coast", large_coast())
+  (took, _) = server.run(1, () => {})
+  Log.line("loaded {corner_count} corners in {took}")
+  if took >= 60s { panic("the large coast took {took}") }
+}
+
+fn main() {
+  server = Server {
+    program: Env.get("PROGRAM") else panic("PROGRAM isn't set"),
+    port: settings.port("PORT") else panic("PORT isn't set"),
+  }
+
+  check_amendments(server)
+  check_large_coast(server)
 }
