@@ -681,3 +681,38 @@ test "so does a hole that crosses its outline" {
 test "so does a hole that spans the bay from shore to shore" {
   expect refusal_of([bay, box(0.01, -0.003, 0.03, -0.002)]).contains("isn't a hole")
 }
+
+// The route runs from west to east, 410 m south of the nearest land.
+const past_the_gap = """
+  \{"sites": [\{"name": "S", "at": [0.00314, -0.0037]}],
+   "ramps": [\{"name": "R", "at": [-0.00314, -0.0037], "routes": [\{"to": "S", "via": []}]}]}
+  """
+
+// A wall from west to east, with a gap in the middle.
+fn wall(south: F64, north: F64, half_gap: F64) -> List<Text> {
+  [polygon([box(-1.0, south, -half_gap, north)]), polygon([box(half_gap, south, 1.0, north)])]
+}
+
+const too_rough = "NONE a1 too rough, as of 9Jan 00:00"
+
+test "a route is judged by the sea that comes through two gaps in line" {
+  land = collection(wall(0.0, 0.001, 0.0002) + wall(0.03, 0.032, 0.002))
+  with_server(land, past_the_gap, forecast_of([row(0, knots: 20)]), () => {
+    expect ask_calm("09T00:00Z 1h 20kn 1.25m") == too_rough
+    expect ask_calm("09T00:00Z 1h 20kn 1.7m")
+      == "OK a1 1 calm, as of 9Jan 00:00\nS 0.12m nodata 9Jan 01:00"
+
+    load([row(0, knots: 0, swell_metres: 4)], issued: "09T00:00")
+    expect ask_calm("09T00:00Z 1h 20kn 0.85m") == too_rough
+  })
+}
+
+test "and by the sea that comes down a channel" {
+  land = collection(wall(0.0, 0.0045, 0.00025))
+  with_server(land, past_the_gap, forecast_of([row(0, knots: 20)]), () => {
+    expect ask_calm("09T00:00Z 1h 20kn 1.1m") == too_rough
+
+    load([row(0, knots: 0, swell_metres: 4)], issued: "09T00:00")
+    expect ask_calm("09T00:00Z 1h 20kn 0.8m") == too_rough
+  })
+}
