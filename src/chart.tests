@@ -1,5 +1,5 @@
 import random
-import ./drawing { coast_of, km, position, rectangle }
+import ./drawing { Frame, coast_of, draw_frame, km, position, rectangle }
 import ./forecast { Swell, Wind }
 import ./survey { Spot, Survey }
 import ./units { Bearing }
@@ -77,6 +77,47 @@ test "no spot on a route gets 5% more of a swell than the route is said to" (see
       expect there.swell_share(degrees) <= on_route.swell_share(degrees) + exposure.whole_share / 20
     }
   }
+}
+
+// A wall across the frame's line, with a gap in it. The distances are in metres.
+fn wall(frame: Frame, near: F64, far: F64, gap: (F64, F64)) -> List<Text> {
+  [(-50_000.0, gap.0), (gap.1, 50_000.0)].map(((left, right)) => {
+    frame.ring([(near, left), (far, left), (far, right), (near, right)])
+  })
+}
+
+fn check_within_15_percent(on_route: Exposure, there: Exposure) {
+  for from in 0..360 {
+    gale = Weather { wind: Wind { from, knots: 200 }, swells: [] }
+    swell = Weather { wind: Wind { from, knots: 0 }, swells: [Swell { from, metres: 99 }] }
+    for weather in [gale, swell] {
+      expect 100 * waves.height(on_route, weather).units >= 85 * waves.height(there, weather).units
+    }
+  }
+}
+
+test "a route is within 15% of a spot on it that looks through gaps or down a channel" (seed: u32) {
+  var rng = random.new(seed)
+  frame = draw_frame(edit rng)
+
+  // From the frame's origin, every wall leaves at least 3 degrees of the open sea in view.
+  nearest = 1000.0 * draw_km(edit rng, 0.02, 3.0)
+  var rings = List<Text>(), near = nearest
+  for _ in 0..=rng.below(3) {
+    far = near * (1.0 + draw_km(edit rng, 0.001, 3.0))
+    half_gaps = List.filled_by(2, _ => 1.5 + draw_km(edit rng, 0.01, 3.0))
+    gap = (-far * half_gaps[0].to_radians().tan(), far * half_gaps[1].to_radians().tan())
+    rings.append(wall(frame, near, far, gap))
+    near = far * (1.0 + draw_km(edit rng, 0.1, 3.0))
+  }
+
+  // The route passes through the origin, or ends there.
+  slant = 0.8 * (rng.float() - 0.5)
+  (left, right) = (-nearest * rng.float() * F64(min(rng.below(5), 1)), nearest * rng.float())
+  ends = [frame.point(slant * left, left), frame.point(slant * right, right)]
+  land = coast_of(rings)
+  on_route = measure_route(json.parse("\{}").root(), ends, land)
+  check_within_15_percent(on_route, exposure.measure(land, frame.origin) else panic("it's clear"))
 }
 
 test "a ramp keeps its name as the file spells it" {

@@ -1,5 +1,5 @@
 import random
-import ./drawing { coast_of, collection, feature, km, position, rectangle }
+import ./drawing { Frame, coast_of, collection, draw_frame, feature, km, position, rectangle }
 import ./survey { Spot, Survey }
 
 test "open water ends at the first land in each direction" {
@@ -218,26 +218,6 @@ test "cutting a drawn coast into tiles changes nobody's open water" (seed: u32, 
       expect (cut.open_water(point, degrees) - whole.open_water(point, degrees)).abs() < 0.01
     }
   }
-}
-
-// Metres along a line that leaves `origin` at any slant, and metres to its right.
-data Frame { origin: Point, degrees: F64 }
-
-fn draw_frame(edit rng: random.Rng) -> Frame {
-  origin = Point { longitude: 340.0 * rng.float() - 170.0, latitude: 140.0 * rng.float() - 70.0 }
-  Frame {
-    origin,
-    degrees: if rng.below(4) == 0 { 90.0 * F64(rng.below(4)) } else { 360.0 * rng.float() },
-  }
-}
-
-fn Frame.point(self, along: F64, right: F64) -> Point {
-  @origin.moved(@degrees + right.atan2(along).to_degrees(), along.hypot(right))
-}
-
-fn Frame.ring(self, corners: Corners) -> Text {
-  points = (corners + [corners[0]]).map(((along, right)) => @point(along, right))
-  "[{points.map(point => "[{point.longitude}, {point.latitude}]").join(", ")}]"
 }
 
 // Returns corners between two distances along the line, each up to `wobble` to either side of

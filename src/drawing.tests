@@ -1,4 +1,5 @@
 // Draws coasts for tests. Positions are in kilometres east and north of a spot in Tasmania.
+import random
 import ./coast { Coast }
 import ./geo { Point }
 
@@ -30,4 +31,24 @@ pub fn collection(features: [Text]) -> Text {
 // Each ring is an island of its own.
 pub fn coast_of(rings: [Text]) -> Coast {
   coast.parse(collection(rings.map(ring => feature("Polygon", "[{ring}]"))))
+}
+
+// Metres along a line that leaves `origin` at any slant, and metres to its right.
+pub data Frame { origin: Point, degrees: F64 }
+
+pub fn draw_frame(edit rng: random.Rng) -> Frame {
+  origin = Point { longitude: 340.0 * rng.float() - 170.0, latitude: 140.0 * rng.float() - 70.0 }
+  Frame {
+    origin,
+    degrees: if rng.below(4) == 0 { 90.0 * F64(rng.below(4)) } else { 360.0 * rng.float() },
+  }
+}
+
+pub fn Frame.point(self, along: F64, right: F64) -> Point {
+  @origin.moved(@degrees + right.atan2(along).to_degrees(), along.hypot(right))
+}
+
+pub fn Frame.ring(self, corners: List<(F64, F64)>) -> Text {
+  points = (corners + [corners[0]]).map(((along, right)) => @point(along, right))
+  "[{points.map(point => "[{point.longitude}, {point.latitude}]").join(", ")}]"
 }
