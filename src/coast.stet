@@ -158,7 +158,7 @@ fn Coast.is_crossed_by(self, from: Point, to: Point) -> Bool {
 // Returns the metres to the first land that gives shelter in that direction, or else to the
 // horizon.
 pub fn Coast.open_water(self, from: Point, degrees: Int) -> F64 {
-  @sheltering_land.open_water(Ray(from, F64(degrees)), F64(horizon_metres))
+  @sheltering_land.open_water(Ray.at_whole_degree(from, degrees), F64(horizon_metres))
 }
 
 pub fn Coast.has_shelter_within(self, metres: F64, point: Point) -> Bool {

@@ -28,6 +28,8 @@ const narrow_wind_spread: List<u16> = bell(half_width: 30, power: 2)
 const wide_wind_spread: List<u16> = bell(half_width: 90, power: 4)
 const swell_spread: List<u16> = bell(half_width: 180, power: 8)
 
+const degrees_at_once = 40  // which has to divide 360
+
 fn bell(half_width: Int, power: Int) -> List<u16> {
   List.filled_by(2 * half_width + 1, i => {
     angle = 90.0 * F64(i - half_width) / F64(half_width)
@@ -67,16 +69,34 @@ fn share_past_land(metres: u32) -> u32 {
   u32((whole_share * behind * behind).ceil_div(swell_shadow_metres * swell_shadow_metres))
 }
 
-// Replaces each degree's value by a weighted mean of those around it, rounded up.
-fn spread(by_degree: [u32], weights: [u16]) -> List<Int> {
-  three_turns = [by_degree, by_degree, by_degree].flat_map(turn => copy turn)
-  total_weight = weights.sum(weight => Int(weight))
-  List.filled_by(360, degrees => {
-    around = three_turns[360 + degrees - weights.size / 2..][..weights.size]
-    var total = 0
-    for i, weight in weights { total += Int(weight) * Int(around[i]) }
-    total.ceil_div(total_weight)
-  })
+// Replaces each degree's value by a weighted mean of those around it, rounded up. Most of the start
+// is spent here, so it works on many degrees at once, and on both sides of the bell together. It
+// does that in floats, which hold these sums exactly.
+simd fn spread(by_degree: [u32], weights: [u16]) -> List<Int> {
+  var three_turns = [0.0; 1080]
+  for degrees in 0..360 {
+    for turn in 0..3 { three_turns[360 * turn + degrees] = F64(by_degree[degrees]) }
+  }
+
+  (half, total_weight) = (weights.size / 2, F64(weights.sum(weight => Int(weight))))
+  var means = List<Int>()
+  for first in 360..720 by degrees_at_once {
+    var totals = [0.0; degrees_at_once]
+    for off in 0..=half {
+      weight = F64(weights[half + off]) / if off == 0 { 2.0 } else { 1.0 }
+      (left, right) = (
+        three_turns[first - off..][..degrees_at_once],
+        three_turns[first + off..][..degrees_at_once],
+      )
+      for i in 0..degrees_at_once { totals[i] = weight.mul_add(left[i] + right[i], totals[i]) }
+    }
+
+    for total in totals {
+      means.push((total / total_weight).ceil().to_int() else panic("it's finite"))
+    }
+  }
+
+  means
 }
 
 pub spec fn Exposure.is_as_open_as(self, other: Exposure) -> Bool {

@@ -161,3 +161,18 @@ test "on a drawn coast, shelter comes from just the land that's in the way" (
     expect is_close(exposure.swell_share(from), plain_mean(shares, from, 180, 8))
   }
 }
+
+test "a spread is exactly its weighted mean, rounded up" (seed: u32) {
+  var rng = random.new(seed)
+  least = [0, whole_share - 1][rng.below(2)]
+  values = List.filled_by(360, _ => u32(least + rng.below(whole_share + 1 - least)))
+  weights = [narrow_wind_spread, wide_wind_spread, swell_spread][rng.below(3)]
+  for degrees, mean in spread(values, weights) {
+    var total = 0
+    for i, weight in weights {
+      total += Int(weight) * Int(values[(degrees + i - weights.size / 2).floor_mod(360)])
+    }
+
+    expect mean == total.ceil_div(weights.sum(weight => Int(weight)))
+  }
+}

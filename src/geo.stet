@@ -3,6 +3,10 @@
 
 const metres_per_degree = 111_195.0  // of latitude
 
+// How far east and north a step of one goes, at each whole degree.
+const compass: List<(F64, F64)> =
+  List.filled_by(360, degrees => (F64(degrees).to_radians().sin(), F64(degrees).to_radians().cos()))
+
 pub data Point { longitude: F64, latitude: F64 }
 
 // A half line, which gives each point two coordinates in metres: how far along the line it is, and
@@ -130,6 +134,12 @@ pub fn Bounds.extent(self) -> (F64, F64) { @south_west.offset_to(@north_east) }
 // `degrees` is clockwise from north.
 pub fn Ray.new(origin: Point, degrees: F64) -> Ray {
   Ray.heading(origin, degrees.to_radians().sin(), degrees.to_radians().cos())
+}
+
+// This is the same as `Ray.new`, but faster.
+pub fn Ray.at_whole_degree(origin: Point, degrees: Int) -> Ray {
+  (east, north) = compass[degrees.floor_mod(360)]
+  Ray.heading(origin, east, north)
 }
 
 // If the points are the same, it heads north.
