@@ -24,6 +24,8 @@ None.
     an hour that the latest good file lists is always judged by that file's wind and swells.
 12. An update never makes the server forget an hour that it leaves out, or that hour's chop, even
     during the start.
+13. A route's chop, and each swell, is never more than 15% below what a site would get at any spot
+    on it, but for gaps of under about 3 degrees.
 
 ## Other rules
 - A period runs from launch to return, and the whole route has to be calm for all of it.
@@ -57,7 +59,7 @@ None.
 - A ramp, a site or a route is refused within about 1 m of a sheltering shore.
 - A ramp, a site or any part of a route is refused within about 1 cm of any shore, even a rock's.
 - A route is measured every 100 m, and near shelter in steps of at most a quarter of the distance to
-  it.
+  it. Spots within a step count too, unless the route is already within 15% of them all.
 - A route gets the worst chop and the worst of each swell from anywhere along it, even if those are
   in different places.
 - A route includes its site, so a route limit that's lower than the site's applies there too.

@@ -9,7 +9,10 @@ launch in the days ahead.
 - The wave heights are estimates from the shape of the coast alone. They know nothing of depth, tide
   or a breaking bar, and haven't been compared with a real sea.
 - Swell that runs straight into a cove may be put too low.
-- On a route, a gap that fills under about 3 degrees of the view from the boat can be missed.
+- A route's chop, and each swell, can be up to 15% lower than a site would get at the roughest spot
+  on it. That's before rounding up to the centimetre.
+- A gap that fills under about 3 degrees of the view can be missed altogether, on a route or at a
+  site, and the 15% doesn't cover it.
 - Anyone who can reach the port may ask, at any pace, and a flood crowds out other divers. Limiting
   callers is a firewall's job.
 
@@ -216,8 +219,8 @@ Proved of every reply:
 Proved of any places file that's accepted:
 - A site's shelter is measured at its own position. No ramp has a site twice, and a ramp keeps its
   name as the file spells it.
-- In any weather, a route's waves are at least those at its ramp, its site, its waypoints and every
-  other point where it was measured. A spot between those points can be rougher.
+- In any weather, a route's waves are at least those at its ramp, its site, its waypoints and each
+  step along it. A spot within a step can be rougher.
 - Every site and ramp has passed the check for being in the water, and every route the check for
   meeting a shore. The checks themselves are only tested.
 
@@ -229,9 +232,8 @@ These are only tested:
 - That a line which an outline draws there and back gives no shelter, and that land 3 cm thick does.
 - Measuring a place's shelter, which is compared with a plain version on such coasts. That includes
   the length of open water that chop grows with.
-- That a route is measured often enough, and isn't put rougher than it should be. Routes past drawn
-  gaps are compared with the spots on them for swell, but not for chop, which can be put over 10%
-  too low.
+- That a route is within 15% of every spot on it, and isn't put rougher than it should be. Routes
+  past drawn gaps, channels and islands are compared with the spots on them, for chop and for swell.
 - The wave formulas. The one for chop is compared with the published ones. How land shelters a
   place from chop and swell, and how fast chop dies down, are this program's own estimates.
 - Reading a request and wording its reply, including the reason in a `NONE` or an `ERR`. Whole

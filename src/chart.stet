@@ -4,6 +4,7 @@ import ./coast { Coast }
 import ./exposure { Exposure }
 import ./forecast { Weather }
 import ./geo { Point }
+import ./shore { Parts }
 import ./waves
 
 // A route is measured at least this often.
@@ -13,6 +14,11 @@ const route_step_metres = 100.0
 // shelter is this many steps away, or the route is too near it to be measured at all.
 const steps_to_shelter = 4.0
 const least_step_metres = exposure.min_clearance_metres / steps_to_shelter
+
+// A view through gaps in line can open and close within one step. So a step is also cut into parts,
+// until the nearest shelter is this many parts away. The view then shifts by under a degree in
+// each, and a gap of 3 degrees keeps three of any four rays, which is 86% of the height.
+const parts_to_shelter = 60.0
 
 // A name is one short word of plain ASCII, which any messenger can send and show.
 pub type Name = Text
@@ -230,9 +236,22 @@ fn measure_route(route: json.Node, waypoints: [Point], land: Coast) -> Exposure 
     points.append(points_along(from, to, land))
   }
 
-  exposure.worst_of(points.map(point => {
+  at_points = exposure.worst_of(points.map(point => {
     exposure.measure(land, point) else fail route.error("touches the shoreline")
   }))
+
+  var worst = at_points
+  for i in 1..points.size {
+    invariant worst.is_as_open_as(at_points)
+
+    (from, to) = (points[i - 1], points[i])
+    parts = parts_of_step(from, to, land)
+    if parts > 1 {
+      worst = exposure.with_spots_between(worst, land, from, to, parts)
+    }
+  }
+
+  worst
 }
 
 // Returns where a leg is measured, in order and including both ends.
@@ -258,10 +277,24 @@ fn evenly_spaced(from: Point, to: Point) -> List<Point> {
 // Returns the points that one step is divided at. There are none if it's far from shelter.
 // allow(may-not-terminate): each call halves the step, down to `least_step_metres`.
 fn points_within(from: Point, to: Point, land: Coast) -> List<Point> {
-  (metres, middle) = (from.most_metres_to(to), from.toward(to, 0.5))
-  if metres <= least_step_metres or not land.has_shelter_within(steps_to_shelter * metres, middle) {
+  if from.most_metres_to(to) <= least_step_metres
+      or not has_shelter_within(steps_to_shelter, from, to, land) {
     return []
   }
 
+  middle = from.toward(to, 0.5)
   points_within(from, middle, land) + [middle] + points_within(middle, to, land)
+}
+
+fn parts_of_step(from: Point, to: Point, land: Coast) -> Parts {
+  for parts in [1, 2, 4, 8] {
+    if not has_shelter_within(parts_to_shelter / F64(parts), from, to, land) { return parts }
+  }
+
+  15  // This is enough for any step, given `steps_to_shelter`.
+}
+
+// There's shelter within that many steps of this one's middle.
+fn has_shelter_within(steps: F64, from: Point, to: Point, land: Coast) -> Bool {
+  land.has_shelter_within(steps * from.most_metres_to(to), from.toward(to, 0.5))
 }

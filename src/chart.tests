@@ -120,6 +120,52 @@ test "a route is within 15% of a spot on it that looks through gaps or down a ch
   check_within_15_percent(on_route, exposure.measure(land, frame.origin) else panic("it's clear"))
 }
 
+test "a route past a narrow gap is no rougher than its roughest spot" (seed: u32) {
+  var rng = random.new(seed)
+  frame = draw_frame(edit rng)
+  land = coast_of(wall(frame, 400.0, 410.0, (-13.0, 13.0)))
+  ends = [frame.point(0.0, -40.0 - 20.0 * rng.float()), frame.point(0.0, 40.0)]
+  on_route = measure_route(json.parse("\{}").root(), ends, land)
+  spots = List.filled_by(101, i => {
+    exposure.measure(land, ends[0].toward(ends[1], F64(i) / 100.0)) else panic("it's clear")
+  })
+
+  // Between those spots, a ray through the gap may swap for one that counts a little more.
+  roughest = exposure.worst_of(spots)
+  for from in 0..360 {
+    expect 100 * on_route.fetch(from) <= 105 * roughest.fetch(from)
+    expect 100 * on_route.swell_share(from) <= 105 * roughest.swell_share(from)
+  }
+}
+
+// Shortens each ray to the shortest of some four in a row, which closes every gap under 3 degrees.
+fn without_narrow_gaps(open_water: [F64]) -> List<F64> {
+  List.filled_by(360, degrees => {
+    fours = [0, 1, 2, 3].map(back => {
+      [0, 1, 2, 3].map(i => open_water[(degrees - back + i).floor_mod(360)]).min()
+        else panic("four")
+    })
+
+    fours.max() else panic("four")
+  })
+}
+
+test "so is one among drawn islands, but for gaps that are under 3 degrees" (seed: u32) {
+  var rng = random.new(seed)
+  drawn = Survey { ..survey.draw(edit rng), square_metres: 130.0 }
+  from = survey.draw_spot(edit rng)
+  to = Spot { x: from.x + rng.below(5) - 2, y: from.y + rng.below(5) - 2 }
+  if not drawn.is_water(from) or drawn.meets_shore(from, to) { return }
+
+  (land, ends) = (drawn.coast(), [from, to].map(spot => drawn.point(F64(spot.x), F64(spot.y))))
+  on_route = measure_route(json.parse("\{}").root(), ends, land)
+  for _ in 0..10 {
+    spot = ends[0].toward(ends[1], rng.float())
+    open_water = List.filled_by(360, degrees => land.open_water(spot, degrees))
+    check_within_15_percent(on_route, exposure.from_open_water(without_narrow_gaps(open_water)))
+  }
+}
+
 test "a ramp keeps its name as the file spells it" {
   expect read([ramp("McKay-Slip", [])]).ramps["mckay-slip"].name == "McKay-Slip"
 }

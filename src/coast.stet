@@ -3,7 +3,7 @@ import json
 import ./crossing { Crossing }
 import ./geo { Bounds, Point, Ray }
 import ./outline { Outline, touching_metres }
-import ./shore { Edge, Shore }
+import ./shore { Distances, Edge, Parts, Shore }
 
 // Swell closes up behind anything that's shorter than its own wavelength. So a smaller rock is in a
 // boat's way, but gives no shelter, however much of the horizon it hides.
@@ -159,6 +159,18 @@ fn Coast.is_crossed_by(self, from: Point, to: Point) -> Bool {
 // horizon.
 pub fn Coast.open_water(self, from: Point, degrees: Int) -> F64 {
   @sheltering_land.open_water(Ray.at_whole_degree(from, degrees), F64(horizon_metres))
+}
+
+// Returns the same for evenly spaced points from one to the other. Meridians converge, so these
+// mustn't be far apart.
+pub fn Coast.open_water_along(
+  self,
+  from: Point,
+  to: Point,
+  parts: Parts,
+  degrees: Int,
+) -> Distances {
+  @sheltering_land.open_water_along(Edge { from, to }, parts, degrees, F64(horizon_metres))
 }
 
 pub fn Coast.has_shelter_within(self, metres: F64, point: Point) -> Bool {

@@ -1,6 +1,7 @@
 // How open a place is to wind and swell from each direction, judged by the shape of the coast.
 import ./coast { Coast }
 import ./geo { Point }
+import ./shore { Parts }
 import ./units { Bearing }
 
 pub const whole_share = 1_000_000
@@ -30,12 +31,15 @@ const swell_spread: List<u16> = bell(half_width: 180, power: 8)
 
 const degrees_at_once = 40  // which has to divide 360
 
+// It leaves out the furthest angles, whose weights round to nothing.
 fn bell(half_width: Int, power: Int) -> List<u16> {
-  List.filled_by(2 * half_width + 1, i => {
+  weights = List.filled_by(2 * half_width + 1, i => {
     angle = 90.0 * F64(i - half_width) / F64(half_width)
     weight = 10_000.0 * angle.to_radians().cos().powi(power)
     u16(weight.round().to_int() else panic("a cosine is finite"))
   })
+
+  weights.filter(weight => weight > 0)
 }
 
 pub fn Exposure.fetch(self, from: Bearing) -> Fetch { @fetches[from % 360] }
@@ -46,7 +50,36 @@ pub fn Exposure.swell_share(self, from: Bearing) -> Share { @swell_shares[from %
 pub fn measure(land: Coast, point: Point) -> Exposure? {
   distances = List.filled_by(360, degrees => land.open_water(point, degrees))
   if distances.any(metres => metres < min_clearance_metres) { return none }
+  from_open_water(distances)
+}
 
+// Returns a route's exposure once it has taken in evenly spaced spots between two of its points.
+pub fn with_spots_between(
+  route: Exposure,
+  land: Coast,
+  from: Point,
+  to: Point,
+  parts: Parts,
+) -> Exposure {
+  claim result.is_as_open_as(route)
+
+  // Usually the route is open enough already, even for the longest ray from any spot at every
+  // degree.
+  by_degree = List.filled_by(360, degrees => land.open_water_along(from, to, parts, degrees))
+  longest = by_degree.map(spots => spots.max() else panic("a comb has rays"))
+  if route.is_nearly_as_open_as(from_open_water(longest)) { return route }
+
+  var worst = route
+  for spot in 1..parts {
+    invariant worst.is_as_open_as(route)
+
+    worst = worse(worst, from_open_water(by_degree.map(spots => spots[spot])))
+  }
+
+  worst
+}
+
+pub fn from_open_water(distances: [F64]) -> Exposure {
   open_water = distances.map(whole_metres)
   narrow_fetches = spread(open_water, narrow_wind_spread)
   wide_fetches = spread(open_water, wide_wind_spread)
@@ -73,36 +106,44 @@ fn share_past_land(metres: u32) -> u32 {
 // is spent here, so it works on many degrees at once, and on both sides of the bell together. It
 // does that in floats, which hold these sums exactly.
 simd fn spread(by_degree: [u32], weights: [u16]) -> List<Int> {
-  var three_turns = [0.0; 1080]
-  for degrees in 0..360 {
-    for turn in 0..3 { three_turns[360 * turn + degrees] = F64(by_degree[degrees]) }
+  require by_degree.size == 360, 1 <= weights.size <= 361
+
+  var three_turns = [0.0; 1080], means = [0.0; 360]
+  for turn in 0..3 {
+    for degrees in 0..360 { three_turns[360 * turn + degrees] = F64(by_degree[degrees]) }
   }
 
   (half, total_weight) = (weights.size / 2, F64(weights.sum(weight => Int(weight))))
-  var means = List<Int>()
-  for first in 360..720 by degrees_at_once {
+  for block in 0..360 / degrees_at_once {
+    first = block * degrees_at_once
     var totals = [0.0; degrees_at_once]
-    for off in 0..=half {
-      weight = F64(weights[half + off]) / if off == 0 { 2.0 } else { 1.0 }
-      (left, right) = (
-        three_turns[first - off..][..degrees_at_once],
-        three_turns[first + off..][..degrees_at_once],
-      )
-      for i in 0..degrees_at_once { totals[i] = weight.mul_add(left[i] + right[i], totals[i]) }
+    for i in 0..degrees_at_once { totals[i] = F64(weights[half]) * three_turns[first + i] }
+    for before in 0..half {
+      (weight, left, right) =
+        (F64(weights[before]), 360 + first - half + before, 360 + first + half - before)
+      for i in 0..degrees_at_once {
+        totals[i] = weight.mul_add(three_turns[left + i] + three_turns[right + i], totals[i])
+      }
     }
 
-    for total in totals {
-      means.push((total / total_weight).ceil().to_int() else panic("it's finite"))
-    }
+    for i in 0..degrees_at_once { means[first + i] = (totals[i] / total_weight).ceil() }
   }
 
-  means
+  means.map(mean => mean.to_int() else panic("it's finite"))
 }
 
 pub spec fn Exposure.is_as_open_as(self, other: Exposure) -> Bool {
   every degrees in 0..360 {
     @fetches[degrees] >= other.fetches[degrees]
       and @swell_shares[degrees] >= other.swell_shares[degrees]
+  }
+}
+
+// In any weather it gets three quarters of the other's energy, and so over 86% of the height.
+fn Exposure.is_nearly_as_open_as(self, other: Exposure) -> Bool {
+  every degrees in 0..360 {
+    4 * @fetches[degrees] >= 3 * other.fetches[degrees]
+      and 4 * @swell_shares[degrees] >= 3 * other.swell_shares[degrees]
   }
 }
 

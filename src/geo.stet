@@ -162,6 +162,9 @@ pub fn Ray.metres_along(self, point: Point) -> F64 { @along.at(@origin, point) }
 
 pub fn Ray.metres_right(self, point: Point) -> F64 { @across.at(@origin, point) }
 
+// Returns the least and the greatest value of `metres_along` within the bounds.
+pub fn Ray.range_along(self, bounds: Bounds) -> (F64, F64) { @along.range(@origin, bounds) }
+
 // Returns the least and the greatest value of `metres_right` within the bounds.
 pub fn Ray.range_right(self, bounds: Bounds) -> (F64, F64) { @across.range(@origin, bounds) }
 
@@ -175,7 +178,13 @@ fn Slope.range(self, origin: Point, bounds: Bounds) -> (F64, F64) {
   east = @eastward * (bounds.north_east.longitude - origin.longitude)
   south = @northward * (bounds.south_west.latitude - origin.latitude)
   north = @northward * (bounds.north_east.latitude - origin.latitude)
-  (min(west, east) + min(south, north), max(west, east) + max(south, north))
+  (across, up) = (in_order(west, east), in_order(south, north))
+  (across.0 + up.0, across.1 + up.1)
+}
+
+// This is quicker than `min` and `max`, which allow for NaN.
+fn in_order(a: F64, b: F64) -> (F64, F64) {
+  (if a < b { a } else { b }, if a < b { b } else { a })
 }
 
 // Returns how far along the ray it crosses the edge from `a` to `b`. A corner that's exactly on the

@@ -3,6 +3,15 @@ import ./geo { Bounds, Point, Ray }
 
 const edges_per_leaf = 8
 
+// Parallel rays are much quicker to follow together than one at a time.
+const rays_per_comb = 16
+
+// A distance for each of a comb's rays.
+pub type Distances = [F64; rays_per_comb]
+
+// How many parts a comb can cut a line into.
+pub type Parts = Int where 1 <= it < rays_per_comb
+
 pub data Edge { from: Point, to: Point }
 
 pub type Shore { pub readonly edges: List<Edge>, root: Node? }
@@ -15,6 +24,9 @@ type Contents = edges(List<Int>) | halves(Node, Node)  // An edge is given by it
 // What lies between two lines that are parallel to the ray, each this many metres to its right.
 type Strip { ray: Ray, least: F64, most: F64 }
 
+// Parallel rays. Each starts some way along the first and to its right, and has some open water.
+type Comb { first: Ray, along: Distances, right: Distances, open: Distances }
+
 // An edge, with a margin around it.
 type Probe { ends: [Bounds; 2], bounds: Bounds, strip: Strip }
 
@@ -26,6 +38,33 @@ pub fn Shore.new(take edges: List<Edge>) -> Shore {
 // Returns how many metres of open water lie along the ray, up to `reach`.
 pub fn Shore.open_water(self, ray: Ray, reach: F64) -> F64 {
   if @root is some(root) { root.open_water(@edges, ray, reach) } else { reach }
+}
+
+// Cuts `way` into equal parts, and returns the open water in one direction from each of their ends.
+// The last is repeated for any rays that are left over.
+pub fn Shore.open_water_along(
+  self,
+  way: Edge,
+  parts: Parts,
+  degrees: Int,
+  reach: F64,
+) -> Distances {
+  first = Ray.at_whole_degree(way.from, degrees)
+  var comb = Comb {
+    first,
+    along: evenly_up_to(first.metres_along(way.to), parts),
+    right: evenly_up_to(first.metres_right(way.to), parts),
+    open: [reach; rays_per_comb],
+  }
+
+  if @root is some(root) { root.shorten(@edges, edit comb) }
+  comb.open
+}
+
+fn evenly_up_to(last: F64, parts: Parts) -> Distances {
+  var steps = [last; rays_per_comb]
+  for i in 0..parts { steps[i] = last * F64(i) / F64(parts) }
+  steps
 }
 
 pub fn Shore.is_within(self, metres: F64, point: Point) -> Bool {
@@ -141,6 +180,48 @@ fn Node.open_water(self, edges: [Edge], ray: Ray, reach: F64) -> F64 {
   }
 
   nearest
+}
+
+// Ends each of the comb's rays at the first of the node's edges that it crosses.
+simd fn Node.shorten(self, edges: [Edge], edit comb: Comb) {
+  if not comb.reaches(@bounds) { return }
+  match @contents {
+    :edges(indexes) => for i in indexes { comb.stop_at(edges[i]) }
+    :halves(a, b) => {
+      is_a_nearer = comb.first.range_along(a.bounds).0 <= comb.first.range_along(b.bounds).0
+      (if is_a_nearer { a } else { b }).shorten(edges, edit comb)
+      (if is_a_nearer { b } else { a }).shorten(edges, edit comb)
+    }
+  }
+}
+
+// These two do the work of `Ray.earliest_crossing` and `Ray.crossing` for all of the rays at once.
+// They use `&` for `and`, since a branch would stop that.
+
+inline fn Comb.reaches(self, bounds: Bounds) -> Bool {
+  ((left, right), (near, far)) = (@first.range_right(bounds), @first.range_along(bounds))
+  var count = 0
+  for i in 0..rays_per_comb {
+    is_in_line = (left <= @right[i]) & (@right[i] < right)
+    count += Int(is_in_line & (@along[i] <= far) & (near < @along[i] + @open[i]))
+  }
+
+  count > 0
+}
+
+inline fn Comb.stop_at(edit self, edge: Edge) {
+  (a_right, b_right) = (@first.metres_right(edge.from), @first.metres_right(edge.to))
+  var count = 0
+  for right in @right { count += Int((a_right > right) != (b_right > right)) }
+  if count == 0 { return }
+
+  a_along = @first.metres_along(edge.from)
+  slope = (@first.metres_along(edge.to) - a_along) / (b_right - a_right)
+  for i in 0..rays_per_comb {
+    metres = a_along + slope * (@right[i] - a_right) - @along[i]
+    crosses = ((a_right > @right[i]) != (b_right > @right[i])) & (metres >= 0.0)
+    @open[i] = if crosses & (metres < @open[i]) { metres } else { @open[i] }
+  }
 }
 
 fn Node.crossings(self, edges: [Edge], ray: Ray) -> Int {

@@ -41,6 +41,24 @@ test "the tree finds the same land as trying every edge" (seed: u32, edge_count:
   }
 }
 
+test "so does each ray of a comb" (seed: u32, edge_count: u8, parts: Parts) {
+  var rng = random.new(seed)
+  edges = List.filled_by(Int(edge_count), _ => {
+    from = somewhere(edit rng)
+    Edge { from, to: from.toward(somewhere(edit rng), 0.2) }
+  })
+
+  // The way is along a parallel, so that the rays are exactly parallel too.
+  (shore, from) = (Shore(edges), somewhere(edit rng))
+  to = Point { ..from, longitude: somewhere(edit rng).longitude }
+  for degrees in 0..360 by 15 {
+    for i, found in shore.open_water_along(Edge { from, to }, parts, degrees, reach) {
+      origin = from.toward(to, F64(min(i, parts)) / F64(parts))
+      expect (found - plain_open_water(edges, origin, F64(degrees))).abs() < 0.001
+    }
+  }
+}
+
 // This walks along each edge in a thousand steps.
 fn plain_distance(edges: [Edge], origin: Point) -> F64 {
   var nearest = F64.infinity()
