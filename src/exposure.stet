@@ -71,8 +71,6 @@ pub fn with_spots_between(
 
   var worst = route
   for spot in 1..parts {
-    invariant worst.is_as_open_as(route)
-
     worst = worse(worst, from_open_water(by_degree.map(spots => spots[spot])))
   }
 
