@@ -18,8 +18,6 @@ type Slope { eastward: F64, northward: F64 }
 
 pub data Bounds { south_west: Point, north_east: Point }
 
-pub fn Point.coordinates(self) -> (F64, F64) { (@longitude, @latitude) }
-
 // It stops shrinking just short of a pole, or an outline's corners there would all seem to touch.
 fn Point.metres_per_degree_east(self) -> F64 {
   metres_per_degree * max(@latitude.to_radians().cos(), 0.0001)
