@@ -13,8 +13,19 @@ launch in the days ahead.
   on it. That's before rounding up to the centimetre.
 - A gap that fills under about 3 degrees of the view can be missed altogether, on a route or at a
   site, and the 15% doesn't cover it.
-- Anyone who can reach the port may ask, at any pace, and a flood crowds out other divers. Limiting
-  callers is a firewall's job.
+- Any polygon that's 200 m long shelters in full, even a sliver 1 m wide. So do two small rocks that
+  one outline joins by a line.
+- `WHEN` keeps your offset from UTC for all of its days. On the day that the clocks go back, its
+  times are an hour late by your watch, so you could stay into rough weather.
+- A time of issue in the future isn't questioned. With a mistyped year, that file's hours replace
+  good ones and never expire, until another file lists them.
+- Of two forecast files that arrive within five seconds, the first can be lost. A restart loses the
+  hours that its file leaves out. See "Updating the forecast".
+- Nobody is answered during the start. Many routes down a narrow river can make that take minutes,
+  and a refused forecast file that's left in place stops it altogether.
+- Anyone who can reach the port may ask, at any pace, and a flood crowds out other divers. With
+  years of kept hours, even one contrived request can hold them all up for seconds. Limiting callers
+  is a firewall's job.
 
 ## Try it
 demo/ has an invented coast, and a forecast for one day in 2040.
@@ -128,10 +139,11 @@ breaks a rule below, stops the server from starting, and it says where.
   begins at its `time`: the wind in whole knots, and up to ten swells in metres, to two decimal
   places. `from` is in whole degrees true.
 
-The coast and the places are measured once, at the start. That took 2 seconds for a coast of 100,000
-corners with 1,000 km of routes, and 30 seconds and 220 MB for ten times as much of each. Those
-routes were offshore. One that keeps 100 m from the shore takes four times as long to measure, and
-at 20 m it takes thirty times. With 1,000 routes and 16 days of forecast, the largest `CALM` and the
+The coast and the places are measured once, at the start. That took 5 seconds for a coast of 100,000
+corners with 1,000 km of routes, and 70 seconds and 340 MB for ten times as much of each. Those
+routes were offshore. One that keeps 35 m from the shore takes about twenty times as long to
+measure. A coast of two million corners took 7 seconds and 670 MB by itself, and twice that with
+very close, long teeth. With 1,000 routes and 16 days of forecast, the largest `CALM` and the
 largest `WHEN` each took 50 to 100 ms.
 
 ### Updating the forecast
@@ -165,7 +177,7 @@ The proofs cover the decisions between reading and writing. They share these gap
   nothing of a forecast file that's replaced before the server reads it. A forecast's age is taken
   from the time of issue that its file gives.
 - **The wave heights are only tested,** and so is the geometry behind them. The proofs take them as
-  given, so a site can be rougher than it's said to be. REVIEWS.md has known cases.
+  given, so a site can be rougher than it's said to be. "Limits" has the known cases.
 - **Most of a reply's wording is only tested.** The proofs cover its `OK`, and for `CALM` the count
   and the name that begins each line. Writing the rest is tested: the heights, times, marks and
   reasons, the words `rough` and `nodata`, and `WHEN`'s lines and their order.
@@ -219,8 +231,8 @@ Proved of every reply:
 Proved of any places file that's accepted:
 - A site's shelter is measured at its own position. No ramp has a site twice, and a ramp keeps its
   name as the file spells it.
-- In any weather, a route's waves are at least those at its ramp, its site, its waypoints and each
-  step along it. A spot within a step can be rougher.
+- In any weather, a route's waves are at least those at its ramp, its site, its waypoints and the ends
+  of each step along it. A spot within a step can be rougher.
 - Every site and ramp has passed the check for being in the water, and every route the check for
   meeting a shore. The checks themselves are only tested.
 
@@ -232,7 +244,7 @@ These are only tested:
 - That a line which an outline draws there and back gives no shelter, and that land 3 cm thick does.
 - Measuring a place's shelter, which is compared with a plain version on such coasts. That includes
   the length of open water that chop grows with.
-- That a route is within 15% of every spot on it, and isn't put rougher than it should be. Routes
+- That a route is at most 15% below any spot on it, and isn't put rougher than it should be. Routes
   past drawn gaps, channels and islands are compared with the spots on them, for chop and for swell.
 - The wave formulas. The one for chop is compared with the published ones. How land shelters a
   place from chop and swell, and how fast chop dies down, are this program's own estimates.
