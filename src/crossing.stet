@@ -1,6 +1,5 @@
 // Finds where a polygon's rings cross. A ring that comes up to another and leaves on the side that
 // it came from has only touched it, however far they ran together.
-import arrays
 import ./geo { Point, Ray }
 import ./outline { Outline }
 import ./shore { Edge }
@@ -122,9 +121,9 @@ fn crosses(welded: Outline, a: Pass, b: Pass) -> Bool {
 // The line from `here` to `other` is on the right of the way from `before` through `here` to
 // `after`.
 fn is_on_right(welded: Outline, before: Int, here: Int, after: Int, other: Int) -> Bool {
-  [back, ahead, aside] = arrays.map([before, after, other], corner => {
-    welded.corners[here].degrees_to(welded.corners[corner])
-  })
-
+  point = welded.corners[here]
+  back = point.degrees_to(welded.corners[before])
+  ahead = point.degrees_to(welded.corners[after])
+  aside = point.degrees_to(welded.corners[other])
   (ahead < aside < back) or (aside < back < ahead) or (back < ahead < aside)
 }
