@@ -716,3 +716,117 @@ test "and by the sea that comes down a channel" {
     expect ask_calm("09T00:00Z 1h 20kn 0.8m") == too_rough
   })
 }
+
+// A file for these tests is issued at 05:00, which is the server's time, and lists only 06:00.
+fn with_one_hour(land: Str, places: Str, hour: Text, scenario: fn()) {
+  with_server(land, places, forecast_of([hour], "2040-01-09T05:00:00Z"), () => {
+    set_clock("2040-01-09T05:00:00Z")
+    scenario()
+  })
+}
+
+fn one_route(from: Str, to: Str, via: Str) -> Text {
+  ramp = "\{\"name\": \"R\", \"at\": {from}, \"routes\": [\{\"to\": \"S\", \"via\": [{via}]}]}"
+  "\{\"sites\": [\{\"name\": \"S\", \"at\": {to}}], \"ramps\": [{ramp}]}"
+}
+
+// Restarts the server with that file replaced, and returns what it logs as it refuses to start.
+fn refusal_with(file: Str, contents: Str) -> Text {
+  kill()
+  write_file(file, contents)
+  since = checkpoint()
+  start([])
+  expect since.exit_codes() == [2]
+  since.log_lines().join("\n")
+}
+
+test "a route past one gap is put a little lower than it is with a waypoint opposite the gap" {
+  (via, too_low, enough) = each(("", "1.9m", "1.91m"), ("[0, -0.0037]", "2.01m", "2.02m"))
+  places = one_route("[-0.00314, -0.0037]", "[0.00314, -0.0037]", via)
+  with_one_hour(collection(wall(0.0, 0.002, 0.0004)), places, row(6, knots: 20), () => {
+    expect ask_calm("09T06:00Z 1h 20kn 1m {too_low}") == "NONE a1 too rough, as of 9Jan 05:00"
+    expect ask_calm("09T06:00Z 1h 20kn 1m {enough}")
+      == "OK a1 1 calm, as of 9Jan 05:00\nS 0.12m nodata 9Jan 07:00"
+  })
+}
+
+test "a route that can't be taken stops the server from starting, and it says why" {
+  (via, reason) = each(
+    ("[0.005, -0.001], [0.005, 0.001]", "crosses land on leg 2"),
+    ("[0.005, -0.000005]", "touches the shoreline"),
+    ("[179, -1], [-179, -1]", "crosses the 180th meridian on leg 2"),
+  )
+  land = collection([polygon([box(0.0, 0.0, 0.01, 0.01)])])
+  with_one_hour(land, spot("[0, -0.001]"), row(6, knots: 0), () => {
+    log = refusal_with("places", one_route("[0, -0.001]", "[0.01, -0.001]", via))
+    expect log.contains("ramps[0].routes[0]") and log.contains(reason)
+  })
+}
+
+test "an outline may touch itself at a corner, but not cross itself there" {
+  touching = "[[0,0], [0.01,0.01], [0.02,0], [0.02,0.02], [0.01,0.01], [0,0.02], [0,0]]"
+  crossing = "[[0,0], [0.01,0.01], [0.02,0.02], [0.02,0], [0.01,0.01], [0,0.02], [0,0]]"
+  swell = row(6, knots: 0, swell_metres: 3)
+  with_one_hour(collection([polygon([touching])]), spot("[-0.01, -0.01]"), swell, () => {
+    expect height_at(6) == "2.54m"
+    log = refusal_with("coast", collection([polygon([crossing])]))
+    expect log.contains("crosses itself at [0.0100000, 0.0100000]")
+  })
+}
+
+test "two holes may touch at a corner, but not cross" {
+  rings = [box(0.0, 0.0, 0.02, 0.02), box(0.002, 0.002, 0.01, 0.01)]
+  touching = collection([polygon(rings + [box(0.01, 0.01, 0.015, 0.015)])])
+  crossing = collection([polygon(rings + [box(0.005, 0.005, 0.015, 0.015)])])
+  with_one_hour(touching, spot("[-0.01, -0.01]"), row(6, knots: 0, swell_metres: 3), () => {
+    expect height_at(6) == "2.54m"
+    log = refusal_with("coast", crossing)
+    expect log.contains("features[0].geometry.coordinates[2]")
+    expect log.contains("crosses ring 1 at [0.0100000, 0.0050000]")
+  })
+}
+
+test "land that shelters as one polygon gives no shelter as ten small ones" {
+  squares =
+    List.filled_by(10, i => polygon([box(F64(i) / 1000.0, 0.0, F64(i + 1) / 1000.0, 0.001)]))
+  bank: List<Text> = [polygon([box(0.0, 0.0, 0.01, 0.001)])]
+  (land, height) = each((bank, "0.46m"), (squares, "3.00m"))
+  swell = row(6, knots: 0, swell_metres: 3)
+  with_one_hour(collection(land), spot("[0.005, -0.0005]"), swell, () => {
+    expect height_at(6) == height
+  })
+}
+
+test "a file from the future replaces a good hour, and then even an older file replaces that" {
+  with_open_sea(still_hours(0, 24), "2040-01-09T03:00:00Z", () => {
+    write_file(
+      "forecast",
+      forecast_of([row(10, knots: 0, swell_metres: 2)], "2072-01-09T00:00:00Z"),
+    )
+    wait(15s)
+    expect ask_calm("09T08:00Z 1h 20kn 1m")
+      == "OK a1 1 calm, as of 9Jan 00:00\nS 0.00m rough 9Jan 10:00"
+
+    load(still_hours(20, 1), issued: "09T04:00")
+    expect ask_calm("09T08:00Z 1h 20kn 1m")
+      == "OK a1 1 calm, as of 9Jan 04:00\nS 0.00m rough 9Jan 10:00"
+
+    since = checkpoint()
+    load([row(10, knots: 0, swell_metres: 0.5), row(11, knots: 40)], issued: "09T02:00")
+    expect since.was_logged("1 hour was passed over")
+    expect ask_calm("09T10:00Z 2h 20kn 1m")
+      == "OK a1 1 calm, as of 9Jan 04:00\nS 0.50m nodata 10Jan 00:00"
+  })
+}
+
+test "one reply to WHEN can have expired, fresh and missing days" {
+  rough_day = List.filled_by(24, i => row(24 + i, knots: 0, swell_metres: 1.5))
+  with_open_sea(still_hours(0, 24) + rough_day, "2040-01-07T04:00:00Z", () => {
+    words = "R 2040-01-09T06:00Z 18:00 4d 5h 20kn 1m"
+    expect ask_when(words) == "NONE w1 forecast too old, as of 7Jan 04:00"
+
+    load(List.filled_by(5, i => row(58 + i, knots: 0, swell_metres: 0.4)), issued: "09T04:00")
+    expect ask_when(words)
+      == "OK w1 ?NY?, as of 9Jan 04:00\n11Jan 10:00 R S 0.40m nodata 11Jan 15:00"
+  })
+}
