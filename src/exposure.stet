@@ -1,7 +1,6 @@
 // How open a place is to wind and swell from each direction, judged by the shape of the coast.
 import ./coast { Coast }
 import ./geo { Point }
-import ./shore { Parts }
 import ./units { Bearing }
 
 pub const whole_share = 1_000_000
@@ -51,30 +50,6 @@ pub fn measure(land: Coast, point: Point) -> Exposure? {
   distances = List.filled_by(360, degrees => land.open_water(point, degrees))
   if distances.any(metres => metres < min_clearance_metres) { return none }
   from_open_water(distances)
-}
-
-// Returns a route's exposure once it has taken in evenly spaced spots between two of its points.
-pub fn with_spots_between(
-  route: Exposure,
-  land: Coast,
-  from: Point,
-  to: Point,
-  parts: Parts,
-) -> Exposure {
-  claim result.is_as_open_as(route)
-
-  // Usually the route is open enough already, even for the longest ray from any spot at every
-  // degree.
-  by_degree = List.filled_by(360, degrees => land.open_water_along(from, to, parts, degrees))
-  longest = by_degree.map(spots => spots.max() else panic("a comb has rays"))
-  if route.is_nearly_as_open_as(from_open_water(longest)) { return route }
-
-  var worst = route
-  for spot in 1..parts {
-    worst = worse(worst, from_open_water(by_degree.map(spots => spots[spot])))
-  }
-
-  worst
 }
 
 pub fn from_open_water(distances: [F64]) -> Exposure {
@@ -137,14 +112,6 @@ pub spec fn Exposure.is_as_open_as(self, other: Exposure) -> Bool {
   }
 }
 
-// In any weather it gets three quarters of the other's energy, and so over 86% of the height.
-fn Exposure.is_nearly_as_open_as(self, other: Exposure) -> Bool {
-  every degrees in 0..360 {
-    4 * @fetches[degrees] >= 3 * other.fetches[degrees]
-      and 4 * @swell_shares[degrees] >= 3 * other.swell_shares[degrees]
-  }
-}
-
 // Returns the exposure of a route, which in each direction is that of its most open point.
 pub fn worst_of(points: [Exposure]) -> Exposure {
   require not points.is_empty()
@@ -161,7 +128,7 @@ pub fn worst_of(points: [Exposure]) -> Exposure {
   worst
 }
 
-fn worse(a: Exposure, b: Exposure) -> Exposure {
+pub fn worse(a: Exposure, b: Exposure) -> Exposure {
   claim result.is_as_open_as(a) and result.is_as_open_as(b)
   claim every degrees in 0..360 {
     result.fetches[degrees] <= max(a.fetches[degrees], b.fetches[degrees])
