@@ -2,12 +2,9 @@
 import json
 import ./crossing { Crossing }
 import ./geo { Bounds, Point, Ray }
-import ./outline { Outline, touching_metres }
+import ./polygon { Fault, Polygon }
+import ./rings { touching_metres }
 import ./shore { Distances, Edge, Parts, Shore }
-
-// Swell closes up behind anything that's shorter than its own wavelength. So a smaller rock is in a
-// boat's way, but gives no shelter, however much of the horizon it hides.
-const min_sheltering_metres = 200.0
 
 // Even a gale's waves have nearly stopped growing by this distance.
 pub const horizon_metres = 500_000
@@ -20,8 +17,6 @@ pub type Coast { islands: List<Island>, all_land: Shore, sheltering_land: Shore 
 
 // One polygon. Its edges include those of its holes, such as a lagoon.
 type Island { edges: List<Edge>, bounds: Bounds }
-
-type Polygon { island: Island, sheltering_edges: List<Edge> }
 
 pub fn parse(bytes: [u8]) -> Coast fails json.Error {
   document = json.parse(bytes)
@@ -37,9 +32,12 @@ pub fn parse(bytes: [u8]) -> Coast fails json.Error {
   }
 
   Coast {
-    all_land: Shore(polygons.flat_map(polygon => polygon.island.edges)),
+    all_land: Shore(polygons.flat_map(polygon => polygon.edges)),
     sheltering_land: Shore(polygons.flat_map(polygon => polygon.sheltering_edges)),
-    islands: polygons.map(polygon => polygon.island),
+    islands: polygons.map(polygon => Island {
+      edges: polygon.edges,
+      bounds: Bounds.around(polygon.edges.map(edge => edge.from)),
+    }),
   }
 }
 
@@ -53,20 +51,22 @@ pub fn read_point(node: json.Node) -> Point fails json.Error {
   Point { longitude: numbers[0], latitude: numbers[1] }
 }
 
-fn read_polygon(polygon: json.Node) -> Polygon fails json.Error {
-  rings = polygon.list(min_items: 1, read_ring)
-  welded = Outline(rings) catch found { fail crossing_error(polygon, found) }
-  if rings.size > 1 { check_holes(polygon, rings, welded) }
-  edges = rings.flat_map(ring => ring)
-  Polygon {
-    island: Island { bounds: Bounds.around(edges.map(edge => edge.from)), edges },
-    sheltering_edges: sheltering_edges(welded),
+fn read_polygon(node: json.Node) -> Polygon fails json.Error {
+  drawn = node.list(min_items: 1, read_ring)
+  Polygon(drawn) catch fault { fail polygon_error(node.items().list(), fault) }
+}
+
+fn polygon_error(rings: [json.Node], fault: Fault) -> json.Error {
+  match fault {
+    :crossing(found) => crossing_error(rings[found.ring], found)
+    :corner_outside(ring, corner) =>
+      rings[ring].error("has corner {corner} outside the polygon's first ring, so it isn't a hole")
+    :edge_outside(ring) =>
+      rings[ring].error("has an edge outside the polygon's first ring, so it isn't a hole")
   }
 }
 
-// Nobody can tell which side of a crossing was meant to be land, and a guess could close a bay.
-fn crossing_error(polygon: json.Node, found: Crossing) -> json.Error fails json.Error {
-  ring = polygon.items().list()[found.ring]
+fn crossing_error(ring: json.Node, found: Crossing) -> json.Error {
   (east, north) = (as_shown(found.at.longitude), as_shown(found.at.latitude))
   if found.other_ring == found.ring { return ring.error("crosses itself at [{east}, {north}]") }
   ring.error("crosses ring {found.other_ring} at [{east}, {north}]")
@@ -74,28 +74,6 @@ fn crossing_error(polygon: json.Node, found: Crossing) -> json.Error fails json.
 
 fn as_shown(degrees: F64) -> ShownDegrees {
   ShownDegrees.units((degrees * 1e7).round().to_int() else panic("a position is finite"))
-}
-
-// A ring outside the first would add to the polygon's size, so two rocks could shelter as an
-// island. One with all its corners on the shore could still close a bay.
-fn check_holes(polygon: json.Node, rings: [List<Edge>], welded: Outline) fails json.Error {
-  first_ring = Shore(rings[0])
-  for i, node in polygon.items() {
-    if i > 0 and rings[i].find_where(edge => is_outside(edge.from, first_ring)) is some(corner) {
-      fail node.error("has corner {corner} outside the polygon's first ring, so it isn't a hole")
-    }
-  }
-
-  first_welded = Shore(welded.edges_of(0))
-  for i, node in polygon.items() {
-    if i > 0 and welded.edges_of(i).any(edge => is_outside(edge.middle(), first_welded)) {
-      fail node.error("has an edge outside the polygon's first ring, so it isn't a hole")
-    }
-  }
-}
-
-fn is_outside(point: Point, ring: Shore) -> Bool {
-  not ring.surrounds(point) and not ring.is_within(touching_metres, point)
 }
 
 fn read_ring(ring: json.Node) -> List<Edge> fails json.Error {
@@ -114,13 +92,6 @@ fn read_ring(ring: json.Node) -> List<Edge> fails json.Error {
 fn makes_false_land(edge: Edge) -> Bool {
   edge.from.is_across_180th_meridian_from(edge.to)
     and max(edge.from.latitude, edge.to.latitude) > southernmost_sea_latitude
-}
-
-fn sheltering_edges(welded: Outline) -> List<Edge> {
-  edges = welded.edges_with_land()
-  if edges.is_empty() { return [] }
-  (width, height) = Bounds.around(edges.flat_map(edge => [edge.from, edge.to])).extent()
-  if max(width, height) >= min_sheltering_metres { edges } else { [] }
 }
 
 // A ray that starts inside a polygon crosses its edges an odd number of times.

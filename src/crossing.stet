@@ -2,6 +2,7 @@
 // it came from has only touched it, however far they ran together.
 import ./geo { Point, Ray }
 import ./outline { Outline }
+import ./rings { Pair, Rings, touching_metres }
 import ./shore { Edge }
 
 // The rings are counted from 0, and `other_ring` is the same as `ring` or an earlier one.
@@ -11,14 +12,21 @@ pub data Crossing { at: Point, ring: Int, other_ring: Int }
 type Pass { ring: Int, position: Int, step: Int = 1 }
 
 // Returns the place where two edges cross, if that's clear of their ends.
-pub fn between_corners(a: Edge, b: Edge) -> Point? {
+pub fn between_corners(rings: Rings, pair: Pair) -> Crossing? {
+  (a, b) = rings.edges_in(pair)
   fraction = try fraction_to_line(a, b)
-  if fraction_to_line(b, a) is none or has_end_within(outline.touching_metres, a, b) { return none }
-  a.from.toward(a.to, fraction)
+  if fraction_to_line(b, a) is none or has_end_within(touching_metres, a, b) { return none }
+  Crossing {
+    at: a.from.toward(a.to, fraction),
+    ring: rings.ring_of[pair.later],
+    other_ring: rings.ring_of[pair.earlier],
+  }
 }
 
-// The edges have a point in common, allowing only for rounding.
-pub fn meet(a: Edge, b: Edge) -> Bool {
+// The edges aren't neighbours, and yet have a point in common, allowing only for rounding.
+pub fn meet(rings: Rings, pair: Pair) -> Bool {
+  if rings.are_neighbours(pair) { return false }
+  (a, b) = rings.edges_in(pair)
   (fraction_to_line(a, b) is not none and fraction_to_line(b, a) is not none)
     or has_end_within(0.000_001, a, b)
 }

@@ -1,11 +1,8 @@
 // Finds where a polygon's rings run along each other or themselves. Rounding bends a line at every
 // corner, so the two ways are first welded together, and can then be compared exactly.
-import ./crossing { Crossing }
 import ./geo { Point, Ray }
-import ./shore { Edge, Shore }
-
-// This is far more than any rounding error, and far less than a chart can show.
-pub const touching_metres = 0.01
+import ./rings { Pair, Rings, touching_metres }
+import ./shore { Edge }
 
 // Corners that are nearer than this become one. Two that are further apart, on ways that touch,
 // differ more along the ways than across them, so both ways agree on which comes first.
@@ -18,47 +15,46 @@ const steepest_along = 0.01
 // corners, and goes on from its last to its first.
 pub data Outline { corners: List<Point>, rings: List<List<Int>> }
 
-// Each ring's edges are in order, and it ends where it starts.
-pub fn Outline.new(drawn: [List<Edge>]) -> Outline fails Crossing {
-  edges = drawn.map(ring => ring.filter(edge => edge.from != edge.to))
-  whole = Shore(edges.flatten())
-  (rings, do_any_meet) = compare_edges(whole, edges.map(ring => ring.size))
-  is_cut = rings.sum(ring => ring.size) > whole.edges.size
-  welded = weld(if is_cut { Shore(rings.flatten()) } else { whole }, rings.map(ring => ring.size))
+// Welds the rings, by leading each edge through every corner that touches it. They stay closed, so
+// no ray can slip into the land.
+pub fn Outline.new(drawn: Rings) -> Outline {
+  whole = drawn.shore
+  corners = whole.edges.map(edge => edge.from)
+  var merged_into = List<Int>(), touching = List.filled(corners.size, List<Int>())
+  for i, corner in corners {
+    near = whole.edges_near(merging_metres, Edge { from: corner, to: corner })
+    earlier = near.filter(j => {
+      j < i and merged_into[j] == j and corner.metres_to(corners[j]) <= merging_metres
+    })
 
-  // Welding can knot a shore that never meets itself, if it's ragged at the scale of a centimetre.
-  if do_any_meet and crossing.at_corners(welded) is some(found) { fail found }
-  welded
-}
-
-// Returns the rings with a corner at each parting, and whether any edges meet that aren't
-// neighbours. It stops at the first clear crossing, since a scribble has too many to go through.
-// `whole` has the edges of one ring after another.
-fn compare_edges(whole: Shore, ring_sizes: [Size]) -> (List<List<Edge>>, Bool) fails Crossing {
-  ring_of = List.filled_by(ring_sizes.size, ring => List.filled(ring_sizes[ring], ring)).flatten()
-  var rings = List.filled(ring_sizes.size, List<Edge>()), do_any_meet = false
-  for i, edge in whole.edges {
-    var cuts = List<F64>()
-    for j in whole.edges_near(touching_metres, edge) {
-      if j >= i { continue }
-      (other, ring, other_ring) = (whole.edges[j], ring_of[i], ring_of[j])
-      if crossing.between_corners(edge, other) is some(at) {
-        fail Crossing { at, ring, other_ring }
+    merged_into.push(earlier.min_by(j => corner.metres_to(corners[j])) else i)
+    for j in near {
+      edge = whole.edges[j]
+      if corner != edge.from and corner != edge.to and touches(corner, edge) {
+        touching[j].push(merged_into[i])
       }
-
-      are_neighbours = ring == other_ring and (i - j == 1 or i - j == ring_sizes[ring] - 1)
-      do_any_meet = do_any_meet or (not are_neighbours and crossing.meet(edge, other))
-      cuts.append(partings(edge, other))
     }
-
-    rings[ring_of[i]].append(cut(edge, cuts))
   }
 
-  (rings, do_any_meet)
+  var rings = List<List<Int>>(), first = 0
+  for size in drawn.sizes {
+    var ring = List<Int>()
+    for i in 0..size {
+      (from, to) = (merged_into[first + i], merged_into[first + (i + 1) % size])
+      if from == to { continue }
+      ring.push(from)
+      ring.append(between(from, to, touching[first + i], corners))
+    }
+
+    rings.push(ring)
+    first += size
+  }
+
+  Outline { corners, rings }
 }
 
-pub fn Outline.edges_of(self, ring: Int) -> List<Edge> {
-  links(@rings[ring]).map(link => @edge(link))
+pub fn Outline.edges_by_ring(self) -> List<List<Edge>> {
+  @rings.map(ring => links(ring).map(link => @edge(link)))
 }
 
 // Returns the corners at the ends of each of a ring's edges.
@@ -70,8 +66,25 @@ fn Outline.edge(self, link: (Int, Int)) -> Edge {
   Edge { from: @corners[link.0], to: @corners[link.1] }
 }
 
-// Returns the fractions of the edge at which it's about to stop running along the other. It needs a
-// corner there, since a sliver may be too thin to count for only part of its length.
+// Returns the rings with a corner wherever an edge is about to stop running along an earlier one,
+// since a sliver may be too thin to count for only part of its length.
+pub fn cut_at_partings(take rings: Rings, take pairs: List<Pair>) -> Rings {
+  var cuts = Map<Int, List<F64>>()
+  for pair in pairs {
+    (edge, other) = rings.edges_in(pair)
+    for fraction in partings(edge, other) { cuts.get_or_insert(pair.later, []).push(fraction) }
+  }
+
+  if cuts.is_empty() { return rings }
+  var edges = List.filled(rings.sizes.size, List<Edge>())
+  for i, edge in rings.shore.edges {
+    edges[rings.ring_of[i]].append(cut(edge, cuts.get(i) else []))
+  }
+
+  Rings(edges)
+}
+
+// Returns the fractions of the edge at which it parts from the other.
 fn partings(edge: Edge, other: Edge) -> List<F64> {
   line = Ray.through(other.from, other.to)
   (first, last) = (line.metres_right(edge.from), line.metres_right(edge.to))
@@ -91,43 +104,6 @@ fn cut(edge: Edge, take fractions: List<F64>) -> List<Edge> {
 
 fn touches(point: Point, edge: Edge) -> Bool {
   point.metres_to_edge(edge.from, edge.to) <= touching_metres
-}
-
-// Leads each edge through every corner that touches it. The rings stay closed, so no ray can slip
-// into the land.
-fn weld(whole: Shore, ring_sizes: [Size]) -> Outline {
-  corners = whole.edges.map(edge => edge.from)
-  var merged_into = List<Int>(), touching = List.filled(corners.size, List<Int>())
-  for i, corner in corners {
-    near = whole.edges_near(merging_metres, Edge { from: corner, to: corner })
-    earlier = near.filter(j => {
-      j < i and merged_into[j] == j and corner.metres_to(corners[j]) <= merging_metres
-    })
-
-    merged_into.push(earlier.min_by(j => corner.metres_to(corners[j])) else i)
-    for j in near {
-      edge = whole.edges[j]
-      if corner != edge.from and corner != edge.to and touches(corner, edge) {
-        touching[j].push(merged_into[i])
-      }
-    }
-  }
-
-  var rings = List<List<Int>>(), first = 0
-  for size in ring_sizes {
-    var ring = List<Int>()
-    for i in 0..size {
-      (from, to) = (merged_into[first + i], merged_into[first + (i + 1) % size])
-      if from == to { continue }
-      ring.push(from)
-      ring.append(between(from, to, touching[first + i], corners))
-    }
-
-    rings.push(ring)
-    first += size
-  }
-
-  Outline { corners, rings }
 }
 
 // Returns the stops that lie between two corners, once each and in order.
