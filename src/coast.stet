@@ -1,7 +1,7 @@
 // The land, as a GeoJSON file of polygons gives it. Everything else is taken to be open sea.
 import json
 import ./crossing { Crossing }
-import ./geo { Bounds, Point, Ray }
+import ./geo { Point, Ray }
 import ./polygon { Fault, Polygon }
 import ./rings { touching_metres }
 import ./shore { Distances, Edge, Parts, Shore }
@@ -13,10 +13,11 @@ const southernmost_sea_latitude = -80.0
 
 type ShownDegrees = Decimal(7)  // which is to about 1 cm
 
-pub type Coast { islands: List<Island>, all_land: Shore, sheltering_land: Shore }
-
-// One polygon. Its edges include those of its holes, such as a lagoon.
-type Island { edges: List<Edge>, bounds: Bounds }
+pub type Coast {
+  all_land: Shore,
+  polygon_of: List<Int>,  // for each edge of `all_land`
+  sheltering_land: Shore,
+}
 
 pub fn parse(bytes: [u8]) -> Coast fails json.Error {
   document = json.parse(bytes)
@@ -33,11 +34,10 @@ pub fn parse(bytes: [u8]) -> Coast fails json.Error {
 
   Coast {
     all_land: Shore(polygons.flat_map(polygon => polygon.edges)),
+    polygon_of: List
+      .filled_by(polygons.size, i => List.filled(polygons[i].edges.size, i))
+      .flatten(),
     sheltering_land: Shore(polygons.flat_map(polygon => polygon.sheltering_edges)),
-    islands: polygons.map(polygon => Island {
-      edges: polygon.edges,
-      bounds: Bounds.around(polygon.edges.map(edge => edge.from)),
-    }),
   }
 }
 
@@ -94,16 +94,8 @@ fn makes_false_land(edge: Edge) -> Bool {
     and max(edge.from.latitude, edge.to.latitude) > southernmost_sea_latitude
 }
 
-// A ray that starts inside a polygon crosses its edges an odd number of times.
-fn Island.surrounds_start_of(self, ray: Ray) -> Bool {
-  ray.earliest_crossing(@bounds) <= 0.0
-    and @edges.count(edge => ray.crossing(edge.from, edge.to) is not none) % 2 == 1
-}
-
-// Each polygon is asked by itself, since those that were cut into tiles often overlap.
 pub fn Coast.is_land(self, point: Point) -> Bool {
-  ray = Ray(point, 0.0)
-  @islands.any(island => island.surrounds_start_of(ray))
+  @all_land.surrounds(point, edge => @polygon_of[edge])
 }
 
 // Rounding decides whether a line crosses a shore that it only touches, or starts or ends on. But

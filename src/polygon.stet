@@ -77,7 +77,7 @@ fn first_stray(rings: [List<Edge>], point_on: fn(Edge) -> Point) -> (Int, Int)? 
 }
 
 fn is_outside(point: Point, ring: Shore) -> Bool {
-  not ring.surrounds(point) and not ring.is_within(touching_metres, point)
+  not ring.surrounds(point, _ => 0) and not ring.is_within(touching_metres, point)
 }
 
 fn sheltering_edges(welded: Outline) -> List<Edge> {

@@ -71,9 +71,13 @@ pub fn Shore.is_within(self, metres: F64, point: Point) -> Bool {
   @root is some(root) and root.is_within(@edges, metres, point)
 }
 
-// A ray that starts inside a closed shore crosses it an odd number of times.
-pub fn Shore.surrounds(self, point: Point) -> Bool {
-  @root is some(root) and root.crossings(@edges, Ray(point, 0.0)) % 2 == 1
+// A ray that starts inside a polygon crosses its edges an odd number of times. The shore may be
+// that of several, and `polygon_of` says which one an edge belongs to. Each is counted by itself,
+// since those that were cut into tiles often overlap.
+pub fn Shore.surrounds(self, point: Point, polygon_of: fn(Int) -> Int) -> Bool {
+  var crossed = List<Int>()
+  if @root is some(root) { root.add_crossed(@edges, Ray(point, 0.0), edit crossed) }
+  crossed.map(polygon_of).sorted().chunks_by(polygon => polygon).any(run => run.size % 2 == 1)
 }
 
 // Returns the index of each edge that comes within that distance of `edge`, and perhaps of others.
@@ -224,11 +228,16 @@ inline fn Comb.stop_at(edit self, edge: Edge) {
   }
 }
 
-fn Node.crossings(self, edges: [Edge], ray: Ray) -> Int {
-  if ray.earliest_crossing(@bounds) == F64.infinity() { return 0 }
+fn Node.add_crossed(self, edges: [Edge], ray: Ray, edit found: List<Int>) {
+  if ray.earliest_crossing(@bounds) == F64.infinity() { return }
   match @contents {
-    :edges(indexes) => indexes.count(i => ray.crossing(edges[i].from, edges[i].to) is not none)
-    :halves(a, b) => a.crossings(edges, ray) + b.crossings(edges, ray)
+    :edges(indexes) => for i in indexes {
+      if ray.crossing(edges[i].from, edges[i].to) is not none { found.push(i) }
+    }
+    :halves(a, b) => {
+      a.add_crossed(edges, ray, edit found)
+      b.add_crossed(edges, ray, edit found)
+    }
   }
 }
 

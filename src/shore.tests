@@ -109,10 +109,11 @@ test "no ray escapes from a closed shore, even through a corner" {
   })
 
   shore = Shore(List.filled_by(360, i => Edge { from: corners[i], to: corners[i + 1] }))
+  middle = Point { longitude: 0.0, latitude: 0.0 }
   for degrees in 0..360 {
-    ray = Ray(Point { longitude: 0.0, latitude: 0.0 }, F64(degrees))
+    ray = Ray(middle, F64(degrees))
     expect shore.open_water(ray, reach).round() == 1112.0
-    expect shore.surrounds(Point { longitude: 0.0, latitude: 0.0 }.moved(F64(degrees), 1111.0))
-    expect not shore.surrounds(Point { longitude: 0.0, latitude: 0.0 }.moved(F64(degrees), 1113.0))
+    expect shore.surrounds(middle.moved(F64(degrees), 1111.0), _ => 0)
+    expect not shore.surrounds(middle.moved(F64(degrees), 1113.0), _ => 0)
   }
 }
