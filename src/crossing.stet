@@ -13,6 +13,7 @@ type Pass { ring: Int, position: Int, step: Int = 1 }
 
 // Returns the place where two edges cross, if that's clear of their ends.
 pub fn between_corners(rings: Rings, pair: Pair) -> Crossing? {
+  if rings.are_neighbours(pair) { return none }  // Most pairs are, and they share an end.
   (a, b) = rings.edges_in(pair)
   fraction = try fraction_to_line(a, b)
   if fraction_to_line(b, a) is none or has_end_within(touching_metres, a, b) { return none }
