@@ -8,6 +8,11 @@ import ./shore { Edge }
 // differ more along the ways than across them, so both ways agree on which comes first.
 const merging_metres = 1.42 * touching_metres
 
+// An edge is cut where it's this far from one that it's parting from. At the full touching
+// distance, rounding could leave the new corner unwelded. At much less, a sliver that's too thin to
+// count would give shelter.
+const parting_metres = 0.9 * touching_metres
+
 // Edges that meet at a steeper angle are apart within a metre, so they don't run along each other.
 const steepest_along = 0.01
 
@@ -89,8 +94,8 @@ fn partings(edge: Edge, other: Edge) -> List<F64> {
   line = Ray.through(other.from, other.to)
   (first, last) = (line.metres_right(edge.from), line.metres_right(edge.to))
   if (last - first).abs() > steepest_along * edge.metres() { return [] }
-  [-0.9, 0.9]
-    .map(side => (side * touching_metres - first) / (last - first))
+  [-parting_metres, parting_metres]
+    .map(right => (right - first) / (last - first))
     .filter(
       fraction => 0.0 < fraction < 1.0 and touches(edge.from.toward(edge.to, fraction), other)
     )

@@ -3,7 +3,15 @@ import ./geo { Bounds, Point, Ray }
 
 const edges_per_leaf = 8
 
-// Parallel rays are much quicker to follow together than one at a time.
+// These two say when a node's edges are too long and close for boxes to part them. They're rough,
+// and change only the speed. A shore that goes right around a box is two spans long, so one of
+// over four must double back. But a ragged coast does that in short edges, which boxes part well.
+// So there also have to be fewer than 40 edges to each span of the shore's length.
+const least_packed_spans = 4.0
+const most_packed_edges_per_span = 40.0
+
+// Parallel rays are much quicker to follow together than one at a time. route.stet's `most_parts`
+// needs this many.
 const rays_per_comb = 16
 
 // A distance for each of a comb's rays.
@@ -133,11 +141,9 @@ fn Node.new(edges: [Edge], take indexes: List<Int>) -> Node {
   }
 
   if indexes.size > edges_per_leaf {
-    // Boxes can't part edges that are long and closely packed, so those are parted lengthwise.
-    span = Edge { from: bounds.south_west, to: bounds.north_east }.degrees()
-    are_packed = total_degrees > span * max(4.0, F64(indexes.size) / 40.0)
+    // Packed edges are parted lengthwise, and others across the box's longer side.
     (width, height) = bounds.extent()
-    divider = if are_packed {
+    divider = if are_packed(indexes.size, total_degrees, bounds) {
       strip.ray
     } else {
       Ray(bounds.south_west, if width > height { 0.0 } else { 90.0 })
@@ -150,6 +156,12 @@ fn Node.new(edges: [Edge], take indexes: List<Int>) -> Node {
   }
 
   Node { bounds, strip, contents: :edges(indexes) }
+}
+
+// A box's span is its width and its height together.
+fn are_packed(edge_count: Size, total_degrees: F64, bounds: Bounds) -> Bool {
+  span = Edge { from: bounds.south_west, to: bounds.north_east }.degrees()
+  total_degrees > span * max(least_packed_spans, F64(edge_count) / most_packed_edges_per_span)
 }
 
 // Divides the edges by a line that's parallel to the ray, and halfway across their middles.
