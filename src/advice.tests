@@ -1,5 +1,5 @@
 import ./exposure { Exposure, Share, whole_share }
-import ./forecast { Swell, Weather, Wind }
+import ./forecast { File, Row, Swell, Wind }
 import ./units { Height, Knots }
 
 const usual = Limits { wind: 20, site_waves: 0.5, route_waves: 1 }
@@ -14,16 +14,16 @@ fn letting_in(percent: Int) -> Exposure {
   Exposure { fetches: [0; 360], swell_shares: [share; 360] }
 }
 
-fn weather(metres: Height, knots: Knots = 10) -> Weather {
-  Weather { wind: Wind { from: 0, knots }, swells: [Swell { from: 0, metres }] }
+fn row(metres: Height, knots: Knots = 10) -> Row {
+  Row { wind: Wind { from: 0, knots }, swells: [Swell { from: 0, metres }] }
 }
 
 // The swell in each hour, from hour 0.
 fn swells(heights: [Height], missing: Int = -1) -> Forecast {
-  var hours = Map<Hour, Weather>()
-  for hour, metres in heights { hours[hour] = weather(metres) }
+  var hours = Map<Hour, Row>()
+  for hour, metres in heights { hours[hour] = row(metres) }
   hours.retain((hour, _) => hour != missing)
-  Forecast(Moment.epoch(), hours)
+  Forecast(File { issued: Moment.epoch(), rows: hours })
 }
 
 fn sites(picks: [Pick]) -> List<Text> { picks.map(pick => pick.site) }
@@ -48,11 +48,10 @@ test "a site's time ends when its route turns rough" {
 }
 
 test "the wind limit holds however sheltered the water is" {
-  var hours = swells([0, 0, 0]).hours
-  hours[2] = weather(0, knots: 20)
-  expect rank([trip("pond", 0, 0)], Forecast(Moment.epoch(), hours), usual, two_hours).size == 1
-  hours[2] = weather(0, knots: 21)
-  expect rank([trip("pond", 0, 0)], Forecast(Moment.epoch(), hours), usual, two_hours).is_empty()
+  (knots, site_count) = each((20, 1), (21, 0))
+  rows = Map.of_pairs([(Hour(1), row(0)), (Hour(2), row(0, knots))])
+  forecast = Forecast(File { issued: Moment.epoch(), rows })
+  expect rank([trip("pond", 0, 0)], forecast, usual, two_hours).size == site_count
 }
 
 test "one minute in a rough hour is enough to rule a site out" {

@@ -1,6 +1,6 @@
 import random
 import ./drawing { coast_of, km, position, rectangle }
-import ./forecast { Swell, Weather, Wind }
+import ./forecast { Row, Swell, Wind }
 import ./survey { Spot, Survey }
 import ./units { Bearing }
 import ./waves
@@ -25,8 +25,8 @@ fn read(ramps: [Text], more_sites: [Text] = []) -> Chart {
   parse("\{\"sites\": [{sites.join(", ")}], \"ramps\": [{ramps.join(", ")}]}", island())
 }
 
-fn swell_from(from: Bearing) -> Weather {
-  Weather { wind: Wind { from, knots: 0 }, swells: [Swell { from, metres: 3 }] }
+fn swell_from(from: Bearing) -> Row {
+  Row { wind: Wind { from, knots: 0 }, swells: [Swell { from, metres: 3 }] }
 }
 
 test "a sheltered site can have an exposed route" {
@@ -52,8 +52,8 @@ test "so is a gap that's under 100 m wide" {
   trips = parse("\{\"sites\": {sites}, \"ramps\": {ramps}}", land).ramps["town"].trips
 
   // The way to North is through Gap.
-  expect waves.height(trips[1].at_site, swell_from(180)) == 2.06
-  expect waves.height(trips[0].on_route, swell_from(180)) >= 2
+  expect waves.height_alone(trips[1].at_site, swell_from(180)) == 2.06
+  expect waves.height_alone(trips[0].on_route, swell_from(180)) >= 2
 }
 
 test "a ramp keeps its name as the file spells it" {

@@ -13,13 +13,19 @@ const max_age = 48h
 pub data Wind { from: Bearing, knots: Knots }
 pub data Swell { from: Bearing, metres: Height }
 
-// The worst that's expected during one hour. A second swell often reaches a bay that's safe from
-// the first, so there may be several.
+// The worst that's expected during one hour, as a file lists it. A second swell often reaches a bay
+// that's safe from the first, so there may be several.
+pub data Row { wind: Wind, swells: Swells }
+
+// A forecast file, as it's read.
+pub data File { issued: Moment, rows: Map<Hour, Row> }
+
+// An hour as the server holds it.
 pub data Weather {
   wind: Wind,
   swells: Swells,
-  earlier_winds: EarlierWinds = [none; lingering_hours],
-  issued: Moment = Moment.epoch(),  // of the file that listed this hour, which a Forecast fills in
+  issued: Moment,  // of the file that it came from
+  earlier_winds: EarlierWinds,
 }
 
 pub type Swells = List<Swell> where it.size <= 10
@@ -28,8 +34,11 @@ pub type Swells = List<Swell> where it.size <= 10
 // fills these in once, since looking them up for every site makes a request much slower.
 pub type EarlierWinds = [Wind?; lingering_hours]
 
-// An hour that isn't in the map has no forecast. Gaps are never filled from the hours around them.
-// The time of issue is the newest file's, and each hour has that of the file that it came from.
+// What the server holds from all of its files. An hour that isn't in the map has no forecast, and
+// gaps are never filled from the hours around them.
+//
+// `issued` is the time for "as of". Each file replaces it, unless it's later than that file's and
+// isn't in the future. So after a file from the future, it can be earlier than some hours' own.
 pub type Forecast { pub readonly issued: Moment, pub readonly hours: Map<Hour, Weather> }
   claim every hour, weather in @hours {
     every n in 1..=lingering_hours { weather.earlier_winds[n - 1] == @hours.get(hour - n)?.wind }
@@ -43,39 +52,52 @@ spec fn is_same(a: Weather?, b: Weather?) -> Bool {
   a?.wind == b?.wind and a?.swells == b?.swells and a?.issued == b?.issued
 }
 
+// The hour has the wind and swells that the file lists for it, and the file's time of issue.
+spec fn is_from(weather: Weather?, file: File, hour: Hour) -> Bool {
+  weather is some(held)
+    and file.rows.get(hour) is some(row)
+    and held.wind == row.wind
+    and held.swells == row.swells
+    and held.issued == file.issued
+}
+
 // The hour has a forecast, from a file that was issued at most 48 hours ago.
 pub spec fn Forecast.is_fresh(self, hour: Int, now: Moment) -> Bool {
   @hours.get(hour) is some(weather) and now - weather.issued <= 48h
 }
 
 // The hour is held from an issue that's later than the file's, and isn't dated in the future.
-pub spec fn Forecast.has_newer(self, hour: Int, file: Forecast, now: Moment) -> Bool {
-  @hours.get(hour) is some(held)
-    and file.hours.get(hour) is some(listed)
-    and listed.issued < held.issued <= now
+pub spec fn Forecast.has_newer(self, hour: Int, file: File, now: Moment) -> Bool {
+  @hours.get(hour) is some(held) and file.rows.has(hour) and file.issued < held.issued <= now
 }
 
-pub fn Forecast.new(issued: Moment, listed: Map<Hour, Weather>) -> Forecast {
-  claim result.issued == issued
+// Returns the hour by itself, as if no earlier ones were listed.
+pub fn Weather.new(row: Row, issued: Moment) -> Weather {
+  Weather { wind: row.wind, swells: row.swells, issued, earlier_winds: [none; lingering_hours] }
+}
+
+pub fn Forecast.new(file: File) -> Forecast {
+  claim result.issued == file.issued
   claim every hour: Hour {
-    result.hours.get(hour)?.wind == listed.get(hour)?.wind
-      and result.hours.get(hour)?.swells == listed.get(hour)?.swells
+    if file.rows.has(hour) {
+      is_from(result.hours.get(hour), file, hour)
+    } else {
+      not result.hours.has(hour)
+    }
   }
 
-  claim every _, weather in result.hours { weather.issued == issued }
-
-  var dated = Map<Hour, Weather>()
-  for hour, weather in listed { dated[hour] = Weather { ..weather, issued } }
-  with_earlier_winds(issued, dated)
+  var listed = Map<Hour, Weather>()
+  for hour, row in file.rows { listed[hour] = Weather(row, file.issued) }
+  with_earlier_winds(file.issued, listed)
 }
 
 // Each hour that the file lists replaces that hour whole, unless a newer one is held. The others
 // are kept.
-pub fn Forecast.updated_by(self, file: Forecast, now: Moment) -> Forecast {
+pub fn Forecast.updated_by(self, file: File, now: Moment) -> Forecast {
   claim result.issued == if @issued > now { file.issued } else { max(@issued, file.issued) }
   claim every hour: Hour {
-    if file.hours.has(hour) and not @has_newer(hour, file, now) {
-      is_same(result.hours.get(hour), file.hours.get(hour))
+    if file.rows.has(hour) and not @has_newer(hour, file, now) {
+      is_from(result.hours.get(hour), file, hour)
     } else {
       is_same(result.hours.get(hour), @hours.get(hour))
     }
@@ -87,20 +109,20 @@ pub fn Forecast.updated_by(self, file: Forecast, now: Moment) -> Forecast {
   }
 
   var listed = copy @hours
-  for hour, weather in file.hours {
-    if not @passes_over(hour, weather, now) { listed[hour] = weather }
+  for hour, row in file.rows {
+    if not @passes_over(hour, file.issued, now) { listed[hour] = Weather(row, file.issued) }
   }
 
   with_earlier_winds(if stands(@issued, file.issued, now) { @issued } else { file.issued }, listed)
 }
 
 // Returns how many of the file's hours `updated_by` leaves unused.
-pub fn Forecast.count_passed_over(self, file: Forecast, now: Moment) -> Int {
-  file.hours.count((hour, weather) => @passes_over(hour, weather, now))
+pub fn Forecast.count_passed_over(self, file: File, now: Moment) -> Int {
+  file.rows.count((hour, _) => @passes_over(hour, file.issued, now))
 }
 
-fn Forecast.passes_over(self, hour: Hour, offered: Weather, now: Moment) -> Bool {
-  @hours.get(hour) is some(held) and stands(held.issued, offered.issued, now)
+fn Forecast.passes_over(self, hour: Hour, offered: Moment, now: Moment) -> Bool {
+  @hours.get(hour) is some(held) and stands(held.issued, offered, now)
 }
 
 // A tie goes to the new file, so that a mistake can be corrected. A time of issue in the future is
@@ -144,24 +166,24 @@ pub fn Forecast.fresh_until(self, from: Int, now: Moment) -> Int {
 }
 
 // Reads a forecast file. Every value is required, since a missing one would pass for a calm.
-pub fn parse(bytes: [u8]) -> Forecast fails json.Error {
+pub fn parse(bytes: [u8]) -> File fails json.Error {
   document = json.parse(bytes)
   root = document.root()
   if root.has_duplicate_names() { fail root.error("has an object that repeats a name") }
   root.deny_unknown_names(["issued", "hours"])
 
-  var hours = Map<Hour, Weather>()
+  var rows = Map<Hour, Row>()
   for row in root.at("hours").items() {
     row.deny_unknown_names(["time", "wind", "swells"])
     hour = read_hour(row.at("time"))
-    if hours.has(hour) { fail row.at("time").error("is listed twice") }
-    hours[hour] = Weather {
+    if rows.has(hour) { fail row.at("time").error("is listed twice") }
+    rows[hour] = Row {
       wind: row.at("wind").decode_strict<Wind>(),
       swells: row.at("swells").decode_strict<Swells>(),
     }
   }
 
-  Forecast(read_moment(root.at("issued")), hours)
+  File { issued: read_moment(root.at("issued")), rows }
 }
 
 fn read_moment(node: json.Node) -> Moment fails json.Error {

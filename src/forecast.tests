@@ -4,7 +4,7 @@ const flat = `"swells": []`
 fn row(time: Str, fields: Str = "{breeze}, {flat}") -> Text { "\{\"time\": \"{time}\", {fields}}" }
 
 fn read(rows: [Text]) -> Forecast {
-  parse("\{\"issued\": \"1970-01-01T00:10:59Z\", \"hours\": [{rows.join(",")}]}")
+  Forecast(parse("\{\"issued\": \"1970-01-01T00:10:59Z\", \"hours\": [{rows.join(",")}]}"))
 }
 
 test "each row is kept under its hour, in any order, and gaps stay gaps" {
@@ -17,6 +17,7 @@ test "each row is kept under its hour, in any order, and gaps stay gaps" {
     wind: Wind { from: 360, knots: 12 },
     swells: [Swell { from: 225, metres: 2.5 }, Swell { from: 90, metres: 1 }],
     issued: forecast.issued,
+    earlier_winds: [none; lingering_hours],
   }
 }
 
@@ -48,17 +49,17 @@ test "an hour is listed once, and begins on the hour" {
 
 const noon = Moment.epoch() + 12h
 
-fn issue(at: Duration, rows: [(Hour, Knots, Swells)]) -> Forecast {
-  hours = Map.of(rows, ((hour, knots, swells)) => {
-    (hour, Weather { wind: Wind { from: 0, knots }, swells })
+fn issue(at: Duration, listed: [(Hour, Knots, Swells)]) -> File {
+  rows = Map.of(listed, ((hour, knots, swells)) => {
+    (hour, Row { wind: Wind { from: 0, knots }, swells })
   })
 
-  Forecast(Moment.epoch() + at, hours)
+  File { issued: Moment.epoch() + at, rows }
 }
 
 test "an update replaces the hours that it lists whole, and the others keep their own issue" {
   swell = Swell { from: 90, metres: 2 }
-  first = issue(1h, [(1, 11, [swell]), (2, 12, [swell]), (3, 13, []), (5, 15, [])])
+  first = Forecast(issue(1h, [(1, 11, [swell]), (2, 12, [swell]), (3, 13, []), (5, 15, [])]))
   updated = first.updated_by(issue(2h, [(2, 2, []), (4, 4, [swell]), (7, 7, [])]), noon)
   expect updated.issued == Moment.epoch() + 2h
 
@@ -71,15 +72,16 @@ test "an update replaces the hours that it lists whole, and the others keep thei
 }
 
 test "winds carry between kept and new hours as if the files had been spliced into one" {
-  updated = issue(0h, [(1, 30, []), (2, 40, []), (9, 9, [])])
+  updated = Forecast(issue(0h, [(1, 30, []), (2, 40, []), (9, 9, [])]))
     .updated_by(issue(0h, [(2, 2, []), (6, 50, [])]), noon)
     .updated_by(issue(0h, []), noon)
     .updated_by(issue(0h, [(0, 20, [])]), noon)
-  expect updated == issue(0h, [(0, 20, []), (1, 30, []), (2, 2, []), (6, 50, []), (9, 9, [])])
+  expect updated
+    == Forecast(issue(0h, [(0, 20, []), (1, 30, []), (2, 2, []), (6, 50, []), (9, 9, [])]))
 }
 
 test "just the hours that are held from a later issue, and not a future one, are passed over" {
-  held = issue(1h, [(1, 11, [])])
+  held = Forecast(issue(1h, [(1, 11, [])]))
     .updated_by(issue(2h, [(2, 12, [])]), noon)
     .updated_by(issue(3h, [(3, 13, []), (9, 19, [])]), noon)
     .updated_by(issue(12h, [(4, 14, [])]), noon)

@@ -2,7 +2,7 @@
 // for each launch from each ramp. It goes by README.md, and reads only the text of CALM's replies.
 import random
 import ./chart { Chart }
-import ./forecast { Forecast, Swell, Weather, Wind }
+import ./forecast { File, Forecast, Row, Swell, Wind }
 import ./outing { Plan, clock, first_hour, one_of, ramp_names }
 import ./units { Hour, Metres }
 
@@ -46,29 +46,29 @@ pub fn draw(seed: u32) -> Guessing {
 
 // Half have an update from two days later, which leaves out a stretch of the hours.
 fn draw_updated(edit rng: random.Rng) -> Forecast {
-  first = draw_forecast(edit rng)
+  first = Forecast(draw_file(edit rng))
   if rng.below(2) == 0 { return first }
-  var hours = draw_forecast(edit rng).hours
+  var rows = draw_file(edit rng).rows
   (from, count) = (first_hour + rng.below(72), rng.below(72))
-  hours.retain((hour, _) => not (from <= hour < from + count))
-  first.updated_by(Forecast(first.issued + 48h, hours), first.issued + 48h)
+  rows.retain((hour, _) => not (from <= hour < from + count))
+  first.updated_by(File { issued: first.issued + 48h, rows }, first.issued + 48h)
 }
 
 // The weather holds for a while and then changes, so that calms last and launches and days tie.
-fn draw_forecast(edit rng: random.Rng) -> Forecast {
+fn draw_file(edit rng: random.Rng) -> File {
   kinds = List.filled_by(4, i => {
     swell = Swell { from: rng.below(361), metres: Metres.units(rng.below(1 + 150 * i)) }
-    Weather { wind: Wind { from: rng.below(361), knots: rng.below(8 + 10 * i) }, swells: [swell] }
+    Row { wind: Wind { from: rng.below(361), knots: rng.below(8 + 10 * i) }, swells: [swell] }
   })
 
-  var hours = Map<Hour, Weather>(), kind = 0
+  var rows = Map<Hour, Row>(), kind = 0
   pace = one_of(edit rng, [2, 10, 40])
   for hour in first_hour..first_hour + 24 * (1 + rng.below(11)) {
     if rng.below(pace) == 0 { kind = rng.below(4) }
-    if rng.below(60) != 0 { hours[hour] = kinds[kind] }
+    if rng.below(60) != 0 { rows[hour] = kinds[kind] }
   }
 
-  Forecast(Moment.from_seconds(3600 * (first_hour - rng.below(12))), hours)
+  File { issued: Moment.from_seconds(3600 * (first_hour - rng.below(12))), rows }
 }
 
 pub fn Guessing.message(self) -> Text {

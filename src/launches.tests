@@ -1,6 +1,6 @@
 import ./chart { Ramp, Trip }
 import ./exposure { Exposure }
-import ./forecast { Swell, Weather, Wind }
+import ./forecast { File, Row, Swell, Wind }
 import ./units { Height, Hour }
 
 // Times count from the start of 1970, and the diver's clock is on UTC.
@@ -40,11 +40,11 @@ fn ramp_of(name: Name, tenths: [Int]) -> (Text, Ramp) {
 
 fn days_for(search: Search, swells: [(Hour, Height)], now: Moment = Moment.epoch()) -> List<Day> {
   ramps = Map.of_pairs([ramp_of("A", [10, 5]), ramp_of("B", [5]), ramp_of("C", [4])])
-  hours = Map.of(swells, ((hour, metres)) => {
-    (hour, Weather { wind: Wind { from: 0, knots: 0 }, swells: [Swell { from: 0, metres }] })
+  rows = Map.of(swells, ((hour, metres)) => {
+    (hour, Row { wind: Wind { from: 0, knots: 0 }, swells: [Swell { from: 0, metres }] })
   })
 
-  plan(search, Chart { ramps }, Forecast(Moment.epoch(), hours), now)
+  plan(search, Chart { ramps }, Forecast(File { issued: Moment.epoch(), rows }), now)
 }
 
 fn best_of(ramps: Str, swells: [(Hour, Height)]) -> Text {

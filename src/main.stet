@@ -54,7 +54,7 @@ fn measure_chart(coast_file: [u8], places_file: [u8]) -> Chart {
   chart.parse(places_file, land) catch json.Error(e) { fail settings.invalid("--places", "{e}") }
 }
 
-fn load_forecast(path: Path) -> Forecast {
+fn load_forecast(path: Path) -> forecast.File {
   forecast.parse(io.read(path)) catch json.Error(e) { fail settings.invalid("--forecast", "{e}") }
 }
 
@@ -76,7 +76,7 @@ fn catch_up(path: Path) {
   update(load_forecast(path)) catch e { Log.line("{e}") }
 }
 
-fn update(file: Forecast) {
+fn update(file: forecast.File) {
   // What's held from now on is what was held before, updated by this file at the server's clock.
   claim before Latest.set(held) {
     last Latest.get returned latest
@@ -168,7 +168,7 @@ fn main() -> u8 {
 
   options = cli.read<Options>("shelter")
   forecast_path = options.forecast.path()
-  with Latest = LatestForecast { forecast: Frozen.of(load_forecast(forecast_path)) } {
+  with Latest = LatestForecast { forecast: Frozen.of(Forecast(load_forecast(forecast_path))) } {
     tasks.cancel_when(() => start_and_serve(options), () => follow_forecast(forecast_path))
   }
 }

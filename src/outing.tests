@@ -3,7 +3,7 @@
 import random
 import ./chart { Chart, Name, Ramp, Trip }
 import ./exposure { Exposure }
-import ./forecast { Forecast, Swell, Weather, Wind }
+import ./forecast { File, Row, Swell, Wind }
 import ./units { Hour, Metres }
 
 // Everything happens in January 1970, so a minute's date is easy to work out.
@@ -24,7 +24,7 @@ pub data Plan {
 }
 
 // A file, and what the server's clock said when it was loaded.
-pub data Load { file: Forecast, at: Moment }
+pub data Load { file: File, at: Moment }
 
 pub data Outing { chart: Chart, loads: List<Load>, plan: Plan, now_minute: Int }
 
@@ -79,27 +79,27 @@ pub fn draw_chart(edit rng: random.Rng) -> Chart {
 
 // A file for nearly the whole day, and then up to three updates, which may have been issued
 // earlier or at the same time.
-fn draw_files(edit rng: random.Rng) -> List<Forecast> {
+fn draw_files(edit rng: random.Rng) -> List<File> {
   issues = List.filled_by(6, _ => Moment.from_seconds(60 * (60 * first_hour - rng.below(4000))))
   List.filled_by(1 + rng.below(4), i => {
     left_out = rng.below(if i == 0 { 3 } else { 25 })
     issued = one_of(edit rng, issues)
-    draw_forecast(edit rng, issued, left_out)
+    draw_file(edit rng, issued, left_out)
   })
 }
 
-fn draw_forecast(edit rng: random.Rng, issued: Moment, left_out: Int) -> Forecast {
-  var hours = Map<Hour, Weather>(), order = List.filled_by(24, i => first_hour + i)
+fn draw_file(edit rng: random.Rng, issued: Moment, left_out: Int) -> File {
+  var rows = Map<Hour, Row>(), order = List.filled_by(24, i => first_hour + i)
   rng.shuffle(edit order)
   for hour in order[left_out..] {
     swells = List.filled_by(one_of(edit rng, [0, 1, 2, 2, 3, 10]), _ => {
       Swell { from: rng.below(361), metres: Metres.units(rng.below(150)) }
     })
 
-    hours[hour] = Weather { wind: Wind { from: rng.below(361), knots: rng.below(25) }, swells }
+    rows[hour] = Row { wind: Wind { from: rng.below(361), knots: rng.below(25) }, swells }
   }
 
-  Forecast(issued, hours)
+  File { issued, rows }
 }
 
 pub fn draw_plan(edit rng: random.Rng) -> Plan {
@@ -142,7 +142,7 @@ pub fn Plan.last_words(self) -> Text {
 pub fn Plan.message(self) -> Text { "CALM {@tag} {@ramp} {@start_word()} {@last_words()}" }
 
 // Of the files that have a say, returns the one that stands once they've all been loaded.
-fn Outing.deciding_file(self, has_a_say: fn(Forecast) -> Bool) -> read Forecast? {
+fn Outing.deciding_file(self, has_a_say: fn(File) -> Bool) -> read File? {
   var held = try @loads.find_where(load => has_a_say(load.file))
   for i, load in @loads {
     issued = @loads[held].file.issued
@@ -154,13 +154,11 @@ fn Outing.deciding_file(self, has_a_say: fn(Forecast) -> Bool) -> read Forecast?
   @loads[held].file
 }
 
-fn Outing.file_for(self, hour: Int) -> read Forecast? {
-  @deciding_file(file => file.hours.has(hour))
-}
+fn Outing.file_for(self, hour: Int) -> read File? { @deciding_file(file => file.rows.has(hour)) }
 
-fn Outing.weather_in(self, hour: Int) -> read Weather? { (try @file_for(hour)).hours.get(hour) }
+fn Outing.weather_in(self, hour: Int) -> read Row? { (try @file_for(hour)).rows.get(hour) }
 
-fn Outing.is_too_old(self, file: Forecast) -> Bool {
+fn Outing.is_too_old(self, file: File) -> Bool {
   60 * @now_minute - file.issued.seconds() > 48 * 3600
 }
 

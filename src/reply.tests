@@ -1,6 +1,6 @@
 import ./chart { Name, Trip }
 import ./exposure { Exposure }
-import ./forecast { Swell, Weather, Wind }
+import ./forecast { File, Row, Swell, Wind }
 import ./guessing
 import ./outing { Load, Outing }
 import ./units { Hour, Metres }
@@ -26,15 +26,19 @@ fn chart_of(shelters: [(Tenths, Tenths)]) -> Chart {
 }
 
 // The swell of each hour from the start of 1970, in tenths of a metre.
-fn forecast_of(swells: [Tenths], gap: Int = -1) -> Forecast {
-  var hours = Map<Hour, Weather>()
+fn rows_of(swells: [Tenths], gap: Int = -1) -> Map<Hour, Row> {
+  var rows = Map<Hour, Row>()
   for hour, tenths in swells {
     if hour == gap { continue }
     swell = Swell { from: 0, metres: Metres.units(10 * tenths) }
-    hours[hour] = Weather { wind: Wind { from: 0, knots: 5 }, swells: [swell] }
+    rows[hour] = Row { wind: Wind { from: 0, knots: 5 }, swells: [swell] }
   }
 
-  Forecast(Moment.epoch(), hours)
+  rows
+}
+
+fn forecast_of(swells: [Tenths], gap: Int = -1) -> Forecast {
+  Forecast(File { issued: Moment.epoch(), rows: rows_of(swells, gap) })
 }
 
 fn ask(text: Str, chart: Chart, forecast: Forecast, now: Moment = Moment.epoch()) -> Text {
@@ -78,7 +82,7 @@ test "the reply is what a diver would work out by hand" (
 }
 
 fn after_loading(loads: [Load]) -> Forecast {
-  var held = loads[0].file
+  var held = Forecast(loads[0].file)
   for load in loads[1..] { held = held.updated_by(load.file, load.at) }
   held
 }
@@ -175,7 +179,8 @@ test "a period is refused once it's over, but not while it's under way" {
 
 test "a forecast is good for exactly 48 hours, and before it's issued" (seconds: u8) {
   issued = Moment.from_seconds(Int(seconds))
-  (chart, forecast) = (chart_of([(0, 0)]), Forecast(issued, forecast_of(List.filled(60, 0)).hours))
+  (chart, forecast) =
+    (chart_of([(0, 0)]), Forecast(File { issued, rows: rows_of(List.filled(60, 0)) }))
   text = "CALM t town 1970-01-03T06:00Z 1h 5kn 1m"
   expect ask(text, chart, forecast, issued + each(-100h, 0s, 48h)).starts_with("OK t 1 calm")
   expect ask(text, chart, forecast, issued + 48h + 1us)
@@ -186,9 +191,9 @@ test "a forecast is good for exactly 48 hours, and before it's issued" (seconds:
 // issued a day later amends only 06:00 and 07:00 on the 3rd.
 fn amended() -> Forecast {
   first = forecast_of(List.filled_by(60, hour => Tenths(if hour == 58 { 10 } else { 0 })))
-  var hours = copy first.hours
-  hours.retain((hour, _) => hour is 54 | 55)
-  first.updated_by(Forecast(Moment.epoch() + 24h, hours), Moment.epoch() + 24h)
+  var rows = rows_of(List.filled(60, 0))
+  rows.retain((hour, _) => hour is 54 | 55)
+  first.updated_by(File { issued: Moment.epoch() + 24h, rows }, Moment.epoch() + 24h)
 }
 
 test "a kept hour is good for exactly 48 hours from the issue of its own file" {
@@ -240,9 +245,9 @@ test "so do the highest waves and a long count" {
   })
 
   chart = one_ramp("a", trips)
-  var hours = forecast_of([0]).hours
-  hours[0].swells = [Swell { from: 0, metres: 99 }]
-  forecast = Forecast(Moment.epoch(), hours)
+  var rows = rows_of([0])
+  rows[0].swells = [Swell { from: 0, metres: 99 }]
+  forecast = Forecast(File { issued: Moment.epoch(), rows })
   expect ask("CALM 12345678 a 1969-12-31T12:00-12:00 1h 5kn 99m 90b", chart, forecast) == """
     OK 12345678 1000 calm, as of 31Dec 12:00
     00000000000000000000 99.00m nodata 31Dec 13:00

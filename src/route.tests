@@ -1,6 +1,6 @@
 import random
 import ./drawing { Frame, coast_of, draw_frame, km, rectangle }
-import ./forecast { Swell, Wind }
+import ./forecast { Row, Swell, Wind }
 import ./survey { Spot, Survey }
 
 test "a leg is measured at both ends, and every 100 metres" (metres: u16) {
@@ -71,10 +71,11 @@ fn wall(frame: Frame, near: F64, far: F64, gap: (F64, F64)) -> List<Text> {
 
 fn check_within_15_percent(on_route: Exposure, there: Exposure) {
   for from in 0..360 {
-    gale = Weather { wind: Wind { from, knots: 200 }, swells: [] }
-    swell = Weather { wind: Wind { from, knots: 0 }, swells: [Swell { from, metres: 99 }] }
+    gale = Row { wind: Wind { from, knots: 200 }, swells: [] }
+    swell = Row { wind: Wind { from, knots: 0 }, swells: [Swell { from, metres: 99 }] }
     for weather in [gale, swell] {
-      expect 100 * waves.height(on_route, weather).units >= 85 * waves.height(there, weather).units
+      expect 100 * waves.height_alone(on_route, weather).units
+        >= 85 * waves.height_alone(there, weather).units
     }
   }
 }

@@ -1,7 +1,7 @@
 // Combines a place's exposure with an hour's weather. Energies are squares of significant wave
 // heights in centimetres, which add up when two seas meet. Everything is rounded toward rough.
 import ./exposure { Exposure, Fetch, Share, whole_share }
-import ./forecast { Forecast, Weather, Wind, lingering_hours }
+import ./forecast { File, Forecast, Weather, Wind, lingering_hours }
 import ./units { Height, Hour, Knots, Metres }
 
 // JONSWAP's growth law, H = 0.0016 U sqrt(F / g), in knots and centimetres.
@@ -110,7 +110,7 @@ pub proof fn update_keeps_chop(
   limit: Height,
   place: Exposure,
   before: Forecast,
-  file: Forecast,
+  file: File,
   now: Moment,
   hour: Hour,
 ) {
@@ -118,7 +118,7 @@ pub proof fn update_keeps_chop(
       and height(place, weather) <= limit {
     every n in 0..12 {
       if before.hours.get(hour - n) is some(kept)
-          and (not file.hours.has(hour - n) or before.has_newer(hour - n, file, now)) {
+          and (not file.rows.has(hour - n) or before.has_newer(hour - n, file, now)) {
         raised = chop_energy(kept.wind.knots, place.fetch(kept.wind.from))
         raised * (12 - n) * (12 - n) <= limit.units * limit.units * 12 * 12
       }
@@ -133,6 +133,6 @@ pub proof fn update_keeps_chop(
 
 // The harm: counting earlier hours never makes one seem calmer than it does by itself.
 pub proof fn earlier_winds_never_lower_waves(place: Exposure, weather: Weather) {
-  claim height(place, Weather { wind: weather.wind, swells: weather.swells })
+  claim height(place, Weather { ..weather, earlier_winds: [none; lingering_hours] })
     <= height(place, weather)
 }
