@@ -3,6 +3,7 @@ part proofs/launches
 
 import ./advice { Pick }
 import ./chart { Chart, Name }
+import ./expiry { Outlook }
 import ./forecast { Forecast }
 import ./request { Period, Schedule, Search }
 
@@ -253,17 +254,20 @@ fn sum_up(periods: [Period], offers: [Offer], forecast: Forecast, now: Moment) -
   proved require every offer in offers { periods.has(offer.period) }
   claim is_sum(result, periods, offers, forecast, now)
 
-  fresh =
-    periods.filter(period => forecast.fresh_until(period.first_hour(), now) >= period.end_hour())
+  outlooks = periods.map(period => Outlook(period, forecast, now))
+  fresh = outlooks.filter(Outlook.is_fresh).map(outlook => outlook.period)
   best = offers
     .filter(offer => fresh.has(offer.period))
     .min_by(offer => (offer.pick.waves, offer.period.start, offer.choice))
-  if best is some(offer) { return :suits(offer.cut_at_expiry(forecast, now)) }
-  if not offers.is_empty() { return :no_forecast }  // They all need an hour that has expired.
-  if periods.any(period => advice.first_gap(forecast, period) is not none) { return :no_forecast }
-  if periods.is_empty() { :over } else { :rough }
-}
+  if best is some(offer) {
+    return :suits(Offer { ..offer, pick: Outlook(offer.period, forecast, now).promise(offer.pick) })
+  }
 
-fn Offer.cut_at_expiry(self, forecast: Forecast, now: Moment) -> Offer {
-  Offer { ..self, pick: @pick.cut_at(forecast.fresh_until(@period.first_hour(), now)) }
+  for outlook in outlooks {
+    lacking =
+      outlook.hour_lacking(forecast, () => offers.any(offer => offer.period == outlook.period))
+    if lacking is not none { return :no_forecast }
+  }
+
+  if periods.is_empty() { :over } else { :rough }
 }

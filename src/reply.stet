@@ -1,6 +1,7 @@
 // Decides what a datagram is answered with.
 import ./advice
 import ./chart { Chart, Ramp, Trip }
+import ./expiry { Outlook }
 import ./forecast { Forecast }
 import ./launches
 import ./request { Period, Request, Search, Tag }
@@ -142,23 +143,15 @@ fn draft_sites(tag: Tag, asked: Request, chart: Chart, forecast: Forecast, now: 
 
   if forecast.has_expired(now) { return wording.too_old(tag, forecast.issued, offset) }
 
-  if advice.first_gap(forecast, period) is some(hour) {
-    return wording.no_forecast(tag, hour, offset)
+  outlook = Outlook(period, forecast, now)
+  if outlook.is_fresh() {
+    picks = advice.rank(trips, forecast, limits, period).map(pick => outlook.promise(pick))
+    if not picks.is_empty() { return wording.sites(tag, picks, forecast.issued, offset) }
   }
 
-  // An expired hour can count against a trip, but never for it.
-  fresh_end = forecast.fresh_until(period.first_hour(), now)
-  if fresh_end < period.end_hour() {
-    if advice.any_suits(trips, forecast, limits, period) {
-      return wording.no_forecast(tag, fresh_end, offset)
-    }
-
-    return wording.too_rough(tag, forecast.issued, offset)
-  }
-
-  picks = advice.rank(trips, forecast, limits, period).map(pick => pick.cut_at(fresh_end))
-  if picks.is_empty() { return wording.too_rough(tag, forecast.issued, offset) }
-  wording.sites(tag, picks, forecast.issued, offset)
+  lacking = outlook.hour_lacking(forecast, () => advice.any_suits(trips, forecast, limits, period))
+  if lacking is some(hour) { return wording.no_forecast(tag, hour, offset) }
+  wording.too_rough(tag, forecast.issued, offset)
 }
 
 fn draft_days(
