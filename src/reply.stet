@@ -4,7 +4,7 @@ import ./chart { Chart, Ramp, Trip }
 import ./expiry { Outlook }
 import ./forecast { Forecast }
 import ./launches
-import ./request { Period, Request, Search, Tag }
+import ./request { Period, CalmRequest, Search, Tag }
 import ./wording { Draft }
 
 // A sender's address can be forged, so a long reply to a short request could flood someone else.
@@ -13,9 +13,9 @@ const max_amplification = 3
 
 // The terms of the claims below.
 
-spec fn request_in(datagram: [u8]) -> (Tag, Request)? {
+spec fn calm_request_in(datagram: [u8]) -> (Tag, CalmRequest)? {
   (keyword, tag, words) = try request.split_tag(datagram)
-  if keyword is :calm and request.parse(words) returns asked { (tag, asked) } else { none }
+  if keyword is :calm and request.parse_calm(words) returns asked { (tag, asked) } else { none }
 }
 
 spec fn search_in(datagram: [u8]) -> (Tag, Search)? {
@@ -24,12 +24,12 @@ spec fn search_in(datagram: [u8]) -> (Tag, Search)? {
 }
 
 spec fn size_asked_in(datagram: [u8]) -> Int? {
-  if request_in(datagram) is some((_, asked)) { return asked.reply_size }
+  if calm_request_in(datagram) is some((_, asked)) { return asked.reply_size }
   if search_in(datagram) is some((_, search)) { search.reply_size } else { none }
 }
 
 // The trips from the diver's ramp. There are none to consider once the period is over.
-spec fn trips_for(asked: Request, chart: Chart, now: Moment) -> [Trip] {
+spec fn trips_for(asked: CalmRequest, chart: Chart, now: Moment) -> [Trip] {
   if chart.ramps.get(asked.ramp) is some(ramp) and now.micros() < 60_000_000 * asked.period.end {
     ramp.trips
   } else {
@@ -37,7 +37,7 @@ spec fn trips_for(asked: Request, chart: Chart, now: Moment) -> [Trip] {
   }
 }
 
-spec fn has_a_site_for(asked: Request, chart: Chart, forecast: Forecast, now: Moment) -> Bool {
+spec fn has_a_site_for(asked: CalmRequest, chart: Chart, forecast: Forecast, now: Moment) -> Bool {
   now - forecast.issued <= 48h
     and advice.is_fresh(asked.period, forecast, now)
     and any trip in trips_for(asked, chart, now) {
@@ -70,7 +70,8 @@ pub fn reply_to(datagram: [u8], chart: Chart, forecast: Forecast, now: Moment) -
   // A diver is told OK exactly when a site suits them, by a forecast that hasn't expired.
   claim if result is some(bytes) and search_in(datagram) is none {
     bytes.starts_with("OK")
-      == (request_in(datagram) is some((_, asked)) and has_a_site_for(asked, chart, forecast, now))
+      == (calm_request_in(datagram) is some((_, asked))
+        and has_a_site_for(asked, chart, forecast, now))
   }
 
   claim if result is some(bytes) and search_in(datagram) is some((_, search)) {
@@ -81,13 +82,13 @@ pub fn reply_to(datagram: [u8], chart: Chart, forecast: Forecast, now: Moment) -
   claim if result is some(bytes) and bytes.starts_with("OK") { now - forecast.issued <= 48h }
   claim if result is some(bytes)
       and bytes.starts_with("OK")
-      and request_in(datagram) is some((_, asked)) {
+      and calm_request_in(datagram) is some((_, asked)) {
     every minute in asked.period.start..asked.period.end { forecast.is_fresh(minute / 60, now) }
   }
 
   // An OK to CALM is the ranking for this diver, less only the worst sites that there's no room
   // for.
-  claim if request_in(datagram) is some((tag, asked))
+  claim if calm_request_in(datagram) is some((tag, asked))
       and has_a_site_for(asked, chart, forecast, now) {
     picks = advice.rank(trips_for(asked, chart, now), forecast, asked.limits, asked.period)
       .map(pick => advice.as_told(pick, forecast, asked.period, now))
@@ -107,10 +108,13 @@ pub fn reply_to(datagram: [u8], chart: Chart, forecast: Forecast, now: Moment) -
   most = max_amplification * datagram.size
   match keyword {
     :calm => {
-      asked = request.parse(words) catch reason { return wording.refusal(tag, reason).fit(most) }
+      asked = request.parse_calm(words) catch reason {
+        return wording.refusal(tag, reason).fit(most)
+      }
+
       bytes = draft_sites(tag, asked, chart, forecast, now).fit(min(most, asked.reply_size))
       prove bytes.starts_with("OK") == has_a_site_for(asked, chart, forecast, now)
-      prove request_in(datagram) == (tag, asked)
+      prove calm_request_in(datagram) == (tag, asked)
       bytes
     }
     :when => {
@@ -124,7 +128,13 @@ pub fn reply_to(datagram: [u8], chart: Chart, forecast: Forecast, now: Moment) -
   }
 }
 
-fn draft_sites(tag: Tag, asked: Request, chart: Chart, forecast: Forecast, now: Moment) -> Draft {
+fn draft_sites(
+  tag: Tag,
+  asked: CalmRequest,
+  chart: Chart,
+  forecast: Forecast,
+  now: Moment,
+) -> Draft {
   claim if has_a_site_for(asked, chart, forecast, now) {
     picks = advice.rank(trips_for(asked, chart, now), forecast, asked.limits, asked.period)
       .map(pick => advice.as_told(pick, forecast, asked.period, now))
@@ -134,7 +144,7 @@ fn draft_sites(tag: Tag, asked: Request, chart: Chart, forecast: Forecast, now: 
     result.heading.starts_with("ERR") or result.heading.starts_with("NONE")
   }
 
-  Request { ramp, period, offset, limits, .. } = asked
+  CalmRequest { ramp, period, offset, limits, .. } = asked
   Ramp { trips, .. } = chart.ramps.get(ramp) else return wording.refusal(tag, :unknown_ramp)
   if trips.is_empty() { return wording.refusal(tag, :no_routes) }
 

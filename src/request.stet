@@ -33,7 +33,7 @@ pub fn Period.end_hour(self) -> Int { @end.ceil_div(60) }
 pub data Limits { wind: Knots, site_waves: Height, route_waves: Height }
 
 // What CALM asks.
-pub data Request {
+pub data CalmRequest {
   ramp: Text,  // in lower case
   period: Period,
   offset: time.Offset,  // of the diver's clock, which the reply uses too
@@ -71,7 +71,7 @@ pub data Search {
 }
 
 pub table Refusal | message: Str {
-  bad_form        | "want RAMP START 6h 20kn 0.5m"
+  bad_calm_form   | "want RAMP START 6h 20kn 0.5m"
   bad_search_form | "want RAMPS START 18:00 3d 6h 20kn 0.5m"
   bad_ramps       | "ramps are 1 to 5"
   bad_start       | "start is like 2040-01-09T07:00+11:00"
@@ -97,12 +97,12 @@ pub fn split_tag(datagram: [u8]) -> (Keyword, Tag, List<[u8]>)? {
 }
 
 // Reads the words after CALM's tag.
-pub fn parse(words: [[u8]]) -> Request fails Refusal {
+pub fn parse_calm(words: [[u8]]) -> CalmRequest fails Refusal {
   (rest, reply_size) = split_reply_size(words, required: 5)
-  if rest.size is not 5 | 6 { fail :bad_form }
+  if rest.size is not 5 | 6 { fail :bad_calm_form }
   (start, offset) = parse_start(rest[1]) else fail :bad_start
   period = parse_period(start, rest[2]) else fail :bad_hours
-  Request { ramp: rest[0], period, offset, limits: parse_limits(rest[3..]), reply_size }
+  CalmRequest { ramp: rest[0], period, offset, limits: parse_limits(rest[3..]), reply_size }
 }
 
 // Reads the words after WHEN's tag.

@@ -1,9 +1,9 @@
 const seven_in_hobart = 36_827_760  // 2040-01-08T20:00Z
 
-fn read(text: Str) -> Request { parse(text.bytes.words().list()) }
+fn read(text: Str) -> CalmRequest { parse_calm(text.bytes.words().list()) }
 
-test "a request is read with all of its parts" {
-  expect read("Southport 2040-01-09T07:00+11:00 6h 20kn 0.5m 1.25m 99b") == Request {
+test "a CALM request is read with all of its parts" {
+  expect read("Southport 2040-01-09T07:00+11:00 6h 20kn 0.5m 1.25m 99b") == CalmRequest {
     ramp: "southport",
     period: Period { start: seven_in_hobart, end: seven_in_hobart + 360 },
     offset: 660,
@@ -49,7 +49,7 @@ test "a number with the wrong unit or range is refused" {
 test "too few words or too many are refused" {
   expect read(
     each("", "x 2040-01-08T20:00Z 6h 20kn", "x 2040-01-08T20:00Z 6h 20kn 1m 1m 1m")
-  ) fails :bad_form
+  ) fails :bad_calm_form
 }
 
 test "only CALM or WHEN and a tag begin a request" {
@@ -62,7 +62,7 @@ test "only CALM or WHEN and a tag begin a request" {
 test "no bytes make the reader panic" (words: [List<u8>; 5], at: u8) {
   var mixed = "x 2040-01-08T20:00Z 6h 20kn 1m".bytes.words().list()
   mixed[at % 5] = words[at % 5]
-  _ = parse(mixed) catch _ { return }
+  _ = parse_calm(mixed) catch _ { return }
 }
 
 fn search(text: Str) -> Search { parse_search(text.bytes.words().list()) }
