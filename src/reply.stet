@@ -100,8 +100,8 @@ pub fn reply_to(datagram: [u8], chart: Chart, forecast: Forecast, now: Moment) -
   claim if search_in(datagram) is some((tag, search)) and can_plan(search, chart, forecast, now) {
     planned = launches.plan(search, chart, forecast, now)
     room = min(search.reply_size, 3 * datagram.size)
-    kept = wording.days(tag, planned, forecast.issued, search.schedule.offset, room)
-    result is some(bytes) and bytes == kept.cut_to(kept.extras.size)
+    whole = wording.days(tag, planned, forecast.issued, search.schedule.offset)
+    result is some(bytes) and bytes == whole.fit(room)
   }
 
   (keyword, tag, words) = try request.split_tag(datagram)
@@ -123,7 +123,9 @@ pub fn reply_to(datagram: [u8], chart: Chart, forecast: Forecast, now: Moment) -
       }
 
       room = min(most, search.reply_size)
-      draft_days(tag, search, chart, forecast, now, room).fit(room)
+      if draft_obstacle(tag, search, chart, forecast, now) is some(draft) { return draft.fit(room) }
+      planned = launches.plan(search, chart, forecast, now)
+      wording.days(tag, planned, forecast.issued, search.schedule.offset).fit(room)
     }
   }
 }
@@ -164,28 +166,18 @@ fn draft_sites(
   wording.too_rough(tag, forecast.issued, offset)
 }
 
-fn draft_days(
+// Returns the reply to a search whose days can't be planned at all.
+fn draft_obstacle(
   tag: Tag,
   search: Search,
   chart: Chart,
   forecast: Forecast,
   now: Moment,
-  room: Int,
-) -> Draft {
-  claim if has_a_day_for(search, chart, forecast, now) {
-    result.heading.starts_with("OK")
-  } else {
-    result.heading.starts_with("ERR") or result.heading.starts_with("NONE")
+) -> Draft? {
+  claim (result is none) == can_plan(search, chart, forecast, now)
+  claim if result is some(draft) {
+    draft.heading.starts_with("ERR") or draft.heading.starts_with("NONE")
   }
-
-  claim if can_plan(search, chart, forecast, now) {
-    planned = launches.plan(search, chart, forecast, now)
-    result == wording.days(tag, planned, forecast.issued, search.schedule.offset, room)
-  }
-
-  claim result.extras.is_empty()
-    or result.size() <= room
-    or not can_plan(search, chart, forecast, now)
 
   for key in search.ramps {
     ramp = chart.ramps.get(key) else return wording.refusal(tag, :unknown_ramp)
@@ -196,7 +188,6 @@ fn draft_days(
     return wording.refusal(tag, :period_over)
   }
 
-  offset = search.schedule.offset
-  if forecast.has_expired(now) { return wording.too_old(tag, forecast.issued, offset) }
-  wording.days(tag, launches.plan(search, chart, forecast, now), forecast.issued, offset, room)
+  if not forecast.has_expired(now) { return none }
+  wording.too_old(tag, forecast.issued, search.schedule.offset)
 }

@@ -12,11 +12,16 @@ import ./launches { Day, Offer }
 import ./request { Refusal, Tag }
 import ./units { Metres, Minute }
 
-// A reply before it's fitted to the messenger. Extras can be dropped, the last one first.
+// A reply before it's fitted to the messenger, unless it's a Calendar. Extras can be dropped, the
+// last one first.
 pub data Draft { heading: Text, extras: List<Text> = [] }
 
+// WHEN's days before they're fitted. The lines are in order of date, and the roughest is dropped
+// first. The heading still marks every day.
+pub data Calendar { heading: Text, lines: List<Line> }
+
 // A day's line, and what decides how soon it's dropped.
-data Line { waves: Metres, launch: Minute, text: Text }
+pub data Line { waves: Metres, launch: Minute, text: Text }
 
 // The heading counts every site that suits, so the diver can tell when some were dropped.
 pub fn sites(tag: Tag, picks: [Pick], issued: Moment, offset: time.Offset) -> Draft {
@@ -45,20 +50,14 @@ fn site_words(pick: Pick, offset: time.Offset) -> Text {
   "{pick.site} {pick.waves}m {ending} {local_time(60 * pick.calm_until, offset)}"
 }
 
-// The lines are in order of date, so the last isn't the one to drop. This takes the room, and
-// returns only those that fit. The heading still marks every day.
-pub fn days(tag: Tag, planned: [Day], issued: Moment, offset: time.Offset, room: Int) -> Draft {
+pub fn days(tag: Tag, planned: [Day], issued: Moment, offset: time.Offset) -> Calendar {
   claim result.heading.starts_with(if planned.any(day => day is :suits(_)) { "OK" } else { "NONE" })
-  claim result.extras
-    == calmest_that_fit(lines_for(planned, offset), room - result.heading.size)
-      .map(line => line.text)
-  claim result.extras.is_empty() or result.size() <= room
+  claim result.lines == lines_for(planned, offset)
 
   lines = lines_for(planned, offset)
   verdict = if lines.is_empty() { "NONE" } else { "OK" }
   heading = "{verdict} {tag} {planned.map(mark).join("")}, {as_of(issued, offset)}"
-  shown = calmest_that_fit(lines, room - heading.size)
-  Draft { heading, extras: shown.map(line => line.text) }
+  Calendar { heading, lines }
 }
 
 table mark(day: Day) -> Str {
@@ -90,6 +89,18 @@ fn line_for(offer: Offer, offset: time.Offset) -> Line {
   Offer { period, ramp, pick, .. } = offer
   text = "\n{local_time(period.start, offset)} {ramp} {site_words(pick, offset)}"
   Line { waves: pick.waves, launch: period.start, text }
+}
+
+pub fn Calendar.fit(self, room: Int) -> List<u8> {
+  require @heading.size <= room
+  claim result.size <= room and result.starts_with(@heading)
+  claim result
+    == @heading.bytes
+      + calmest_that_fit(@lines, room - @heading.size).flat_map(line => line.text.bytes)
+
+  var bytes = copy @heading.bytes
+  for line in calmest_that_fit(@lines, room - @heading.size) { bytes.extend(line.text) }
+  bytes
 }
 
 spec fn goes_before(a: Line, b: Line) -> Bool {
@@ -151,10 +162,10 @@ fn local_time(minute: Int, offset: time.Offset) -> Text {
   "{date.day}{month} {clock.hour.zero_pad(2)}:{clock.minute.zero_pad(2)}"
 }
 
-pub spec fn Draft.size(self) -> Int { @heading.size + @extras.sum(extra => extra.size) }
+spec fn Draft.size(self) -> Int { @heading.size + @extras.sum(extra => extra.size) }
 
 // The heading, and the first `count` extras in full.
-pub spec fn Draft.cut_to(self, count: Int) -> [u8] {
+spec fn Draft.cut_to(self, count: Int) -> [u8] {
   require 0 <= count <= @extras.size
 
   @heading.bytes + @extras[..count].flat_map(extra => extra.bytes)

@@ -48,7 +48,7 @@ fn day_at(day: Int, site: Name, waves: Metres) -> Day {
 }
 
 fn days_within(room: Int, planned: [Day]) -> Text {
-  days("w1", planned, Moment.from_seconds(3600 * (noon - 19)), 660, room).fit(room).utf8_lossy()
+  days("w1", planned, Moment.from_seconds(3600 * (noon - 19)), 660).fit(room).utf8_lossy()
 }
 
 fn week() -> List<Day> {
