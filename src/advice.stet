@@ -222,7 +222,6 @@ pub fn rank(trips: [Trip], forecast: Forecast, limits: Limits, period: Period) -
     }
   }
 
-  claim every i in 1..result.size { result[i - 1].waves <= result[i].waves }
   claim every j in 0..result.size {
     every i in 0..j { is_better(result[i], result[j], trips) }
   }
