@@ -1,12 +1,12 @@
 import random
-import ./drawing { coast_of, km, position, rectangle }
+import ./drawing { box, coast_of, in_km, km, position, wall }
 import ./forecast { Row, Swell, Wind }
 import ./survey { Spot, Survey }
 import ./units { Bearing }
 import ./waves
 
 // A long island, with a ramp and a site on its north side and a site on its south side.
-fn island() -> Coast { coast_of([rectangle(-3.0, -1.0, 3.0, 0.0)]) }
+fn island() -> Coast { coast_of([in_km(box(-3.0, -1.0, 3.0, 0.0))]) }
 
 fn site(name: Str, east: F64, north: F64) -> Text {
   "\{\"name\": \"{name}\", \"at\": {position(east, north)}}"
@@ -38,7 +38,7 @@ test "a sheltered site can have an exposed route" {
 }
 
 test "a gap between two sheltered waypoints is noticed" {
-  land = coast_of([rectangle(-9.0, -1.0, 1.43, 0.0), rectangle(1.57, -1.0, 9.0, 0.0)])
+  land = coast_of(wall(-1.0, 0.0, gap: (1.43, 1.57), reach: 9.0).map(in_km))
   text =
     "\{\"sites\": [{site("North", 1.0, 0.1)}], \"ramps\": [{ramp("Town", [route_to("North")])}]}"
   trip = parse(text, land).ramps["town"].trips[0]
@@ -46,7 +46,7 @@ test "a gap between two sheltered waypoints is noticed" {
 }
 
 test "so is a gap that's under 100 m wide" {
-  land = coast_of([rectangle(-9.0, -0.06, 1.52, 0.0), rectangle(1.58, -0.06, 9.0, 0.0)])
+  land = coast_of(wall(-0.06, 0.0, gap: (1.52, 1.58), reach: 9.0).map(in_km))
   sites = "[{site("North", 1.001, 0.01)}, {site("Gap", 1.55, 0.01)}]"
   ramps = "[{ramp("Town", [route_to("North"), route_to("Gap")], north: 0.01)}]"
   trips = parse("\{\"sites\": {sites}, \"ramps\": {ramps}}", land).ramps["town"].trips

@@ -1,9 +1,12 @@
 import random
-import ./drawing { Frame, coast_of, collection, draw_frame, feature, km, position, rectangle }
+import ./drawing {
+  Corners, Frame, box, coast_of, collection, draw_frame, feature, in_km, km, polygon, position,
+  ring_of,
+}
 import ./survey { Spot, Survey }
 
 test "open water ends at the first land in each direction" {
-  land = coast_of([rectangle(5.0, -1.0, 6.0, 1.0), rectangle(2.0, -1.0, 3.0, 1.0)])
+  land = coast_of([in_km(box(5.0, -1.0, 6.0, 1.0)), in_km(box(2.0, -1.0, 3.0, 1.0))])
   expect land.open_water(km(0.0, 0.0), 90).round() == 2000.0
   expect land.open_water(km(0.0, 0.0), 70).round() == 2128.0
   expect land.open_water(km(4.5, 0.0), 270).round() == 1500.0
@@ -11,7 +14,7 @@ test "open water ends at the first land in each direction" {
 }
 
 test "a small rock is in a boat's way, but gives no shelter" {
-  land = coast_of([rectangle(0.01, -0.09, 0.1, 0.09)])
+  land = coast_of([in_km(box(0.01, -0.09, 0.1, 0.09))])
   expect land.open_water(km(0.0, 0.0), 90) == 500_000.0
   expect land.has_shore_between(km(0.0, 0.0), km(1.0, 0.0))
   expect land.is_land(km(0.05, 0.0))
@@ -20,18 +23,18 @@ test "a small rock is in a boat's way, but gives no shelter" {
 test "land gives shelter once it's 200 m across, either way" {
   long = each(0.199, 0.201)
   (width, height) = each((long, 0.05), (0.05, long))
-  land = coast_of([rectangle(1.0, -0.01, 1.0 + width, height - 0.01)])
+  land = coast_of([in_km(box(1.0, -0.01, 1.0 + width, height - 0.01))])
   expect land.open_water(km(0.0, 0.0), 90).round() == if long > 0.2 { 1000.0 } else { 500_000.0 }
 }
 
 test "a line that stops short of the shore, or passes it, doesn't cross it" {
-  land = coast_of([rectangle(2.0, -1.0, 3.0, 1.0)])
+  land = coast_of([in_km(box(2.0, -1.0, 3.0, 1.0))])
   expect not land.has_shore_between(km(0.0, 0.0), each(km(1.99, 0.0), km(4.0, 2.1), km(0.0, 0.0)))
   expect land.has_shore_between(km(0.0, 0.0), each(km(2.01, 0.0), km(4.0, 1.9)))
 }
 
 test "a line that touches the shore meets it, and one that's 5 cm clear doesn't" {
-  land = coast_of([rectangle(2.0, -1.0, 3.0, 1.0)])
+  land = coast_of([in_km(box(2.0, -1.0, 3.0, 1.0))])
   gap = each(0.0, 0.00005)
   (a, b) = each(
     (km(0.0, 0.3), km(2.0 - gap, 0.0)),
@@ -44,8 +47,8 @@ test "a line that touches the shore meets it, and one that's 5 cm clear doesn't"
 }
 
 test "a lagoon is water, and where two polygons overlap is land" {
-  atoll = "[{rectangle(0.0, 0.0, 9.0, 9.0)}, {rectangle(1.0, 1.0, 3.0, 3.0)}]"
-  tile = "[{rectangle(8.0, 0.0, 12.0, 9.0)}]"
+  atoll = "[{in_km(box(0.0, 0.0, 9.0, 9.0))}, {in_km(box(1.0, 1.0, 3.0, 3.0))}]"
+  tile = "[{in_km(box(8.0, 0.0, 12.0, 9.0))}]"
   land = parse(collection([feature("MultiPolygon", "[{atoll}, {tile}]")]))
   expect land.is_land(each(km(0.5, 2.0), km(2.0, 0.5), km(8.5, 4.0), km(11.0, 4.0)))
   expect not land.is_land(each(km(2.0, 2.0), km(4.0, -1.0), km(4.0, 10.0), km(13.0, 4.0)))
@@ -85,8 +88,8 @@ test "a drawn polygon is refused just if a later ring strays outside its first, 
 test "a hole may be 9 mm outside its polygon on any side, but not 11 mm" {
   (side, over) = (each(0..4), each(0.0, 0.000009, 0.000011))
   edges = List.filled_by(4, i => if i == side { 1.0 + over } else { 0.5 })
-  hole = rectangle(-edges[0], -edges[1], edges[2], edges[3])
-  polygons = "[[{rectangle(5.0, 5.0, 6.0, 6.0)}], [{rectangle(-1.0, -1.0, 1.0, 1.0)}, {hole}]]"
+  hole = in_km(box(-edges[0], -edges[1], edges[2], edges[3]))
+  polygons = "[[{in_km(box(5.0, 5.0, 6.0, 6.0))}], [{in_km(box(-1.0, -1.0, 1.0, 1.0))}, {hole}]]"
   file = collection([feature("MultiPolygon", polygons)])
   if over < 0.00001 {
     expect parse(file) succeeds
@@ -136,9 +139,9 @@ test "a coast by the 180th meridian has no land but what's drawn, or else is ref
   origin = Point { longitude: 179.98 + 0.04 * rng.float(), latitude: 140.0 * rng.float() - 70.0 }
   drawn = Survey { ..survey.draw(edit rng), origin }
   rings = drawn.islands[0].rings.map(ring => ring.map(spot => wrapped_position(drawn, spot)))
-  polygon = "[{rings.map(ring => "[{ring.join(", ")}]").join(", ")}]"
-  land = parse(collection([feature("Polygon", polygon)])) catch _ {
-    expect polygon.contains("[179.") and polygon.contains("[-179.")
+  file = collection([polygon(rings.map(ring => "[{ring.join(", ")}]"))])
+  land = parse(file) catch _ {
+    expect file.contains("[179.") and file.contains("[-179.")
     return
   }
 
@@ -155,10 +158,8 @@ test "a line that has no land behind it gives no shelter" {
   expect land.open_water(km(5.0, -0.3), 0).round() == 300.0
 }
 
-// Positions in a survey's squares, which a cut can put between the grid's lines.
-type Corners = List<(F64, F64)>
-
 // Returns the part of a ring where `inside` isn't negative, by Sutherland and Hodgman's method.
+// Its corners are in the survey's squares, and may be between the grid's lines.
 fn clipped(ring: [Spot], inside: fn(Spot) -> F64) -> Corners {
   var kept = Corners()
   for i in 1..ring.size {
@@ -178,12 +179,8 @@ fn clipped(ring: [Spot], inside: fn(Spot) -> F64) -> Corners {
 fn tile(drawn: Survey, inside: fn(Spot) -> F64) -> List<Text> {
   drawn.islands.filter_map(island => {
     pieces = island.rings.map(ring => clipped(ring, inside)).filter(piece => piece.size >= 3)
-    rings = pieces.map(piece => {
-      points = (piece + [piece[0]]).map(((x, y)) => drawn.point(x, y))
-      "[{points.map(point => "[{point.longitude}, {point.latitude}]").join(", ")}]"
-    })
-
-    if rings.is_empty() { none } else { feature("Polygon", "[{rings.join(", ")}]") }
+    rings = pieces.map(piece => ring_of(piece, (x, y) => drawn.point(x, y)))
+    if rings.is_empty() { none } else { polygon(rings) }
   })
 }
 
@@ -286,8 +283,8 @@ fn draw_scrawl(edit rng: random.Rng) -> survey.Island {
   })
 
   // Half are holes in a box, which they may touch.
-  box = [(0, 0), (3, 0), (3, 3), (0, 3), (0, 0)].map(((x, y)) => Spot { x, y })
-  if rng.below(2) == 0 { rings.insert(0, box) }
+  outer = [(0, 0), (3, 0), (3, 3), (0, 3), (0, 0)].map(((x, y)) => Spot { x, y })
+  if rng.below(2) == 0 { rings.insert(0, outer) }
   survey.Island { rings }
 }
 
@@ -320,7 +317,7 @@ test "rings are refused just if they cross, however they touch and whatever thei
     (scrawl, frame) = (draw_scrawl(edit rng), draw_frame(edit rng))
     is_tangled = scrawl.is_tangled() else continue
     rings = scrawl.rings.map(ring => drawn_roughly(edit rng, frame, ring))
-    file = collection([feature("Polygon", "[{rings.join(", ")}]")])
+    file = collection([polygon(rings)])
     if is_tangled {
       expect parse(file) fails json.Error { .. }
     } else {

@@ -1,8 +1,10 @@
-// Draws coasts for tests. Positions are in kilometres east and north of a spot in Tasmania.
+// Draws coasts for tests. A shape is a list of corners, which can be written as a ring in degrees,
+// in kilometres or in a frame's metres.
 import random
 import ./coast { Coast }
 import ./geo { Point }
 
+// Returns the point that's this far east and north of a spot in Tasmania.
 pub fn km(east: F64, north: F64) -> Point {
   Point {
     longitude: 147.0 + east / (111.195 * F64(43).to_radians().cos()),
@@ -10,15 +12,31 @@ pub fn km(east: F64, north: F64) -> Point {
   }
 }
 
-pub fn position(east: F64, north: F64) -> Text {
-  point = km(east, north)
-  "[{point.longitude}, {point.latitude}]"
+pub fn position(east: F64, north: F64) -> Text { written(km(east, north)) }
+
+fn written(point: Point) -> Text { "[{point.longitude}, {point.latitude}]" }
+
+// A ring's corners, without the first one again at the end.
+pub type Corners = List<(F64, F64)>
+
+pub fn box(west: F64, south: F64, east: F64, north: F64) -> Corners {
+  [(west, south), (east, south), (east, north), (west, north)]
 }
 
-pub fn rectangle(west: F64, south: F64, east: F64, north: F64) -> Text {
-  corners = [(west, south), (east, south), (east, north), (west, north), (west, south)]
-  "[{corners.map(((x, y)) => position(x, y)).join(", ")}]"
+// The two halves of a wall, which goes `reach` to the west and the east and has a gap between them.
+pub fn wall(south: F64, north: F64, gap: (F64, F64), reach: F64) -> List<Corners> {
+  [box(-reach, south, gap.0, north), box(gap.1, south, reach, north)]
 }
+
+pub fn ring_of(corners: Corners, point_at: fn(F64, F64) -> Point) -> Text {
+  "[{(corners + [corners[0]]).map(((x, y)) => written(point_at(x, y))).join(", ")}]"
+}
+
+pub fn in_degrees(corners: Corners) -> Text {
+  ring_of(corners, (longitude, latitude) => Point { longitude, latitude })
+}
+
+pub fn in_km(corners: Corners) -> Text { ring_of(corners, km) }
 
 pub fn feature(kind: Str, coordinates: Str) -> Text {
   "\{\"type\": \"Feature\", \"geometry\": \{\"type\": \"{kind}\", \"coordinates\": {coordinates}}}"
@@ -28,10 +46,13 @@ pub fn collection(features: [Text]) -> Text {
   "\{\"type\": \"FeatureCollection\", \"features\": [{features.join(", ")}]}"
 }
 
-// Each ring is an island of its own.
-pub fn coast_of(rings: [Text]) -> Coast {
-  coast.parse(collection(rings.map(ring => feature("Polygon", "[{ring}]"))))
-}
+// The first ring is the outer shore, and the rest are holes.
+pub fn polygon(rings: [Text]) -> Text { feature("Polygon", "[{rings.join(", ")}]") }
+
+// Returns a coast file in which each ring is an island of its own.
+pub fn islands(rings: [Text]) -> Text { collection(rings.map(ring => polygon([ring]))) }
+
+pub fn coast_of(rings: [Text]) -> Coast { coast.parse(islands(rings)) }
 
 // Metres along a line that leaves `origin` at any slant, and metres to its right.
 pub data Frame { origin: Point, degrees: F64 }
@@ -48,7 +69,6 @@ pub fn Frame.point(self, along: F64, right: F64) -> Point {
   @origin.moved(@degrees + right.atan2(along).to_degrees(), along.hypot(right))
 }
 
-pub fn Frame.ring(self, corners: List<(F64, F64)>) -> Text {
-  points = (corners + [corners[0]]).map(((along, right)) => @point(along, right))
-  "[{points.map(point => "[{point.longitude}, {point.latitude}]").join(", ")}]"
+pub fn Frame.ring(self, corners: Corners) -> Text {
+  ring_of(corners, (along, right) => @point(along, right))
 }

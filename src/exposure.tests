@@ -1,5 +1,5 @@
 import random
-import ./drawing { coast_of, km, rectangle }
+import ./drawing { box, coast_of, in_km, km, wall }
 import ./survey { Island, Survey }
 
 fn exposure_at(east: F64, north: F64, rings: [Text]) -> Exposure {
@@ -7,7 +7,7 @@ fn exposure_at(east: F64, north: F64, rings: [Text]) -> Exposure {
 }
 
 // A straight coast, with the sea to its east.
-fn mainland() -> Text { rectangle(-100.0, -600.0, 0.0, 600.0) }
+fn mainland() -> Text { in_km(box(-100.0, -600.0, 0.0, 600.0)) }
 
 fn swell_percent(exposure: Exposure, from: Bearing) -> Int {
   (exposure.swell_share(from) + 5000) / 10_000
@@ -37,7 +37,7 @@ test "a straight coast shelters only from the land's side" {
 }
 
 test "an island's shadow fades with distance" {
-  island = [rectangle(-5.0, -1.0, 5.0, 0.0)]
+  island = [in_km(box(-5.0, -1.0, 5.0, 0.0))]
   percents =
     [0.2, 3.0, 10.0, 25.0].map(north => swell_percent(exposure_at(0.0, north, island), 180))
   expect percents.is_sorted() and percents[0] == 2 and percents[3] == 100
@@ -53,7 +53,7 @@ test "land of any size keeps out no more chop than its part of the view" (seed: 
   var rng = random.new(seed)
   (west, width) = (-3.0 * rng.float(), 0.21 + 4.0 * rng.float())
   (off, wind) = (0.01 + rng.float(), rng.below(121) - 60)
-  exposure = exposure_at(0.0, 0.0, [rectangle(west, off, west + width, off + 0.001)])
+  exposure = exposure_at(0.0, 0.0, [in_km(box(west, off, west + width, off + 0.001))])
 
   // These are its ends' angles to the wind, with a degree to spare for where the rays fall.
   left = (west.atan2(off).to_degrees() - F64(wind) - 1.0).clamp(-90.0, 90.0)
@@ -63,7 +63,7 @@ test "land of any size keeps out no more chop than its part of the view" (seed: 
 }
 
 test "a narrow gap lets in what comes straight through it" {
-  walls = [rectangle(-300.0, 1.0, -0.05, 1.1), rectangle(0.05, 1.0, 300.0, 1.1)]
+  walls = wall(1.0, 1.1, gap: (-0.05, 0.05), reach: 300.0).map(in_km)
   exposure = exposure_at(0.0, 0.0, walls)
   expect exposure.fetch(0) > 50_000
 
@@ -80,12 +80,12 @@ test "a point on the shoreline can't be measured" {
 test "more land never makes a place more open" (west: u8, south: u8) {
   (x, y) = (2.0 + F64(west) / 10.0, F64(south) / 10.0 - 12.0)
   before = exposure_at(1.0, 0.0, [mainland()])
-  after = exposure_at(1.0, 0.0, [mainland(), rectangle(x, y, x + 2.0, y + 3.0)])
+  after = exposure_at(1.0, 0.0, [mainland(), in_km(box(x, y, x + 2.0, y + 3.0))])
   expect worst_of([after, before]) == before
 }
 
 test "a route is as open as its most open point in each direction" {
-  island = [rectangle(-1.0, -1.0, 1.0, 1.0)]
+  island = [in_km(box(-1.0, -1.0, 1.0, 1.0))]
   (east, west) = (exposure_at(1.1, 0.0, island), exposure_at(-1.1, 0.0, island))
   route = worst_of([east, west])
   expect east.fetch(270) < 200 and west.fetch(90) < 200

@@ -5,7 +5,7 @@ import server/scenarios {
   becomes_true, checkpoint, kill, move_clock, send_sigterm, set_disk_fault, start, start_command,
   udp_connect_to, wait, write_bytes, write_file,
 }
-import ./drawing { collection, feature }
+import ./drawing { box, collection, in_degrees, islands, polygon, wall }
 import ./units { Metres }
 
 with scenarios
@@ -196,16 +196,9 @@ test "the server stops at once when it's told to" {
 
 // The tests below have a ramp R and a site S in one spot by the equator, on 9 January 2040.
 
-fn box(west: F64, south: F64, east: F64, north: F64) -> Text {
-  corners = [(west, south), (east, south), (east, north), (west, north), (west, south)]
-  "[{corners.map(((x, y)) => "[{x}, {y}]").join(", ")}]"
-}
-
-fn polygon(rings: [Text]) -> Text { feature("Polygon", "[{rings.join(", ")}]") }
-
-fn open_water() -> Text { collection([polygon([box(20.0, 20.0, 21.0, 21.0)])]) }
-fn islet() -> Text { collection([polygon([box(-0.001, 0.001, 0.001, 0.003)])]) }
-fn long_shore() -> Text { collection([polygon([box(-5.0, 0.001, 5.0, 1.0)])]) }
+fn open_water() -> Text { islands([in_degrees(box(20.0, 20.0, 21.0, 21.0))]) }
+fn islet() -> Text { islands([in_degrees(box(-0.001, 0.001, 0.001, 0.003))]) }
+fn long_shore() -> Text { islands([in_degrees(box(-5.0, 0.001, 5.0, 1.0))]) }
 
 fn spot(at: Str = "[0, 0]") -> Text {
   ramp = "\{\"name\": \"R\", \"at\": {at}, \"routes\": [\{\"to\": \"S\", \"via\": []}]}"
@@ -299,8 +292,11 @@ test "a forecast expires after 48 hours by the server's clock, until a new one c
 }
 
 test "two rocks don't shelter as one island" {
-  rocks = [box(-0.001, 0.0001, 0.0, 0.0011), box(0.01, 0.01, 0.0101, 0.0101)]
-  apart = collection(rocks.map(rock => polygon([rock])))
+  rocks = [
+    in_degrees(box(-0.001, 0.0001, 0.0, 0.0011)),
+    in_degrees(box(0.01, 0.01, 0.0101, 0.0101)),
+  ]
+  apart = islands(rocks)
   with_server(apart, spot("[-0.0005, 0]"), forecast_of([row(0, knots: 0, swell_metres: 4)]), () => {
     expect height_at(0) == "4.00m"
 
@@ -636,7 +632,7 @@ const joined_headlands = """
 test "a slanted line between two headlands isn't a sea wall" {
   weather =
     forecast_of([row(0, knots: 20, from: 135, swell_metres: 3)]).replace(`"from": 0`, `"from": 135`)
-  with_server(collection([polygon([joined_headlands])]), spot("[0.02, 0.0201]"), weather, () => {
+  with_server(islands([joined_headlands]), spot("[0.02, 0.0201]"), weather, () => {
     expect ask_calm("09T00:00Z 1h 20kn 4m")
       == "OK a1 1 calm, as of 9Jan 00:00\nS 3.73m nodata 9Jan 01:00"
   })
@@ -650,11 +646,14 @@ const bay = """
 fn refusal_of(rings: [Text]) -> Text {
   var log = ""
   weather = forecast_of([row(0, knots: 0, swell_metres: 3)])
-  with_server(collection([polygon([bay])]), spot("[0.02, -0.018]"), weather, () => {
+  with_server(islands([bay]), spot("[0.02, -0.018]"), weather, () => {
     expect height_at(0) == "2.24m"
 
     kill()
-    write_file("coast", collection([polygon([box(1.0, 1.0, 2.0, 2.0)]), polygon(rings)]))
+    write_file("coast", collection([
+      polygon([in_degrees(box(1.0, 1.0, 2.0, 2.0))]),
+      polygon(rings),
+    ]))
     since = checkpoint()
     start([])
     expect since.exit_codes() == [2]
@@ -672,14 +671,14 @@ test "an outline that crosses itself stops the server from starting, and it says
 }
 
 test "so does a hole that crosses its outline" {
-  log = refusal_of([bay, box(0.005, -0.003, 0.035, -0.002)])
+  log = refusal_of([bay, in_degrees(box(0.005, -0.003, 0.035, -0.002))])
   expect log.contains("features[1].geometry.coordinates[1]")
   expect log.contains("crosses ring 0 at [0.0100000, -0.00")
     or log.contains("crosses ring 0 at [0.0300000, -0.00")
 }
 
 test "so does a hole that spans the bay from shore to shore" {
-  expect refusal_of([bay, box(0.01, -0.003, 0.03, -0.002)]).contains("isn't a hole")
+  expect refusal_of([bay, in_degrees(box(0.01, -0.003, 0.03, -0.002))]).contains("isn't a hole")
 }
 
 // The route runs from west to east, 410 m south of the nearest land.
@@ -688,15 +687,12 @@ const past_the_gap = """
    "ramps": [\{"name": "R", "at": [-0.00314, -0.0037], "routes": [\{"to": "S", "via": []}]}]}
   """
 
-// A wall from west to east, with a gap in the middle.
-fn wall(south: F64, north: F64, half_gap: F64) -> List<Text> {
-  [polygon([box(-1.0, south, -half_gap, north)]), polygon([box(half_gap, south, 1.0, north)])]
-}
-
 const too_rough = "NONE a1 too rough, as of 9Jan 00:00"
 
 test "a route is judged by the sea that comes through two gaps in line" {
-  land = collection(wall(0.0, 0.001, 0.0002) + wall(0.03, 0.032, 0.002))
+  near = wall(0.0, 0.001, gap: (-0.0002, 0.0002), reach: 1.0)
+  far = wall(0.03, 0.032, gap: (-0.002, 0.002), reach: 1.0)
+  land = islands((near + far).map(in_degrees))
   with_server(land, past_the_gap, forecast_of([row(0, knots: 20)]), () => {
     expect ask_calm("09T00:00Z 1h 20kn 1.25m") == too_rough
     expect ask_calm("09T00:00Z 1h 20kn 1.7m")
@@ -708,7 +704,7 @@ test "a route is judged by the sea that comes through two gaps in line" {
 }
 
 test "and by the sea that comes down a channel" {
-  land = collection(wall(0.0, 0.0045, 0.00025))
+  land = islands(wall(0.0, 0.0045, gap: (-0.00025, 0.00025), reach: 1.0).map(in_degrees))
   with_server(land, past_the_gap, forecast_of([row(0, knots: 20)]), () => {
     expect ask_calm("09T00:00Z 1h 20kn 1.1m") == too_rough
 
@@ -743,11 +739,16 @@ fn refusal_with(file: Str, contents: Str) -> Text {
 test "a route past one gap is put a little lower than it is with a waypoint opposite the gap" {
   (via, too_low, enough) = each(("", "1.9m", "1.91m"), ("[0, -0.0037]", "2.01m", "2.02m"))
   places = one_route("[-0.00314, -0.0037]", "[0.00314, -0.0037]", via)
-  with_one_hour(collection(wall(0.0, 0.002, 0.0004)), places, row(6, knots: 20), () => {
-    expect ask_calm("09T06:00Z 1h 20kn 1m {too_low}") == "NONE a1 too rough, as of 9Jan 05:00"
-    expect ask_calm("09T06:00Z 1h 20kn 1m {enough}")
-      == "OK a1 1 calm, as of 9Jan 05:00\nS 0.12m nodata 9Jan 07:00"
-  })
+  with_one_hour(
+    islands(wall(0.0, 0.002, gap: (-0.0004, 0.0004), reach: 1.0).map(in_degrees)),
+    places,
+    row(6, knots: 20),
+    () => {
+      expect ask_calm("09T06:00Z 1h 20kn 1m {too_low}") == "NONE a1 too rough, as of 9Jan 05:00"
+      expect ask_calm("09T06:00Z 1h 20kn 1m {enough}")
+        == "OK a1 1 calm, as of 9Jan 05:00\nS 0.12m nodata 9Jan 07:00"
+    },
+  )
 }
 
 test "a route that can't be taken stops the server from starting, and it says why" {
@@ -756,7 +757,7 @@ test "a route that can't be taken stops the server from starting, and it says wh
     ("[0.005, -0.000005]", "touches the shoreline"),
     ("[179, -1], [-179, -1]", "crosses the 180th meridian on leg 2"),
   )
-  land = collection([polygon([box(0.0, 0.0, 0.01, 0.01)])])
+  land = islands([in_degrees(box(0.0, 0.0, 0.01, 0.01))])
   with_one_hour(land, spot("[0, -0.001]"), row(6, knots: 0), () => {
     log = refusal_with("places", one_route("[0, -0.001]", "[0.01, -0.001]", via))
     expect log.contains("ramps[0].routes[0]") and log.contains(reason)
@@ -767,17 +768,17 @@ test "an outline may touch itself at a corner, but not cross itself there" {
   touching = "[[0,0], [0.01,0.01], [0.02,0], [0.02,0.02], [0.01,0.01], [0,0.02], [0,0]]"
   crossing = "[[0,0], [0.01,0.01], [0.02,0.02], [0.02,0], [0.01,0.01], [0,0.02], [0,0]]"
   swell = row(6, knots: 0, swell_metres: 3)
-  with_one_hour(collection([polygon([touching])]), spot("[-0.01, -0.01]"), swell, () => {
+  with_one_hour(islands([touching]), spot("[-0.01, -0.01]"), swell, () => {
     expect height_at(6) == "2.54m"
-    log = refusal_with("coast", collection([polygon([crossing])]))
+    log = refusal_with("coast", islands([crossing]))
     expect log.contains("crosses itself at [0.0100000, 0.0100000]")
   })
 }
 
 test "two holes may touch at a corner, but not cross" {
-  rings = [box(0.0, 0.0, 0.02, 0.02), box(0.002, 0.002, 0.01, 0.01)]
-  touching = collection([polygon(rings + [box(0.01, 0.01, 0.015, 0.015)])])
-  crossing = collection([polygon(rings + [box(0.005, 0.005, 0.015, 0.015)])])
+  rings = [in_degrees(box(0.0, 0.0, 0.02, 0.02)), in_degrees(box(0.002, 0.002, 0.01, 0.01))]
+  touching = collection([polygon(rings + [in_degrees(box(0.01, 0.01, 0.015, 0.015))])])
+  crossing = collection([polygon(rings + [in_degrees(box(0.005, 0.005, 0.015, 0.015))])])
   with_one_hour(touching, spot("[-0.01, -0.01]"), row(6, knots: 0, swell_metres: 3), () => {
     expect height_at(6) == "2.54m"
     log = refusal_with("coast", crossing)
@@ -787,9 +788,10 @@ test "two holes may touch at a corner, but not cross" {
 }
 
 test "land that shelters as one polygon gives no shelter as ten small ones" {
-  squares =
-    List.filled_by(10, i => polygon([box(F64(i) / 1000.0, 0.0, F64(i + 1) / 1000.0, 0.001)]))
-  bank: List<Text> = [polygon([box(0.0, 0.0, 0.01, 0.001)])]
+  squares = List.filled_by(10, i => polygon([
+    in_degrees(box(F64(i) / 1000.0, 0.0, F64(i + 1) / 1000.0, 0.001)),
+  ]))
+  bank: List<Text> = [polygon([in_degrees(box(0.0, 0.0, 0.01, 0.001))])]
   (land, height) = each((bank, "0.46m"), (squares, "3.00m"))
   swell = row(6, knots: 0, swell_metres: 3)
   with_one_hour(collection(land), spot("[0.005, -0.0005]"), swell, () => {

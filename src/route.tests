@@ -1,19 +1,16 @@
 import random
-import ./drawing { Frame, coast_of, draw_frame, km, rectangle }
+import ./drawing { Corners, Frame, box, coast_of, draw_frame, in_km, km, ring_of, wall }
 import ./forecast { Row, Swell, Wind }
 import ./survey { Spot, Survey }
-
-test "a leg is measured at both ends, and every 100 metres" (metres: u16) {
-  (from, to) = (km(0.0, 0.0), km(0.0, F64(metres) / 1000.0))
-  points = points_along(from, to, coast_of([]))
-  expect points.first() == from and points.last() == to
-  for i in 1..points.size { expect points[i - 1].metres_to(points[i]) < 100.001 }
-}
 
 fn check_spacing(from: Point, to: Point) {
   points = points_along(from, to, coast_of([]))
   expect points.first() == from and points.last() == to
   for i in 1..points.size { expect points[i - 1].metres_to(points[i]) < 100.001 }
+}
+
+test "a leg is measured at both ends, and every 100 metres" (metres: u16) {
+  check_spacing(km(0.0, 0.0), km(0.0, F64(metres) / 1000.0))
 }
 
 test "so is a leg in any direction" (east: i8, north: i8) {
@@ -28,7 +25,7 @@ test "so is one toward the equator or across it, where the meridians are further
 test "near shelter, a step is between an eighth and a quarter of the distance to it" (off: u8) {
   metres = 2.0 + F64(off)
   (from, to) = (km(0.0, metres / 1000.0), km(0.35, metres / 1000.0))
-  points = points_along(from, to, coast_of([rectangle(-3.0, -1.0, 3.0, 0.0)]))
+  points = points_along(from, to, coast_of([in_km(box(-3.0, -1.0, 3.0, 0.0))]))
   expect points.first() == from and points.last() == to
   for i in 1..points.size {
     expect metres / 8.01 < points[i - 1].metres_to(points[i]) < metres / 3.99
@@ -47,8 +44,7 @@ test "no spot on a route gets 5% more of a swell than the route is said to" (see
 
   // The route runs north of a wall that has a gap in it, and may slant toward it or away.
   (gap, depth) = (draw_km(edit rng, 0.005, 0.3), draw_km(edit rng, 0.005, 0.3))
-  land =
-    coast_of([rectangle(-9.0, -depth, -gap / 2.0, 0.0), rectangle(gap / 2.0, -depth, 9.0, 0.0)])
+  land = coast_of(wall(-depth, 0.0, gap: (-gap / 2.0, gap / 2.0), reach: 9.0).map(in_km))
   (west, east) = (-0.1 - 0.1 * rng.float(), 0.1 + 0.1 * rng.float())
   (from, to) = (km(west, draw_km(edit rng, 0.003, 0.5)), km(east, draw_km(edit rng, 0.003, 0.5)))
   on_route = measure([from, to], land)
@@ -62,11 +58,9 @@ test "no spot on a route gets 5% more of a swell than the route is said to" (see
   }
 }
 
-// A wall across the frame's line, with a gap in it. The distances are in metres.
-fn wall(frame: Frame, near: F64, far: F64, gap: (F64, F64)) -> List<Text> {
-  [(-50_000.0, gap.0), (gap.1, 50_000.0)].map(((left, right)) => {
-    frame.ring([(near, left), (far, left), (far, right), (near, right)])
-  })
+// Writes a ring in metres, with the frame's line as its north, so that a wall goes across the line.
+fn ahead_in(frame: Frame, corners: Corners) -> Text {
+  ring_of(corners, (right, along) => frame.point(along, right))
 }
 
 fn check_within_15_percent(on_route: Exposure, there: Exposure) {
@@ -91,7 +85,7 @@ test "a route is within 15% of a spot on it that looks through gaps or down a ch
     far = near * (1.0 + draw_km(edit rng, 0.001, 3.0))
     half_gaps = List.filled_by(2, _ => 1.5 + draw_km(edit rng, 0.01, 3.0))
     gap = (-far * half_gaps[0].to_radians().tan(), far * half_gaps[1].to_radians().tan())
-    rings.append(wall(frame, near, far, gap))
+    rings.append(wall(near, far, gap, reach: 50_000.0).map(half => ahead_in(frame, half)))
     near = far * (1.0 + draw_km(edit rng, 0.1, 3.0))
   }
 
@@ -107,7 +101,8 @@ test "a route is within 15% of a spot on it that looks through gaps or down a ch
 test "a route past a narrow gap is no rougher than its roughest spot" (seed: u32) {
   var rng = random.new(seed)
   frame = draw_frame(edit rng)
-  land = coast_of(wall(frame, 400.0, 410.0, (-13.0, 13.0)))
+  halves = wall(400.0, 410.0, gap: (-13.0, 13.0), reach: 50_000.0)
+  land = coast_of(halves.map(half => ahead_in(frame, half)))
   ends = [frame.point(0.0, -40.0 - 20.0 * rng.float()), frame.point(0.0, 40.0)]
   on_route = measure(ends, land)
   spots = List.filled_by(101, i => {

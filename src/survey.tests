@@ -2,7 +2,7 @@
 // makes the hard cases common: a place on a corner, a ray through one, and a route along an edge.
 import random
 import ./coast { Coast }
-import ./drawing { collection, feature }
+import ./drawing { collection, polygon }
 import ./geo { Point }
 
 // Grid squares east and north.
@@ -72,8 +72,7 @@ pub fn Survey.position(self, spot: Spot) -> Text {
 
 pub fn Survey.coast(self) -> Coast {
   features = @islands.map(island => {
-    rings = island.rings.map(ring => "[{ring.map(spot => @position(spot)).join(", ")}]")
-    feature("Polygon", "[{rings.join(", ")}]")
+    polygon(island.rings.map(ring => "[{ring.map(spot => @position(spot)).join(", ")}]"))
   })
 
   coast.parse(collection(features))
