@@ -1,30 +1,7 @@
-import ./exposure { Exposure, Share, whole_share }
-import ./forecast { File, Row, Swell, Wind }
+import ./samples { hourly, swell_file, swells, trip }
 import ./units { Height, Knots }
 
 const usual = Limits { wind: 20, site_waves: 0.5, route_waves: 1 }
-
-// The percentages are of the offshore swell's height. There's no fetch, so wind raises no waves.
-fn trip(site: Name, site_percent: Int, route_percent: Int) -> Trip {
-  Trip { site, at_site: letting_in(site_percent), on_route: letting_in(route_percent) }
-}
-
-fn letting_in(percent: Int) -> Exposure {
-  share = Share(whole_share * percent * percent / 10_000)
-  Exposure { fetches: [0; 360], swell_shares: [share; 360] }
-}
-
-fn row(metres: Height, knots: Knots = 10) -> Row {
-  Row { wind: Wind { from: 0, knots }, swells: [Swell { from: 0, metres }] }
-}
-
-// The swell in each hour, from hour 0.
-fn swells(heights: [Height], missing: Int = -1) -> Forecast {
-  var hours = Map<Hour, Row>()
-  for hour, metres in heights { hours[hour] = row(metres) }
-  hours.retain((hour, _) => hour != missing)
-  Forecast(File { issued: Moment.epoch(), rows: hours })
-}
 
 fn sites(picks: [Pick]) -> List<Text> { picks.map(pick => pick.site) }
 
@@ -49,9 +26,9 @@ test "a site's time ends when its route turns rough" {
 
 test "the wind limit holds however sheltered the water is" {
   (knots, site_count) = each((20, 1), (21, 0))
-  rows = Map.of_pairs([(Hour(1), row(0)), (Hour(2), row(0, knots))])
-  forecast = Forecast(File { issued: Moment.epoch(), rows })
-  expect rank([trip("pond", 0, 0)], forecast, usual, two_hours).size == site_count
+  var file = swell_file(hourly([0, 0, 0]))
+  file.rows[2].wind.knots = Knots(knots)
+  expect rank([trip("pond", 0, 0)], Forecast(file), usual, two_hours).size == site_count
 }
 
 test "one minute in a rough hour is enough to rule a site out" {

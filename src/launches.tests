@@ -1,6 +1,5 @@
-import ./chart { Ramp, Trip }
-import ./exposure { Exposure }
-import ./forecast { File, Row, Swell, Wind }
+import ./chart { Ramp }
+import ./samples { chart_with, swell_file, trip }
 import ./units { Height, Hour }
 
 // Times count from the start of 1970, and the diver's clock is on UTC.
@@ -28,23 +27,15 @@ test "a launch is left out as soon as the clock is past it" {
   expect starts("00:00", "03:00 1d 1h", Moment.epoch() + 1h + 1us) == [120]
 }
 
-// Each site lets in some tenths of the swell's height.
-fn ramp_of(name: Name, tenths: [Int]) -> (Text, Ramp) {
-  trips = List.filled_by(tenths.size, i => {
-    place = Exposure { fetches: [0; 360], swell_shares: [10_000 * tenths[i] * tenths[i]; 360] }
-    Trip { site: "{name}{i}", at_site: place, on_route: place }
-  })
-
-  (name.lower_ascii(), Ramp { name, trips })
+// Each site and its route let in that percentage of the swell's height.
+fn ramp_of(name: Name, percents: [Int]) -> Ramp {
+  trips = List.filled_by(percents.size, i => trip("{name}{i}", percents[i], percents[i]))
+  Ramp { name, trips }
 }
 
 fn days_for(search: Search, swells: [(Hour, Height)], now: Moment = Moment.epoch()) -> List<Day> {
-  ramps = Map.of_pairs([ramp_of("A", [10, 5]), ramp_of("B", [5]), ramp_of("C", [4])])
-  rows = Map.of(swells, ((hour, metres)) => {
-    (hour, Row { wind: Wind { from: 0, knots: 0 }, swells: [Swell { from: 0, metres }] })
-  })
-
-  plan(search, Chart { ramps }, Forecast(File { issued: Moment.epoch(), rows }), now)
+  chart = chart_with([ramp_of("A", [100, 50]), ramp_of("B", [50]), ramp_of("C", [40])])
+  plan(search, chart, Forecast(swell_file(swells)), now)
 }
 
 fn best_of(ramps: Str, swells: [(Hour, Height)]) -> Text {

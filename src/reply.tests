@@ -1,44 +1,19 @@
-import ./chart { Name, Trip }
-import ./exposure { Exposure }
-import ./forecast { File, Row, Swell, Wind }
+import ./chart { Name }
+import ./forecast { File }
 import ./guessing
 import ./outing { Load, Outing }
-import ./units { Hour, Metres }
+import ./samples { chart_with, hourly, swell_file, swells, trip }
+import ./units { Height, Metres }
 
 type Tenths = Int where 0 <= it <= 10
 type HourOfDay = Int where 0 <= it < 12
 
-// Each of these places lets in some tenths of the swell's height, so the sums can be done by hand.
-fn letting_in(tenths: Tenths) -> Exposure {
-  Exposure { fetches: [0; 360], swell_shares: [10_000 * tenths * tenths; 360] }
-}
+fn one_ramp(name: Name, trips: [Trip]) -> Chart { chart_with([Ramp { name, trips }]) }
 
-fn one_ramp(name: Name, trips: [Trip]) -> Chart {
-  Chart { ramps: Map.of_pairs([(name.lower_ascii(), Ramp { name, trips })]) }
-}
-
+// Each site and its route let in some tenths of the swell's height.
 fn chart_of(shelters: [(Tenths, Tenths)]) -> Chart {
-  trips = List.filled_by(shelters.size, i => {
-    Trip { site: "S{i}", at_site: letting_in(shelters[i].0), on_route: letting_in(shelters[i].1) }
-  })
-
+  trips = List.filled_by(shelters.size, i => trip("S{i}", 10 * shelters[i].0, 10 * shelters[i].1))
   one_ramp("Town", trips)
-}
-
-// The swell of each hour from the start of 1970, in tenths of a metre.
-fn rows_of(swells: [Tenths], gap: Int = -1) -> Map<Hour, Row> {
-  var rows = Map<Hour, Row>()
-  for hour, tenths in swells {
-    if hour == gap { continue }
-    swell = Swell { from: 0, metres: Metres.units(10 * tenths) }
-    rows[hour] = Row { wind: Wind { from: 0, knots: 5 }, swells: [swell] }
-  }
-
-  rows
-}
-
-fn forecast_of(swells: [Tenths], gap: Int = -1) -> Forecast {
-  Forecast(File { issued: Moment.epoch(), rows: rows_of(swells, gap) })
 }
 
 fn ask(text: Str, chart: Chart, forecast: Forecast, now: Moment = Moment.epoch()) -> Text {
@@ -47,24 +22,25 @@ fn ask(text: Str, chart: Chart, forecast: Forecast, now: Moment = Moment.epoch()
 
 test "the reply is what a diver would work out by hand" (
   shelters: [(Tenths, Tenths); 7],
-  swells: [Tenths; 10],
+  tenths: [Tenths; 10],
   gap: HourOfDay,
   start: HourOfDay,
   size: request.ReplySize,
 ) {
   // Two hours from half past touch three of the forecast's.
   text = "CALM t town 1970-01-01T{(start + 2).zero_pad(2)}:30+02:00 2h 5kn 0.3m 0.6m {size}b"
-  lines = ask(text, chart_of(shelters), forecast_of(swells, gap)).lines().map(line => Text(line))
+  forecast = swells(tenths.map(height => Height(Metres.units(10 * height))), missing: gap)
+  lines = ask(text, chart_of(shelters), forecast).lines().map(line => Text(line))
 
   var suitable = List<(Int, Int, Text)>()
   for i, (site, route) in shelters {
     var end: Int = start
-    while end < 10 and end != gap and swells[end] * site <= 30 and swells[end] * route <= 60 {
+    while end < 10 and end != gap and tenths[end] * site <= 30 and tenths[end] * route <= 60 {
       end += 1
     }
 
     if end < start + 3 { continue }
-    centimetres = site * max(swells[start], max(swells[start + 1], swells[start + 2]))
+    centimetres = site * max(tenths[start], max(tenths[start + 1], tenths[start + 2]))
     why = if end == 10 or end == gap { "nodata" } else { "rough" }
     line = "S{i} 0.{centimetres.zero_pad(2)}m {why} 1Jan {(end + 2).zero_pad(2)}:00"
     suitable.push((centimetres, -end, line))
@@ -157,21 +133,21 @@ test "the drawn searches meet every mark and kind of reply, and shortened lists"
 
 test "the longest heading fits the smallest reply, alone if the longest line doesn't" {
   name = "x".repeat(20)
-  chart = one_ramp(name, [Trip { site: name, at_site: letting_in(0), on_route: letting_in(0) }])
+  chart = one_ramp(name, [trip(name, 0, 0)])
   text = "WHEN 12345678 {name} 1969-12-31T12:00-12:00 13:00 10d 1h 5kn 1m 90b"
-  expect ask(text, chart, forecast_of([0])) == "OK 12345678 Y?????????, as of 31Dec 12:00"
-  expect ask(text, chart, forecast_of([])) == "NONE 12345678 ??????????, as of 31Dec 12:00"
+  expect ask(text, chart, swells([0])) == "OK 12345678 Y?????????, as of 31Dec 12:00"
+  expect ask(text, chart, swells([])) == "NONE 12345678 ??????????, as of 31Dec 12:00"
 }
 
 test "a short request can be padded to get a long reply" {
-  (chart, forecast) = (chart_of(List.filled(20, (0, 0))), forecast_of([0, 0]))
+  (chart, forecast) = (chart_of(List.filled(20, (0, 0))), swells([0, 0]))
   text = "CALM t town 1970-01-01T00:00Z 1h 5kn 1m 999b"
   expect ask(text, chart, forecast).lines().size == 1 + 3
   expect ask(text.pad_end(333), chart, forecast).lines().size == 1 + 20
 }
 
 test "a period is refused once it's over, but not while it's under way" {
-  (chart, forecast) = (chart_of([(0, 0)]), forecast_of([0, 0]))
+  (chart, forecast) = (chart_of([(0, 0)]), swells([0, 0]))
   text = "CALM t town 1970-01-01T00:00Z 1h 5kn 1m"
   expect ask(text, chart, forecast, Moment.from_seconds(3599)).starts_with("OK t 1 calm")
   expect ask(text, chart, forecast, Moment.from_seconds(3600)) == "ERR t that period is over"
@@ -179,8 +155,8 @@ test "a period is refused once it's over, but not while it's under way" {
 
 test "a forecast is good for exactly 48 hours, and before it's issued" (seconds: u8) {
   issued = Moment.from_seconds(Int(seconds))
-  (chart, forecast) =
-    (chart_of([(0, 0)]), Forecast(File { issued, rows: rows_of(List.filled(60, 0)) }))
+  file = File { ..swell_file(hourly(List.filled(60, 0))), issued }
+  (chart, forecast) = (chart_of([(0, 0)]), Forecast(file))
   text = "CALM t town 1970-01-03T06:00Z 1h 5kn 1m"
   expect ask(text, chart, forecast, issued + each(-100h, 0s, 48h)).starts_with("OK t 1 calm")
   expect ask(text, chart, forecast, issued + 48h + 1us)
@@ -190,10 +166,9 @@ test "a forecast is good for exactly 48 hours, and before it's issued" (seconds:
 // A file from the start of 1970 has 60 flat hours, but for a swell at 10:00 on the 3rd. One that's
 // issued a day later amends only 06:00 and 07:00 on the 3rd.
 fn amended() -> Forecast {
-  first = forecast_of(List.filled_by(60, hour => Tenths(if hour == 58 { 10 } else { 0 })))
-  var rows = rows_of(List.filled(60, 0))
-  rows.retain((hour, _) => hour is 54 | 55)
-  first.updated_by(File { issued: Moment.epoch() + 24h, rows }, Moment.epoch() + 24h)
+  first = swells(List.filled_by(60, hour => Height(if hour == 58 { 1 } else { 0 })))
+  amendment = File { ..swell_file([(54, 0), (55, 0)]), issued: Moment.epoch() + 24h }
+  first.updated_by(amendment, amendment.issued)
 }
 
 test "a kept hour is good for exactly 48 hours from the issue of its own file" {
@@ -228,27 +203,19 @@ test "WHEN offers no launch that needs an expired hour, and calls its day rough 
 }
 
 test "a ramp that has no routes isn't said to be too rough" {
-  expect ask("CALM t town 1970-01-01T00:00Z 1h 5kn 1m", chart_of([]), forecast_of([0]))
+  expect ask("CALM t town 1970-01-01T00:00Z 1h 5kn 1m", chart_of([]), swells([0]))
     == "ERR t no routes from that ramp"
 }
 
 test "the longest names and numbers leave room for the best site in the smallest reply" {
-  trip = Trip { site: "x".repeat(20), at_site: letting_in(10), on_route: letting_in(10) }
-  chart = one_ramp("a", List.filled(9, trip))
-  reply = ask("CALM 12345678 a 1969-12-31T23:00-01:00 1h 5kn 1m 90b", chart, forecast_of([9]))
+  chart = one_ramp("a", List.filled(9, trip("x".repeat(20), 100, 100)))
+  reply = ask("CALM 12345678 a 1969-12-31T23:00-01:00 1h 5kn 1m 90b", chart, swells([0.9]))
   expect reply.lines().size == 2
 }
 
 test "so do the highest waves and a long count" {
-  trips = List.filled_by(1000, i => {
-    Trip { site: i.zero_pad(20), at_site: letting_in(10), on_route: letting_in(10) }
-  })
-
-  chart = one_ramp("a", trips)
-  var rows = rows_of([0])
-  rows[0].swells = [Swell { from: 0, metres: 99 }]
-  forecast = Forecast(File { issued: Moment.epoch(), rows })
-  expect ask("CALM 12345678 a 1969-12-31T12:00-12:00 1h 5kn 99m 90b", chart, forecast) == """
+  chart = one_ramp("a", List.filled_by(1000, i => trip(i.zero_pad(20), 100, 100)))
+  expect ask("CALM 12345678 a 1969-12-31T12:00-12:00 1h 5kn 99m 90b", chart, swells([99])) == """
     OK 12345678 1000 calm, as of 31Dec 12:00
     00000000000000000000 99.00m nodata 31Dec 13:00
     """
@@ -256,6 +223,6 @@ test "so do the highest waves and a long count" {
 
 test "no datagram gets a reply that's itself a request" (rest: List<u8>) {
   datagram = concat([each("", "CALM ", "CALM CALM ", "WHEN ", "WHEN WHEN "), rest])
-  bytes = reply_to(datagram, chart_of([]), forecast_of([]), Moment.epoch()) else return
+  bytes = reply_to(datagram, chart_of([]), swells([]), Moment.epoch()) else return
   expect request.split_tag(bytes) is none
 }
