@@ -1,12 +1,10 @@
 // Runs the built server on real sockets and files, at a realistic size: a ragged island of 100,000
 // corners, 100 sites with 1,000 km of routes, 1,000 short routes from five more ramps, and 16 days
 // of forecast, with a year of older hours kept before them.
-import exec
 import io
-import net
-import settings
 import tasks
 import time
+import ./server { Server }
 
 const corner_count = 100_000
 const site_count = 100
@@ -15,6 +13,7 @@ const routes_per_slip = 200
 const hour_count = 16 * 24
 const kept_hour_count = 365 * 24
 const client_count = 50
+const longest_request = 512
 
 // Returns the position that's `km` from the island's middle, at a bearing in radians.
 fn position(km: F64, bearing: F64) -> Text {
@@ -67,19 +66,9 @@ fn forecast(issued: Str, from: Int, count: Size, knots: Int) -> Text {
 }
 
 // Sends the largest CALM, which is for every hour and the longest reply.
-fn ask(port: net.Port, tag: Int) -> Text {
-  send(port, "CALM {tag} North 2099-01-01T00:00Z {hour_count}h 20kn 3m 999b")
-}
-
-fn send(port: net.Port, request: Str) -> Text {
-  :ok(socket) = Udp.connect("127.0.0.1", port) else panic("no socket")
-  if Udp.write(socket, request.pad_end(512)) is not :sent { panic("the request wasn't sent") }
-  var reply = List<u8>()
-  if tasks.limit_waits(30s, () => Udp.receive(socket, edit reply, 2000)) is not :ok(_, _) {
-    panic("no reply")
-  }
-
-  reply.utf8_lossy()
+fn ask_calm(server: Server, tag: Int) -> Text {
+  request = "CALM {tag} North 2099-01-01T00:00Z {hour_count}h 20kn 3m 999b"
+  server.ask(request.pad_end(longest_request))
 }
 
 fn check_ranking(reply: Str, tag: Int) {
@@ -94,10 +83,11 @@ fn check_ranking(reply: Str, tag: Int) {
 
 // Sends the largest WHEN, and returns how long it took. Every launch suits, and every calm lasts
 // until the forecast ends.
-fn time_search(port: net.Port, hours: Int) -> Duration {
+fn time_search(server: Server, hours: Int) -> Duration {
   slips = List.filled_by(slip_count, i => "Slip-{i}").join(",")
+  request = "WHEN w {slips} 2099-01-01T00:30Z 00:30 10d {hours}h 20kn 3m 999b"
   began = Clock.monotonic()
-  reply = send(port, "WHEN w {slips} 2099-01-01T00:30Z 00:30 10d {hours}h 20kn 3m 999b")
+  reply = server.ask(request.pad_end(longest_request))
   took = Clock.monotonic() - began
 
   lines = reply.lines()
@@ -113,10 +103,10 @@ fn time_search(port: net.Port, hours: Int) -> Duration {
 }
 
 // The shortest trip has the most launches, and one of half a day has the most hours among them.
-fn check_searches(port: net.Port) {
+fn check_searches(server: Server) {
   for hours in [1, 12] {
     // Other work on the machine can hold up any one try.
-    took = min(time_search(port, hours), time_search(port, hours))
+    took = min(time_search(server, hours), time_search(server, hours))
     Log.line("searched for {hours}h trips in {took}")
     if took >= 500ms { panic("the largest WHEN took {took}") }
   }
@@ -124,55 +114,46 @@ fn check_searches(port: net.Port) {
 
 // The year is all kept, or there'd be a gap. It has expired, so it can still be too rough, but
 // can't be calm.
-fn check_kept_year(port: net.Port, expected: Str) {
+fn check_kept_year(server: Server, expected: Str) {
   began = Clock.monotonic()
-  reply = send(port, "CALM y Slip-0 2098-01-01T00:00Z {kept_hour_count + hour_count}h 20kn 3m")
+  reply = server.ask("CALM y Slip-0 2098-01-01T00:00Z {kept_hour_count + hour_count}h 20kn 3m")
   Log.line("judged a year in {Clock.monotonic() - began}")
   if reply != expected { panic("a wrong reply: {reply}") }
 }
 
-fn wait_for_reply(port: net.Port, heading: Str) {
+fn wait_for_reply(server: Server, heading: Str) {
   deadline = Clock.monotonic() + 60s
-  while not ask(port, 0).starts_with(heading) {
+  while not ask_calm(server, 0).starts_with(heading) {
     if Clock.monotonic() > deadline { panic("the new forecast wasn't picked up") }
     _ = tasks.sleep(200ms)
   }
 }
 
 fn main() {
-  program = Env.get("PROGRAM") else panic("PROGRAM isn't set")
-  port = settings.port("PORT") else panic("PORT isn't set")
   io.save("coast", coast())
   io.save("places", places())
   io.save("forecast", forecast("2000-01-01T00:00", -kept_hour_count, kept_hour_count, knots: 10))
 
   began = Clock.monotonic()
-  command = exec.any_program(program, [
-    "--listen=127.0.0.1:{port}",
-    "--coast=coast",
-    "--places=places",
-    "--forecast=forecast",
-  ])
-  :started(server) = exec.start(command, exec.Start { output: :pipe, error: :inherit })
-    else panic("the server didn't start")
-  if Exec.stream(server, :output)?.next() is none { panic("the server didn't start") }
+  server = Server.start()
+  server.wait_until_listening()
   Log.line("started in {Clock.monotonic() - began}")
 
   io.save("forecast", forecast("2099-01-01T00:00", 0, hour_count, knots: 10))
-  wait_for_reply(port, "OK 0 {site_count} calm, as of 1Jan 00:00")
+  wait_for_reply(server, "OK 0 {site_count} calm, as of 1Jan 00:00")
   ready = Clock.monotonic()
-  for tag, reply in tasks.map_index(client_count, tag => ask(port, tag)) {
+  for tag, reply in tasks.map_index(client_count, tag => ask_calm(server, tag)) {
     check_ranking(reply, tag)
   }
 
   Log.line("answered {client_count} in {Clock.monotonic() - ready}")
-  check_searches(port)
-  check_kept_year(port, "NONE y no forecast for 1Jan 00:00")
+  check_searches(server)
+  check_kept_year(server, "NONE y no forecast for 1Jan 00:00")
 
   // This amends only the last hour.
   io.save("forecast", forecast("2099-01-01T06:00", hour_count - 1, 1, knots: 30))
-  wait_for_reply(port, "NONE 0 too rough, as of 1Jan 06:00")
-  check_kept_year(port, "NONE y too rough, as of 1Jan 06:00")
+  wait_for_reply(server, "NONE 0 too rough, as of 1Jan 06:00")
+  check_kept_year(server, "NONE y too rough, as of 1Jan 06:00")
 
-  if exec.stop(server, :term, 10s) is not :exited(0) { panic("the server didn't stop cleanly") }
+  server.stop()
 }

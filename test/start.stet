@@ -1,12 +1,9 @@
 // Starts the built server on charts that take a long time to measure, which no scene does.
-import exec
 import io
 import math { tau }
-import net
 import random
-import settings
-import system
 import tasks
+import ./server { Server }
 
 const corner_count = 2_000_000
 
@@ -40,40 +37,20 @@ fn save_forecast(hour: Int) {
   io.save("forecast", "\{\"issued\": \"{time_of(hour)}\", \"hours\": [\{{row}}]}")
 }
 
-fn ask(port: net.Port, request: Str) -> Text {
-  :ok(socket) = Udp.connect("127.0.0.1", port) else panic("no socket")
-  if Udp.write(socket, request) is not :sent { panic("the request wasn't sent") }
-  var reply = List<u8>()
-  if tasks.limit_waits(30s, () => Udp.receive(socket, edit reply, 2000)) is not :ok(_, _) {
-    panic("no reply")
-  }
-
-  reply.utf8_lossy()
-}
-
-type Server { program: system.Setting, port: net.Port }
-
 // Returns how long it took to listen, and its first reply.
-fn Server.run(self, ramp_count: Size, meanwhile: concurrent fn()) -> (Duration, Text) {
+fn time_start(ramp_count: Size, meanwhile: concurrent fn()) -> (Duration, Text) {
   io.save("places", places(ramp_count))
   save_forecast(0)
-  command = exec.any_program(@program, [
-    "--listen=127.0.0.1:{@port}",
-    "--coast=coast",
-    "--places=places",
-    "--forecast=forecast",
-  ])
 
   began = Clock.monotonic()
-  :started(child) = exec.start(command, exec.Start { output: :pipe, error: :inherit })
-    else panic("the server didn't start")
+  server = Server.start()
   (took, _) = tasks.all(() => {
-    if Exec.stream(child, :output)?.next() is none { panic("the server didn't start") }
+    server.wait_until_listening()
     Clock.monotonic() - began
   }, meanwhile)
 
-  reply = ask(@port, "CALM a R0 2099-01-01T00:00Z 3h 20kn 1m")
-  if exec.stop(child, :term, 10s) is not :exited(0) { panic("the server didn't stop cleanly") }
+  reply = server.ask("CALM a R0 2099-01-01T00:00Z 3h 20kn 1m")
+  server.stop()
   (took, reply)
 }
 
@@ -85,15 +62,15 @@ fn amend_twice() {
 }
 
 // The server has to go on reading files while it measures.
-fn check_amendments(server: Server) {
+fn check_amendments() {
   io.save("coast", `{"features": []}`)
 
   // The start has to outlast the amendments, so each run says how many ramps the next one needs.
   var ramp_count = 20
-  var took = server.run(ramp_count, () => {}).0
+  var took = time_start(ramp_count, () => {}).0
   for _ in 0..3 {
     ramp_count = ramp_count * 16_000 / took.ms()
-    (this_time, reply) = server.run(ramp_count, amend_twice)
+    (this_time, reply) = time_start(ramp_count, amend_twice)
     took = this_time
     if took < 12s { continue }
     if reply == "OK a 1 calm, as of 1Jan 02:00\nS 0.00m nodata 1Jan 03:00" { return }
@@ -103,19 +80,14 @@ fn check_amendments(server: Server) {
   panic("the server always started too soon")
 }
 
-fn check_large_coast(server: Server) {
+fn check_large_coast() {
   io.save("coast", large_coast())
-  (took, _) = server.run(1, () => {})
+  (took, _) = time_start(1, () => {})
   Log.line("loaded {corner_count} corners in {took}")
   if took >= 60s { panic("the large coast took {took}") }
 }
 
 fn main() {
-  server = Server {
-    program: Env.get("PROGRAM") else panic("PROGRAM isn't set"),
-    port: settings.port("PORT") else panic("PORT isn't set"),
-  }
-
-  check_amendments(server)
-  check_large_coast(server)
+  check_amendments()
+  check_large_coast()
 }
