@@ -45,7 +45,7 @@ test "a gap between two sheltered waypoints is noticed" {
   expect trip.at_site.fetch(180) < 120 and trip.on_route.fetch(180) > 50_000
 }
 
-test "so is a gap that's under 100 m wide" {
+test "a gap that's under 100 m wide is noticed between two sheltered waypoints" {
   land = coast_of(wall(-0.06, 0.0, gap: (1.52, 1.58), reach: 9.0).map(in_km))
   sites = "[{site("North", 1.001, 0.01)}, {site("Gap", 1.55, 0.01)}]"
   ramps = "[{ramp("Town", [route_to("North"), route_to("Gap")], north: 0.01)}]"

@@ -117,7 +117,7 @@ test "an island across the 180th meridian isn't taken for a belt around the worl
   }
 }
 
-test "that island is accepted once it's cut in two, and so is Antarctica" {
+test "an island that's cut in two at the 180th meridian is accepted, and so is Antarctica" {
   west = "[[179.9, -16.8], [180, -16.8], [180, -16.7], [179.9, -16.7], [179.9, -16.8]]"
   east = "[[-180, -16.8], [-179.9, -16.8], [-179.9, -16.7], [-180, -16.7], [-180, -16.8]]"
   inland = each(-90, -85)
@@ -263,7 +263,7 @@ test "a spit shelters where it's 3 cm thick, and not where it's under 8 mm" (see
   expect land.open_water(frame.point(3000.0 * (1.0 - thick / root), -5.0), across) < 5.1
 }
 
-test "so does a strip between two headlands, with corners of any spacing" (seed: u32) {
+test "a strip 3 cm thick between two headlands shelters, with corners of any spacing" (seed: u32) {
   var rng = random.new(seed)
   frame = draw_frame(edit rng)
   out = draw_way(edit rng, 0.0, 3000.0, 0.0, 0.0)

@@ -23,7 +23,7 @@ test "a ray through a corner crosses just one of its edges" {
   expect ray.crossing(at(0.0, 1.0), at(1.0, 1.0)) == 111_195.0
 }
 
-test "a ray at a whole degree is the same either way" {
+test "a ray at a whole degree is the same as one made from that angle" {
   degrees = each(0..360)
   expect Ray.at_whole_degree(at(147.0, -43.0), degrees) == Ray(at(147.0, -43.0), F64(degrees))
 }

@@ -643,14 +643,14 @@ test "an outline that crosses itself stops the server from starting, and it says
   expect log.contains("crosses itself at [0.0200000, -0.0100000]")
 }
 
-test "so does a hole that crosses its outline" {
+test "a hole that crosses its outline stops the server from starting, and it says where" {
   log = refusal_in_place_of_bay([bay, in_degrees(box(0.005, -0.003, 0.035, -0.002))])
   expect log.contains("features[1].geometry.coordinates[1]")
   expect log.contains("crosses ring 0 at [0.0100000, -0.00")
     or log.contains("crosses ring 0 at [0.0300000, -0.00")
 }
 
-test "so does a hole that spans the bay from shore to shore" {
+test "a hole that spans a bay from shore to shore stops the server from starting" {
   expect refusal_in_place_of_bay([bay, in_degrees(box(0.01, -0.003, 0.03, -0.002))])
     .contains("isn't a hole")
 }
@@ -675,7 +675,7 @@ test "a route is judged by the sea that comes through two gaps in line" {
   })
 }
 
-test "and by the sea that comes down a channel" {
+test "a route is judged by the sea that comes down a channel" {
   land = islands(wall(0.0, 0.0045, gap: (-0.00025, 0.00025), reach: 1.0).map(in_degrees))
   with_server(land, one_route(west_end, east_end), forecast_of([row(0, knots: 20)]), () => {
     expect ask_calm("R 2040-01-09T00:00Z 1h 20kn 1.1m") == too_rough

@@ -213,7 +213,7 @@ test "the longest names and numbers leave room for the best site in the smallest
   expect reply.lines().size == 2
 }
 
-test "so do the highest waves and a long count" {
+test "the highest waves and a long count leave room for the best site in the smallest reply" {
   chart = one_ramp("a", List.filled_by(1000, i => trip(i.zero_pad(20), 100, 100)))
   expect ask("CALM 12345678 a 1969-12-31T12:00-12:00 1h 5kn 99m 90b", chart, swells([99])) == """
     OK 12345678 1000 calm, as of 31Dec 12:00

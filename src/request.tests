@@ -84,7 +84,7 @@ test "a search is read with all of its parts" {
   }
 }
 
-test "a search has the same defaults" {
+test "a search has CALM's defaults for the route's limit and the reply's size" {
   plain = search("x {dawn} 18:00 10d 5h 20kn 1m")
   expect plain.limits.route_waves == 1 and plain.reply_size == 160
   expect search("x {dawn} 18:00 1d 5h 20kn 1m 90b").limits.route_waves == 1

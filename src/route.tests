@@ -13,11 +13,11 @@ test "a leg is measured at both ends, and every 100 metres" (metres: u16) {
   check_spacing(km(0.0, 0.0), km(0.0, F64(metres) / 1000.0))
 }
 
-test "so is a leg in any direction" (east: i8, north: i8) {
+test "a leg in any direction is measured every 100 metres" (east: i8, north: i8) {
   check_spacing(km(0.0, 0.0), km(F64(east), F64(north)))
 }
 
-test "so is one toward the equator or across it, where the meridians are further apart" {
+test "a leg is measured every 100 metres toward the equator, where the meridians are further apart" {
   check_spacing(km(0.0, 0.0), km(7.0, 62.0))
   check_spacing(Point { longitude: 0.0, latitude: -3.0 }, Point { longitude: 9.0, latitude: 3.0 })
 }
@@ -129,7 +129,7 @@ fn without_narrow_gaps(open_water: [F64]) -> List<F64> {
   })
 }
 
-test "so is one among drawn islands, but for gaps that are under 3 degrees" (seed: u32) {
+test "a route among drawn islands is within 15% of any spot, but for narrow gaps" (seed: u32) {
   var rng = random.new(seed)
   drawn = Survey { ..survey.draw(edit rng), square_metres: 130.0 }
   from = survey.draw_spot(edit rng)

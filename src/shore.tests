@@ -41,7 +41,11 @@ test "the tree finds the same land as trying every edge" (seed: u32, edge_count:
   }
 }
 
-test "so does each ray of a comb" (seed: u32, edge_count: u8, parts: Parts) {
+test "each ray of a comb finds the same land as trying every edge" (
+  seed: u32,
+  edge_count: u8,
+  parts: Parts,
+) {
   var rng = random.new(seed)
   edges = List.filled_by(Int(edge_count), _ => {
     from = somewhere(edit rng)
@@ -71,7 +75,7 @@ fn plain_distance(edges: [Edge], origin: Point) -> F64 {
   nearest
 }
 
-test "the tree finds the nearest land, to within one of those steps" (seed: u32) {
+test "the tree finds the nearest land that a walk along every edge does" (seed: u32) {
   var rng = random.new(seed)
   edges = List.filled_by(1 + rng.below(40), _ => {
     from = somewhere(edit rng)
