@@ -14,6 +14,12 @@ pub data Outlook {
 }
 
 pub fn Outlook.new(period: Period, forecast: Forecast, now: Moment) -> Outlook {
+  claim result.period == period
+  claim result.is_fresh() == advice.is_fresh(period, forecast, now)
+  claim every pick: Pick {
+    result.promise(pick) == advice.as_told(pick, forecast, period, now)
+  }
+
   Outlook { period, fresh_end: forecast.fresh_until(period.first_hour(), now) }
 }
 
